@@ -1,0 +1,84 @@
+// Whether one cat will play with another. A cat adds up how its last few meetings with that
+// partner felt, and nothing else has a say.
+import ./cats { Cat }
+import ./meeting { Meeting }
+
+pub const memory_span = 5
+
+// A kitten says no once its memories of a partner add up to this, or less.
+pub const breaking_point = -3
+
+pub table Memory | feeling: Int | label: Str {
+  won            | 2            | "won"
+  even           | 1            | "ended even"
+  string         | 1            | "shared the string"
+  overdid        | 0            | "went too hard"
+  lost           | -1           | "was pinned"
+  hurt           | -2           | "got hurt"
+}
+
+// How a meeting felt to one of the two cats in it. A refusal leaves no mark on either.
+pub fn memory_of(meeting: Meeting, cat: Cat) -> Memory? {
+  match meeting.ending {
+    :declined => none
+    :side_by_side => Memory.string
+    :too_hard(by, _) => if by == cat { Memory.overdid } else { Memory.hurt }
+    :pinned(by) => if by == cat { Memory.won } else { Memory.lost }
+    :even => Memory.even
+  }
+}
+
+// What a cat still remembers of a partner, oldest first.
+pub fn memories(history: [Meeting], cat: Cat, partner: Cat) -> List<Memory> {
+  shared = history.filter(meeting => meeting.is_between(cat, partner))
+  felt = shared.filter_map(meeting => memory_of(meeting, cat))
+  felt[max(0, felt.size - memory_span)..]
+}
+
+pub fn trust(history: [Meeting], cat: Cat, partner: Cat) -> Int {
+  memories(history, cat, partner).sum(memory => memory.feeling)
+}
+
+// The old cat is above holding a grudge.
+pub fn accepts(history: [Meeting], cat: Cat, partner: Cat) -> Bool {
+  cat == :elder or trust(history, cat, partner) > breaking_point
+}
+
+// Two lives that agree on the meetings of this pair give the same answer, however else they differ.
+pub proof fn only_their_own_history_counts(
+  one: [Meeting],
+  other: [Meeting],
+  cat: Cat,
+  partner: Cat,
+) {
+  require one.filter(meeting => meeting.is_between(cat, partner))
+    == other.filter(meeting => meeting.is_between(cat, partner))
+  claim accepts(one, cat, partner) == accepts(other, cat, partner)
+}
+
+spec fn went_badly(meeting: Meeting, cat: Cat) -> Bool {
+  match meeting.ending {
+    :pinned(by) | :too_hard(by, _) => by != cat
+    else => false
+  }
+}
+
+// A kitten that has only ever been pinned or hurt by a partner, three times or more, says no.
+pub proof fn a_constant_loser_says_no(history: [Meeting], cat: Cat, partner: Cat) {
+  spec shared = history.filter(meeting => meeting.is_between(cat, partner))
+
+  require cat != :elder
+  require every meeting in shared { went_badly(meeting, cat) or meeting.ending == :declined }
+  require shared.count(meeting => went_badly(meeting, cat)) >= 3
+
+  claim not accepts(history, cat, partner)
+}
+
+// Nobody is shunned for nothing: a kitten says yes to a partner that has never pinned or hurt it.
+pub proof fn a_blameless_partner_is_welcome(history: [Meeting], cat: Cat, partner: Cat) {
+  require every meeting in history {
+    not (meeting.is_between(cat, partner) and went_badly(meeting, cat))
+  }
+
+  claim accepts(history, cat, partner)
+}

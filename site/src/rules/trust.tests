@@ -1,0 +1,39 @@
+import ./samples { met, times }
+
+const pinned = met(:bully, :runt, :pinned(:bully))
+const bitten = met(:runt, :bully, :too_hard(:bully, :bite))
+const string = met(:bully, :runt, :side_by_side)
+
+test "a kitten says no after its third loss, and the winner stays keen" {
+  expect accepts(times(2, pinned), :runt, :bully)
+  expect not accepts(times(3, pinned), :runt, :bully)
+  expect trust(times(3, pinned), :bully, :runt) == 6
+}
+
+test "getting hurt counts double" {
+  expect accepts([bitten], :runt, :bully)
+  expect not accepts([bitten, pinned], :runt, :bully)
+  expect memories([bitten, pinned], :bully, :runt) == [:overdid, :won]
+}
+
+test "losing to one partner says nothing about another" {
+  expect accepts(times(5, pinned), :runt, :scamp)
+  expect accepts(times(5, pinned), :dreamer, :bully)
+}
+
+test "saying no doesn't heal anything, but sharing the string does" {
+  soured = [bitten, bitten]
+  expect not accepts(soured + times(9, met(:bully, :runt, :declined)), :runt, :bully)
+  expect not accepts(soured + [string], :runt, :bully)
+  expect accepts(soured + [string, string], :runt, :bully)
+}
+
+test "only the last five memories count" {
+  history = times(4, bitten) + times(4, string)
+  expect memories(history, :runt, :bully) == [:hurt, :string, :string, :string, :string]
+  expect trust(history, :runt, :bully) == 2
+}
+
+test "the old cat holds no grudge" {
+  expect accepts(times(5, met(:bully, :elder, :too_hard(:bully, :bite))), :elder, :bully)
+}
