@@ -32,3 +32,13 @@ pub fn Meeting.is_between(self, cat: Cat, partner: Cat) -> Bool {
 }
 
 pub fn Meeting.is_bout(self) -> Bool { @ending is not (:declined | :side_by_side) }
+
+// Whether this cat pinned a bigger one.
+pub fn Meeting.is_upset_by(self, cat: Cat) -> Bool {
+  @ending == :pinned(cat) and cat.size < @occasion.partner_of(cat).size
+}
+
+// Whether the old cat told a kitten off.
+pub fn Meeting.is_scolding(self) -> Bool {
+  @occasion.includes(:elder) and @ending is :too_hard(_, _)
+}

@@ -1,0 +1,36 @@
+// Ways of fostering a litter, for tests that need a whole season.
+import ./cats { Cat, Toy, contact_moves, gentle, kittens }
+import ./diary { Diary }
+import ./goals { friendship }
+import ./season { Plan, Season, Toys, days_in_season }
+import ./trust { trust }
+
+pub fn plan_of(take playmates: List<Cat>, window: Toy, rug: Toy, door: Toy) -> Plan {
+  Plan { playmates, toys: Toys { window, rug, door } }
+}
+
+pub fn foster(litter_number: Int, choose: fn(Season) -> Plan) -> Season {
+  var season = Season(litter_number)
+  for _ in 0..days_in_season { _ = season.add_day(choose(season)) }
+  season
+}
+
+// Starts the bully on sturdy playmates, has the old cat and the dreamer finish the job, and then
+// brings the runt in with tunnels to escape through.
+pub fn thoughtful(season: Season) -> Plan {
+  diary = season.diary()
+  day = season.plans.size + 1
+  rough = kittens.filter(cat => not diary.is_gentle(cat))
+  if day <= 2 {
+    return plan_of([:bully, :bruiser, :scamp], :string, :bare, :string)
+  }
+
+  if not rough.is_empty() and day <= 8 {
+    teacher = if day > 3 and season.sardines_left() > 0 { Cat.elder } else { Cat.dreamer }
+    return plan_of(rough[..min(2, rough.size)] + [teacher, Cat.dreamer], :string, :string, :string)
+  }
+
+  strangers = Cat.runt.littermates().filter(cat => trust(diary.meetings, :runt, cat) < friendship)
+  guests = if strangers.is_empty() { rough + [Cat.dreamer] } else { strangers }
+  plan_of([Cat.runt] + guests[..min(2, guests.size)], :tunnel, :tunnel, :tunnel)
+}
