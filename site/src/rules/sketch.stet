@@ -1,0 +1,161 @@
+// An adoption sketch is a handful of traits, each with the diary's meetings that show it.
+import ./cats { Cat, Move, contact_moves, gentle }
+import ./diary { Diary }
+import ./goals { friendship }
+import ./meeting { Meeting }
+import ./trust { Memory, accepts, memory_of, trust }
+
+// `needs` is how many meetings it takes before a sketch may say so.
+pub table Trait | needs: Int {
+  rough(Move)   | 1
+  reformed      | 1
+  soft_pawed    | 3
+  learned(Move) | 2
+  champion      | 5
+  underdog      | 2
+  ambusher      | 2
+  sprinter      | 5
+  string_lover  | 6
+  ringleader    | 8
+  teacher       | 2
+  good_sport    | 4
+  shy           | 2
+  pupil         | 2
+  friend(Cat)   | 2
+  avoids(Cat)   | 1
+  forgave(Cat)  | 1
+}
+
+// The evidence is a list of positions in the diary.
+pub data Line { about: Trait, evidence: List<Int> }
+
+// Whether the meeting at this position is an example of the trait.
+pub fn shows(history: [Meeting], at: Int, cat: Cat, about: Trait) -> Bool {
+  meeting = history[at]
+  if not meeting.occasion.includes(cat) { return false }
+
+  (toy, partner) = (meeting.occasion.toy, meeting.occasion.partner_of(cat))
+  memory = memory_of(meeting, cat)
+  match about {
+    :rough(move) => meeting.beats.any(it => it.by == cat and it.move == move and it.force > gentle)
+    :reformed => memory == Memory.overdid
+    :soft_pawed => meeting.is_bout()
+    :learned(move) => meeting.ending == :too_hard(cat, move)
+    :champion => memory == Memory.won
+    :underdog => meeting.is_upset_by(cat)
+    :ambusher => toy == :box and memory == Memory.won and meeting.occasion.smaller() == cat
+    :sprinter => meeting.beats.any(beat => beat.move == :chase)
+    :string_lover => memory == Memory.string
+    :ringleader => meeting.is_bout() and meeting.occasion.host == cat
+    :teacher => memory == Memory.hurt
+    :good_sport => memory == Memory.lost
+    :shy => refused(meeting, cat)
+    :pupil => partner == :elder and memory == Memory.overdid
+    :friend(other) => partner == other and memory is some(:won | :even | :string)
+    :avoids(other) => partner == other and memory is some(:lost | :hurt)
+    :forgave(other) =>
+      partner == other and meeting.is_bout() and had_soured(history[..at], cat, other)
+  }
+}
+
+fn refused(meeting: Meeting, cat: Cat) -> Bool {
+  meeting.ending == :declined and meeting.occasion.guest == cat
+}
+
+// Whether there was ever a time when the cat wouldn't play with this partner.
+fn had_soured(history: [Meeting], cat: Cat, partner: Cat) -> Bool {
+  for count in 0..history.size {
+    is_new = history[count].is_between(cat, partner)
+    if is_new and not accepts(history[..count + 1], cat, partner) { return true }
+  }
+
+  false
+}
+
+// Some traits also say how things stand today, which old examples can't show.
+fn is_still_true(diary: Diary, cat: Cat, about: Trait) -> Bool {
+  history = diary.meetings
+  match about {
+    :rough(move) => diary.force(cat, move) > gentle
+    :reformed => diary.is_gentle(cat)
+    :soft_pawed => diary.is_gentle(cat) and not history.any(meeting => overdid(meeting, cat))
+    :learned(move) => diary.force(cat, move) <= gentle
+    :good_sport => cat.littermates().all(other => accepts(history, cat, other))
+    :friend(other) => trust(history, cat, other) >= friendship and accepts(history, other, cat)
+    :avoids(other) => not accepts(history, cat, other)
+    :forgave(other) => accepts(history, cat, other)
+    else => true
+  }
+}
+
+fn overdid(meeting: Meeting, cat: Cat) -> Bool { memory_of(meeting, cat) == Memory.overdid }
+
+// A sketch says at most one thing on each of these topics, in this order.
+fn topics(cat: Cat) -> List<List<Trait>> {
+  others = cat.littermates()
+  [
+    contact_moves.map(move => Trait.rough(move)) + [Trait.reformed, Trait.soft_pawed],
+    contact_moves.map(move => Trait.learned(move)),
+    [:underdog, :ambusher, :champion, :sprinter, :string_lover, :ringleader],
+    [:teacher, :pupil, :good_sport, :shy],
+    others.map(other => Trait.friend(other)),
+    others.map(other => Trait.avoids(other)) + others.map(other => Trait.forgave(other)),
+  ]
+}
+
+// A line cites every meeting that shows its trait, once each, and no other.
+spec fn is_backed(diary: Diary, cat: Cat, line: Line) -> Bool {
+  history = diary.meetings
+  line.evidence == range_list(0, history.size).filter(at => shows(history, at, cat, line.about))
+    and line.evidence.size >= line.about.needs
+    and is_still_true(diary, cat, line.about)
+}
+
+// Nothing is said on no evidence, or on evidence from another kitten's life.
+spec fn is_from_its_own_life(history: [Meeting], cat: Cat, line: Line) -> Bool {
+  not line.evidence.is_empty() and every at in line.evidence {
+    0 <= at < history.size and history[at].occasion.includes(cat)
+  }
+}
+
+pub fn sketch(diary: Diary, cat: Cat) -> List<Line> {
+  claim every line in result { is_backed(diary, cat, line) }
+
+  claim every line in result { is_from_its_own_life(diary.meetings, cat, line) }
+
+  // A family is never told that a kitten is gentle while any of its moves would hurt.
+  claim every line in result {
+    if line.about is :reformed | :soft_pawed {
+      every move: Move { diary.force(cat, move) <= gentle }
+    }
+  }
+
+  topics(cat).filter_map(traits => best_line(diary, cat, traits))
+}
+
+// Of the traits that the diary bears out, picks the first that most exceeds what it needs.
+fn best_line(diary: Diary, cat: Cat, traits: [Trait]) -> Line? {
+  claim if result is some(line) { is_backed(diary, cat, line) }
+  claim if result is some(line) { is_from_its_own_life(diary.meetings, cat, line) }
+
+  lines = traits.filter_map(about => line_for(diary, cat, about))
+  lines.max_by(line => F64(line.evidence.size) / F64(line.about.needs))
+}
+
+fn line_for(diary: Diary, cat: Cat, about: Trait) -> Line? {
+  claim if result is some(line) { is_backed(diary, cat, line) }
+  claim if result is some(line) { is_from_its_own_life(diary.meetings, cat, line) }
+
+  if not is_still_true(diary, cat, about) { return none }
+  history = diary.meetings
+  var evidence = List<Int>()
+  for at in 0..history.size {
+    invariant evidence == range_list(0, at).filter(i => shows(history, i, cat, about))
+    invariant every i in evidence { 0 <= i < at and history[i].occasion.includes(cat) }
+
+    if shows(history, at, cat, about) { evidence.push(at) }
+  }
+
+  if evidence.size < about.needs { return none }
+  Line { about, evidence }
+}

@@ -1,0 +1,103 @@
+import ./carers { foster, thoughtful }
+import ./cats { kittens }
+import ./samples { by_guest, by_host, play, sample_litter }
+import ./season { Plan, Season }
+
+fn said(diary: Diary, cat: Cat) -> List<(Trait, List<Int>)> {
+  sketch(diary, cat).map(line => (line.about, line.evidence))
+}
+
+test "a kitten that never played has an empty sketch" {
+  expect kittens.all(cat => sketch(Diary(sample_litter), cat).is_empty())
+}
+
+test "a bully is called rough until its last hard move has softened" {
+  var diary = Diary(sample_litter)
+  play(edit diary, :bully, :scamp, [by_host(:pounce), by_guest(:kick)])
+  for _ in 0..3 { play(edit diary, :bully, :elder, [by_host(:bite)]) }
+  expect said(diary, :bully)
+    == [(:rough(:pounce), [0]), (:learned(:bite), [1, 2, 3]), (:pupil, [1, 2, 3])]
+
+  play(edit diary, :bully, :scamp, [by_guest(:bite)])
+  play(edit diary, :bully, :runt, [by_host(:pounce)])
+  expect said(diary, :bully)[0] == (:reformed, [1, 2, 3, 5])
+}
+
+test "a kitten avoids a partner that hurt it, until it plays with that partner again" {
+  var diary = Diary(sample_litter)
+  for _ in 0..5 { play(edit diary, :bully, :runt, [by_host(:bite)]) }
+  expect said(diary, :runt) == [(:shy, [2, 3, 4]), (:avoids(:bully), [0, 1])]
+
+  for _ in 0..3 {
+    play(edit diary, :bully, :runt, [by_guest(:pounce)], toy: :string)
+  }
+
+  expect said(diary, :runt)
+    == [(:soft_pawed, [0, 1, 7]), (:shy, [2, 3, 4]), (:forgave(:bully), [7])]
+}
+
+test "a friend is one that would still play" {
+  var diary = Diary(sample_litter)
+  for _ in 0..2 { play(edit diary, :scamp, :runt, [by_host(:pin)]) }
+  expect said(diary, :scamp) == [(:friend(:runt), [0, 1])]
+  play(edit diary, :scamp, :runt, [by_host(:pin)])
+  expect said(diary, :scamp) == [(:soft_pawed, [0, 1, 2])]
+}
+
+test "each trait counts its own meetings" {
+  var diary = Diary(sample_litter)
+  play(edit diary, :runt, :scamp, [by_host(:pin)], toy: :box)
+  play(edit diary, :scamp, :runt, [by_host(:pin)], toy: :box)
+  play(edit diary, :scamp, :runt, [by_guest(:pin)])
+  play(edit diary, :runt, :scamp, [by_guest(:chase)], toy: :tunnel)
+  play(edit diary, :scamp, :dreamer, [by_host(:pin)], toy: :box)
+  for _ in 0..3 {
+    play(edit diary, :bully, :runt, [by_host(:bite)], toy: :string)
+  }
+
+  play(edit diary, :bully, :runt, [])
+
+  cases: List<(Cat, Trait, List<Int>)> = [
+    (:runt, :champion, [0, 2]),
+    (:runt, :underdog, [0, 2]),
+    (:scamp, :underdog, []),
+    (:runt, :ambusher, [0]),
+    (:scamp, :ambusher, []),
+    (:runt, :sprinter, [3]),
+    (:runt, :string_lover, [7]),
+    (:runt, :ringleader, [0, 3]),
+    (:bully, :ringleader, [5, 6]),
+    (:runt, :teacher, [5, 6]),
+    (:bully, :teacher, []),
+    (:runt, :good_sport, [1]),
+    (:runt, :shy, [8]),
+    (:bully, :shy, []),
+    (:bully, :pupil, []),
+    (:runt, :friend(:scamp), [0, 2, 3]),
+  ]
+  for (cat, about, expected) in cases {
+    for at in 0..diary.meetings.size {
+      expect shows(diary.meetings, at, cat, about) == expected.has(at)
+    }
+  }
+}
+
+test "a family is always warned about a hard move that the kitten has been seen to make" (
+  litter_number: u8,
+  plans: [Plan; 3],
+) {
+  var season = Season(litter_number)
+  for plan in plans { _ = season.add_day(plan) }
+  diary = season.diary()
+  for cat in kittens {
+    was_seen = diary.meetings.any(
+      meeting => meeting.beats.any(beat => beat.by == cat and diary.force(cat, beat.move) > gentle)
+    )
+    expect was_seen == sketch(diary, cat).any(line => line.about is :rough(_))
+  }
+}
+
+test "a well fostered kitten has plenty said about it" {
+  diary = foster(0, thoughtful).diary()
+  expect kittens.all(cat => sketch(diary, cat).size >= 3)
+}
