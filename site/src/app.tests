@@ -1,7 +1,40 @@
-import test_tabs { css, open_tab }
+import test_tabs { BrowserTab, css, open_tab, wait }
 
-test "the room is painted" with test_tabs {
+with test_tabs
+
+fn playmates(tab: BrowserTab) -> List<Text> {
+  tab.texts(css(".playmate[aria-pressed=true] strong"))
+}
+
+test "a day can't start until two cats are in the playroom" {
   tab = open_tab("/")
-  wall = tab.color_at(css("canvas"), 3.0, 3.0)
-  expect (wall.r, wall.g, wall.b) == (0xf7, 0xe6, 0xc8)
+  expect playmates(tab) == ["Brutus", "Mabel", "Ziggy"]
+  tab.click("Mabel")
+  tab.click("Ziggy")
+  expect tab.is_disabled("Start day 1")
+  tab.click("Pip")
+  expect playmates(tab) == ["Brutus", "Pip"] and tab.is_enabled("Start day 1")
+}
+
+test "the room is left as it was for the next day, even after a reload" {
+  tab = open_tab("/")
+  tab.click("Clover")
+  tab.type("On the rug", "Nothing")
+  tab.click("Start day 1")
+  tab.reload()
+  expect playmates(tab) == ["Brutus", "Mabel", "Ziggy", "Clover"]
+  expect tab.value("On the rug") == "bare" and tab.is_visible("Start day 2")
+}
+
+test "the old cat costs a sardine each day, until there are none" {
+  tab = open_tab("/")
+  for day in 1..=3 {
+    expect tab.is_visible((4 - day).with_noun("sardine", "sardines"))
+    tab.click("Duchess")
+    tab.click("Start day {day}")
+    tab.reload()
+    expect playmates(tab) == ["Brutus", "Mabel", "Ziggy"]
+  }
+
+  expect tab.is_visible("0 sardines") and tab.is_disabled("Duchess")
 }

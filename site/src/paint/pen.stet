@@ -21,15 +21,8 @@ pub fn dot(pen: Pen, center: Point, radius: F64, color: Str) {
 // A rectangle whose corners are rounded to this radius.
 pub fn slab(pen: Pen, x: F64, y: F64, width: F64, height: F64, radius: F64, color: Str) {
   pen.fill_style = color
-  if radius == 0.0 { return pen.fill_rect(x, y, width, height) }
-
-  (right, bottom) = (x + width, y + height)
   pen.begin_path()
-  pen.move_to(x + radius, y)
-  pen.arc_to(right, y, right, bottom, radius)
-  pen.arc_to(right, bottom, x, bottom, radius)
-  pen.arc_to(x, bottom, x, y, radius)
-  pen.arc_to(x, y, right, y, radius)
+  pen.round_rect(x, y, width, height, radius)
   pen.fill()
 }
 

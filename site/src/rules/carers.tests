@@ -1,6 +1,5 @@
 // Ways of fostering a litter, for tests that need a whole season.
 import ./cats { Cat, Toy, contact_moves, gentle, kittens }
-import ./diary { Diary }
 import ./goals { friendship }
 import ./season { Plan, Season, Toys, days_in_season }
 import ./trust { trust }

@@ -1,0 +1,68 @@
+// Puts the room, the toys and the cats together, from back to front.
+import browser
+import ../rules/cats { Cat, Spot }
+import ../rules/litter { Litter }
+import ../rules/season { Toys }
+import ../scene/layout
+import ../scene/point { xy }
+import ../scene/pose { Face }
+import ../scene/stage { Stage }
+import ./body { paint_cat }
+import ./fur { fur_of }
+import ./labels { paint_tag }
+import ./pen { Pen, oval, placed }
+import ./room { paint_room }
+import ./toys { paint_toy_back, paint_toy_front }
+
+type Piece = cat(Cat) | toy_back(Spot) | toy_front(Spot)
+
+pub fn paint_playroom(pen: Pen, stage: Stage, litter: Litter, toys: Toys) {
+  paint_room(pen, stage.clock)
+  pieces = Cat.all.map(cat => Piece.cat(cat))
+    + Spot.all.flat_map(spot => [Piece.toy_back(spot), Piece.toy_front(spot)])
+  for piece in pieces.sorted_by(piece => depth(stage, piece)) {
+    match piece {
+      :cat(cat) => paint_actor(pen, stage, litter, cat)
+      :toy_back(spot) =>
+        placed(pen, layout.toy_place(spot), 1, 1, () => paint_toy_back(pen, toys.at(spot)))
+      :toy_front(spot) => {
+        swing = (stage.clock * 2.0).sin() * 6.0
+        placed(pen, layout.toy_place(spot), 1, 1, () => paint_toy_front(pen, toys.at(spot), swing))
+      }
+    }
+  }
+}
+
+fn depth(stage: Stage, piece: Piece) -> F64 {
+  match piece {
+    :cat(cat) => stage.actor(cat).place.y
+    :toy_back(spot) => layout.toy_place(spot).y - 14.0
+    :toy_front(spot) => layout.toy_place(spot).y + 8.0
+  }
+}
+
+fn paint_actor(pen: Pen, stage: Stage, litter: Litter, cat: Cat) {
+  actor = stage.actor(cat)
+  size = layout.scale(cat, actor.place.y)
+  oval(pen, actor.place, 34.0 * size, 6.0 * size, "#4a332826")
+
+  is_blinking = actor.face == :calm and (stage.clock + F64(Int(cat)) * 1.3).floor_mod(4.1) < 0.13
+  face = if is_blinking { Face.asleep } else { actor.face }
+
+  // A cat that's turning round never gets thinner than this.
+  across = max(actor.facing.abs(), 0.55).copysign(actor.facing)
+  placed(
+    pen,
+    actor.place - xy(0, actor.lift),
+    size * across,
+    size,
+    () => paint_cat(pen, fur_of(litter.coat(cat)), actor.pose, face, cat == :elder),
+  )
+}
+
+pub fn paint_names(pen: Pen, stage: Stage, litter: Litter, named: [Cat], zoom: F64) {
+  for cat in named {
+    actor = stage.actor(cat)
+    paint_tag(pen, actor.place + xy(0, 6.0 + 10.0 * zoom), zoom, litter.name(cat))
+  }
+}

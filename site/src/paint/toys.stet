@@ -1,0 +1,69 @@
+// Each toy stands on the origin, and has a back and a front so that a cat can be inside it.
+import browser
+import ../rules/cats { Toy }
+import ../scene/point { xy }
+import ./pen { Pen, curve, dot, ink, line, outline, oval, placed, shape, slab }
+import ./room { paint_paw_print }
+
+const shadow = "#4a332826"
+
+pub fn paint_toy_back(pen: Pen, toy: Toy) {
+  match toy {
+    :box => {
+      oval(pen, xy(0, 3), 68, 10, shadow)
+      inked(pen, "M-52 -46L-42 -62H42L52 -46Z", "#8d6238")
+      inked(pen, "M-42 -62L-47 -80H47L42 -62Z", "#d5a568")
+    }
+    :tunnel => oval(pen, xy(0, 3), 92, 10, shadow)
+    :string => oval(pen, xy(52, -6), 26, 6, shadow)
+    :bare => {}
+  }
+}
+
+// `swing` is how far the string's end is from hanging straight.
+pub fn paint_toy_front(pen: Pen, toy: Toy, swing: F64) {
+  match toy {
+    :box => paint_box(pen)
+    :tunnel => paint_tunnel(pen)
+    :string => paint_string(pen, swing)
+    :bare => {}
+  }
+}
+
+fn inked(pen: Pen, path: Str, color: Str) {
+  outline(pen, path, 3.2, ink)
+  shape(pen, path, color)
+}
+
+fn paint_box(pen: Pen) {
+  inked(pen, "M-52 -46L-42 -62L-68 -60L-77 -40ZM52 -46L42 -62L68 -60L77 -40Z", "#e0b377")
+  inked(pen, "M-52 -46H52V5H-52Z", "#cf9b5c")
+  slab(pen, -8, -46, 16, 17, 0, "#ebcf9f")
+  placed(pen, xy(-29, -14), 0.85, 0.85, () => paint_paw_print(pen, "#96683a"))
+  outline(pen, "M24 -6V-22M19 -17L24 -23L29 -17M38 -6V-22M33 -17L38 -23L43 -17", 2, "#96683a")
+}
+
+fn paint_tunnel(pen: Pen) {
+  inked(pen, "M-66 -70H66A17 37 0 0 1 66 4H-66A17 37 0 0 1 -66 -70Z", "#8d7cc4")
+  for x in [-44, 0, 44] {
+    shape(pen, "M{x} -70H{x + 22}A17 37 0 0 1 {x + 22} 4H{x}A17 37 0 0 0 {x} -70Z", "#b2a5de")
+  }
+
+  oval(pen, xy(-66, -33), 17, 37, "#f6d27a")
+  oval(pen, xy(-66, -33), 12.5, 32, "#3f3560")
+}
+
+fn paint_string(pen: Pen, swing: F64) {
+  outline(pen, "M52 -12Q60 -96 0 -98", 6.5, ink)
+  outline(pen, "M52 -12Q60 -96 0 -98", 3.5, "#c99a62")
+  inked(pen, "M33 -7Q35 -19 52 -19Q69 -19 71 -7Z", "#7fa8b5")
+
+  tuft = xy(swing, -30.0 - swing.abs() * 0.3)
+  curve(pen, xy(0, -98), xy(swing * 0.2, -62), tuft, 2.2, "#c2413b")
+  for (spread, color) in [(-7.0, "#f6d27a"), (7.0, "#6fabaa"), (0.0, "#fffaf0")] {
+    line(pen, tuft, tuft + xy(spread + swing * 0.3, 17), 4.5, color)
+  }
+
+  dot(pen, tuft, 8.5, ink)
+  dot(pen, tuft, 7, "#e2574f")
+}

@@ -1,0 +1,23 @@
+// What a cat does when it isn't in a meeting.
+import ../rules/cats { Cat }
+import ./actor { Cue }
+import ./layout
+import ./point { xy }
+
+pub fn napping(cat: Cat) -> Cue { Cue { place: layout.bed(cat), stance: :curl, face: :asleep } }
+
+// A playmate passes the time near its seat, and thinks of something else to do every few seconds.
+pub fn waiting(cat: Cat, clock: F64) -> Cue {
+  seat = layout.seat(cat)
+  sitting = Cue { place: seat, facing: if seat.x < layout.width / 2.0 { 1.0 } else { -1.0 } }
+  if cat == :elder { return Cue { ..sitting, face: :haughty } }
+
+  whim = (clock / 3.2 + F64(Int(cat)) * 2.37).to_int_clamped(0, Int.max_value())
+  match whim % 7 {
+    1 => Cue { ..sitting, stance: :crouch, face: :keen, fidget: :wiggle }
+    3 => Cue { ..sitting, place: seat + xy(sitting.facing * 18.0, 4.0), stance: :stand }
+    4 => Cue { ..sitting, face: :happy }
+    6 => Cue { ..sitting, stance: :sprawl, face: :happy, fidget: :swat }
+    else => sitting
+  }
+}

@@ -1,0 +1,32 @@
+.planner { display: grid; grid-template-columns: minmax(0, 1fr) auto; gap: 10px 16px; padding: 12px 14px }
+
+.playmates { grid-column: 1 / -1; display: grid; grid-template-columns: repeat(6, minmax(0, 1fr)); gap: 6px }
+
+.playmate {
+  display: flex;
+  align-items: center;
+  gap: 2px;
+  padding: 3px 4px;
+  border: 2px dashed var(--edge);
+  border-radius: 12px;
+  text-align: start;
+  line-height: 1.15;
+}
+
+.playmate[aria-pressed="true"] { border: 2px solid var(--good); background: #e6f1e6 }
+.playmate:disabled { opacity: 0.5 }
+.playmate strong, .playmate small { display: block; white-space: nowrap }
+.playmate small { font-size: 0.72rem }
+
+.toys { display: grid; grid-template-columns: repeat(3, minmax(0, 1fr)); gap: 12px }
+.toys label { gap: 3px; align-content: start; font-size: 0.8rem }
+.toys small { font-size: 0.75rem; line-height: 1.25; min-height: 2.5em }
+
+.start { align-self: center; min-height: 52px; padding-inline: 20px; font-size: 1.05rem }
+
+@media (max-width: 800px) {
+  .planner { grid-template-columns: minmax(0, 1fr); padding: 10px }
+  .playmates { grid-template-columns: repeat(3, minmax(0, 1fr)) }
+  .playmate { --portrait: 34px }
+  .toys { gap: 6px }
+}

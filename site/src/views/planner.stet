@@ -1,0 +1,60 @@
+// The controls for choosing the day's playmates and toys.
+import icons { Icon }
+import ../game
+import ../rules/cats { Cat, Spot, Toy }
+import ../words/guide { role_of, toy_hint }
+import ./portrait { Portrait }
+
+pub view Planner() {
+  <section class="planner" aria-label="Today's plan">
+    <div class="playmates" role="group" aria-label="Playmates">
+      for cat in Cat.all { <Playmate cat={cat}/> }
+    </div>
+    <div class="toys">
+      for spot in Spot.all {
+        toy = game.plan.toys.at(spot)
+        <label>
+          {spot.label}
+          <select aria-label={spot.label} value={toy} on.change={game.set_toy(spot, value)}>
+            for choice in Toy.all { <option value={choice.name}>{choice.label}</option> }
+          </select>
+          <small>{toy_hint(toy)}</small>
+        </label>
+      }
+    </div>
+    <button
+      class="primary start"
+      disabled={not game.season.allows(game.plan)}
+      on.click={game.start_day()}
+    >
+      <Icon name={icons.play}/>"Start day {game.day}"
+    </button>
+  </section>
+}
+
+view Playmate(cat: Cat) {
+  live is_playing = game.plan.playmates.has(cat)
+
+  <button
+    class="plain playmate"
+    aria-label={game.litter.name(cat)}
+    aria-pressed={@is_playing}
+    disabled={not game.can_join(cat)}
+    on.click={game.toggle(cat)}
+  >
+    <Portrait
+      coat={game.litter.coat(cat)}
+      face={if not @is_playing { :asleep } else if cat == :elder { :haughty } else { :calm }}
+    />
+    <span>
+      <strong>{game.litter.name(cat)}</strong>
+      <small>
+        if cat == :elder {
+          {game.season.sardines_left().with_noun("sardine", "sardines")}
+        } else {
+          {role_of(cat)}
+        }
+      </small>
+    </span>
+  </button>
+}
