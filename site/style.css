@@ -13,7 +13,7 @@
   --bad: #b5382c;
 }
 
-body { background: #f6ecd9; color: var(--ink) }
+html, body, .page { background: #f6ecd9; color: var(--ink) }
 
 .page { max-width: 1400px; margin: 0 auto; padding: 0 20px 24px }
 
@@ -33,6 +33,9 @@ body { background: #f6ecd9; color: var(--ink) }
 #playroom { display: block; width: 100%; aspect-ratio: 16 / 9 }
 
 .portrait { width: var(--portrait, 40px); height: var(--portrait, 40px); flex: none }
+
+.good { color: var(--good) }
+.bad { color: var(--bad) }
 
 @media (max-width: 1080px) {
   .page > main { grid-template-columns: minmax(0, 1fr) }

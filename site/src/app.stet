@@ -1,3 +1,4 @@
+import ./views/commentary { Commentary }
 import ./views/planner { Planner }
 import ./views/playroom { Playroom }
 
@@ -7,6 +8,7 @@ view Page() {
     <main>
       <div class="stage">
         <Playroom/>
+        <Commentary/>
         <Planner/>
       </div>
     </main>

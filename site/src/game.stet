@@ -1,21 +1,44 @@
-// The season that's being played, and the carer's plan for its next day.
+// The season that's being played, the carer's plan for its next day, and what's being shown.
 import storage
 import ./rules/cats { Cat, Spot, Toy }
+import ./rules/meeting { Meeting }
 import ./rules/season { Plan, Season, Toys }
+import ./scene/playback { Playback }
 
 const first_plan = Plan {
   playmates: [:bully, :bruiser, :scamp],
   toys: Toys { window: :string, rug: :box, door: :tunnel },
 }
 
-live saved = storage.slot("season", Season(0), on.outside_change: reset_plan())
+live saved = storage.slot("season", Season(0), on.outside_change: start_afresh())
 
 pub live season = @saved.value
-pub live diary = @season.diary()
-pub live litter = @diary.litter
-pub live day = @season.plans.size + 1
+pub live whole_diary = @season.diary()
+pub live litter = @whole_diary.litter
 
-pub var plan = next_plan(@season)
+var plan = next_plan(@season)
+
+pub var playback: Playback? = none
+pub var is_paused = false
+pub var is_fast = false
+
+// This changes on every frame, so it's kept apart from what the views read.
+var seconds_in_phase = 0.0
+
+pub live meeting: Meeting? = @whole_diary.meetings.get(@playback?.at else -1)
+pub live is_day_running = @playback?.is_replay == false
+pub live day = @season.plans.size + (if @is_day_running { 0 } else { 1 })
+
+// The diary as far as the carer has seen it.
+live meetings_told = @playback?.meetings_told(@whole_diary.meetings) else @whole_diary.meetings.size
+pub live diary = @whole_diary.first(@meetings_told)
+
+// Who and what is in the playroom now.
+pub live room = if @meeting is some(meeting) {
+  @season.plans[meeting.occasion.day - 1]
+} else {
+  @plan
+}
 
 // The room stays as it was left, but the old cat has to be lured down afresh each day.
 fn next_plan(season: Season) -> Plan {
@@ -23,9 +46,15 @@ fn next_plan(season: Season) -> Plan {
   Plan { ..last, playmates: last.playmates.filter(cat => cat != :elder) }
 }
 
-fn reset_plan() { @plan = next_plan(@season) }
+fn start_afresh() {
+  @plan = next_plan(@season)
+  stop_watching()
+}
 
-pub fn can_join(cat: Cat) -> Bool { cat != :elder or @season.sardines_left() > 0 }
+pub live can_plan = @playback is none and not @season.is_over()
+pub live can_start = @can_plan and @season.allows(@plan)
+
+pub fn can_join(cat: Cat) -> Bool { @can_plan and (cat != :elder or @season.sardines_left() > 0) }
 
 pub fn set_playing(cat: Cat, is_playing: Bool) {
   @plan.playmates.retain(other => other != cat)
@@ -37,6 +66,47 @@ pub fn toggle(cat: Cat) { set_playing(cat, not @plan.playmates.has(cat)) }
 pub fn set_toy(spot: Spot, toy: Toy) { @plan.toys.put(spot, toy) }
 
 pub fn start_day() {
-  chosen = @plan
-  if @saved.change(it => it.add_day(chosen)) { reset_plan() }
+  (chosen, expected, at) = (@plan, @season, @whole_diary.meetings.size)
+
+  // If another tab has moved the season on, this plan was made for a day that's gone.
+  is_added = @saved.change(it => it == expected and it.add_day(chosen))
+  start_afresh()
+  end = @whole_diary.meetings.size
+  if is_added and at < end { watch(Playback { at, end }) }
+}
+
+fn watch(take playback: Playback) {
+  @playback = playback
+  @seconds_in_phase = 0.0
+  @is_paused = false
+  Window.scroll_into_view("playroom")
+}
+
+pub fn stop_watching() {
+  @playback = none
+  @is_paused = false
+}
+
+pub fn toggle_pause() { @is_paused = not @is_paused }
+
+pub fn toggle_speed() { @is_fast = not @is_fast }
+
+// How much faster than real time the cats move.
+pub fn pace() -> F64 {
+  if @is_paused { 0.0 } else if @is_fast and @playback is not none { 3.0 } else { 1.0 }
+}
+
+pub fn pass_time(seconds: F64) {
+  @seconds_in_phase += seconds
+  while @playback is some(playback) {
+    length = playback.phase_seconds(@whole_diary.meetings)
+    if @seconds_in_phase < length { return }
+    @seconds_in_phase -= length
+    @playback = playback.next(@whole_diary.meetings)
+  }
+}
+
+// How far through its phase the playback is, from 0 to 1.
+pub fn progress() -> F64 {
+  @seconds_in_phase / (@playback?.phase_seconds(@whole_diary.meetings) else return 0.0)
 }

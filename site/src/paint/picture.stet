@@ -6,10 +6,11 @@ import ../rules/season { Toys }
 import ../scene/layout
 import ../scene/point { xy }
 import ../scene/pose { Face }
+import ../scene/remarks { Remark }
 import ../scene/stage { Stage }
 import ./body { paint_cat }
 import ./fur { fur_of }
-import ./labels { paint_tag }
+import ./labels { paint_remark, paint_tag }
 import ./pen { Pen, oval, placed }
 import ./room { paint_room }
 import ./toys { paint_toy_back, paint_toy_front }
@@ -26,11 +27,17 @@ pub fn paint_playroom(pen: Pen, stage: Stage, litter: Litter, toys: Toys) {
       :toy_back(spot) =>
         placed(pen, layout.toy_place(spot), 1, 1, () => paint_toy_back(pen, toys.at(spot)))
       :toy_front(spot) => {
-        swing = (stage.clock * 2.0).sin() * 6.0
+        swing = string_swing(stage, spot)
         placed(pen, layout.toy_place(spot), 1, 1, () => paint_toy_front(pen, toys.at(spot), swing))
       }
     }
   }
+}
+
+// The string dances while a cat is right beside it.
+fn string_swing(stage: Stage, spot: Spot) -> F64 {
+  is_batted = stage.actors.any(actor => (actor.place - layout.toy_place(spot)).length() < 52.0)
+  if is_batted { (stage.clock * 9.0).sin() * 18.0 } else { (stage.clock * 2.0).sin() * 5.0 }
 }
 
 fn depth(stage: Stage, piece: Piece) -> F64 {
@@ -65,4 +72,11 @@ pub fn paint_names(pen: Pen, stage: Stage, litter: Litter, named: [Cat], zoom: F
     actor = stage.actor(cat)
     paint_tag(pen, actor.place + xy(0, 6.0 + 10.0 * zoom), zoom, litter.name(cat))
   }
+}
+
+pub fn paint_remark_over(pen: Pen, stage: Stage, cat: Cat, remark: Remark, zoom: F64) {
+  actor = stage.actor(cat)
+  head = xy(actor.pose.head.x * actor.facing, min(actor.pose.head.y, -60.0) - 36.0)
+  place = actor.place + head * layout.scale(cat, actor.place.y) - xy(0, actor.lift)
+  placed(pen, place, zoom, zoom, () => paint_remark(pen, remark, stage.clock))
 }

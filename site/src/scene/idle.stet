@@ -1,10 +1,16 @@
 // What a cat does when it isn't in a meeting.
-import ../rules/cats { Cat }
+import ../rules/cats { Cat, Spot }
 import ./actor { Cue }
 import ./layout
 import ./point { xy }
 
 pub fn napping(cat: Cat) -> Cue { Cue { place: layout.bed(cat), stance: :curl, face: :asleep } }
+
+pub fn watching(cat: Cat, spot: Spot) -> Cue {
+  place = layout.seat(cat)
+  facing = if place.x < layout.arena(spot).x { 1.0 } else { -1.0 }
+  Cue { place, facing, face: if cat == :elder { :haughty } else { :calm } }
+}
 
 // A playmate passes the time near its seat, and thinks of something else to do every few seconds.
 pub fn waiting(cat: Cat, clock: F64) -> Cue {

@@ -14,7 +14,8 @@
 }
 
 .playmate[aria-pressed="true"] { border: 2px solid var(--good); background: #e6f1e6 }
-.playmate:disabled { opacity: 0.5 }
+.playmate:disabled { opacity: 0.55 }
+.playmate[aria-pressed="true"]:disabled { opacity: 1 }
 .playmate strong, .playmate small { display: block; white-space: nowrap }
 .playmate small { font-size: 0.72rem }
 

@@ -12,10 +12,15 @@ pub view Planner() {
     </div>
     <div class="toys">
       for spot in Spot.all {
-        toy = game.plan.toys.at(spot)
+        toy = game.room.toys.at(spot)
         <label>
           {spot.label}
-          <select aria-label={spot.label} value={toy} on.change={game.set_toy(spot, value)}>
+          <select
+            aria-label={spot.label}
+            disabled={not game.can_plan}
+            value={toy}
+            on.change={game.set_toy(spot, value)}
+          >
             for choice in Toy.all { <option value={choice.name}>{choice.label}</option> }
           </select>
           <small>{toy_hint(toy)}</small>
@@ -23,8 +28,9 @@ pub view Planner() {
       }
     </div>
     <button
+      id="start"
       class="primary start"
-      disabled={not game.season.allows(game.plan)}
+      disabled={not game.can_start}
       on.click={game.start_day()}
     >
       <Icon name={icons.play}/>"Start day {game.day}"
@@ -33,7 +39,7 @@ pub view Planner() {
 }
 
 view Playmate(cat: Cat) {
-  live is_playing = game.plan.playmates.has(cat)
+  live is_playing = game.room.playmates.has(cat)
 
   <button
     class="plain playmate"

@@ -2,17 +2,38 @@
 import browser
 import ../game
 import ../paint/pen { Pen }
-import ../paint/picture { paint_names, paint_playroom }
-import ../rules/cats { Cat }
+import ../paint/picture { paint_names, paint_playroom, paint_remark_over }
+import ../rules/cats { Cat, Spot }
+import ../rules/season { has_elder_left }
 import ../scene/actor { Cue }
+import ../scene/camera { Camera }
+import ../scene/choreography { cue_in }
 import ../scene/idle
 import ../scene/layout
+import ../scene/remarks { remark_of }
 import ../scene/stage { Stage }
 
 var stage = Stage(cat => cue_for(cat, 0.0))
+var camera = Camera {}
 
 fn cue_for(cat: Cat, clock: F64) -> Cue {
-  if game.plan.playmates.has(cat) { idle.waiting(cat, clock) } else { idle.napping(cat) }
+  if game.meeting is some(meeting) and game.playback is some(playback) {
+    if meeting.occasion.includes(cat) {
+      return cue_in(meeting, cat, playback.phase, game.progress())
+    }
+
+    so_far = game.whole_diary.meetings[..playback.at]
+    if cat == :elder and has_elder_left(so_far, meeting.occasion.day) { return idle.napping(cat) }
+    if game.room.playmates.has(cat) { return idle.watching(cat, meeting.occasion.spot) }
+  }
+
+  if game.room.playmates.has(cat) { idle.waiting(cat, clock) } else { idle.napping(cat) }
+}
+
+// The camera moves in on a meeting, unless the person has asked for less motion.
+fn closeup() -> Spot? {
+  if Window.matches_media("(prefers-reduced-motion: reduce)") { return none }
+  game.meeting?.occasion.spot
 }
 
 fn animate(canvas: HTMLCanvasElement) {
@@ -23,10 +44,12 @@ fn animate(canvas: HTMLCanvasElement) {
     now = await Window.next_frame()
 
     // A hidden tab gets no frames, and shouldn't make up for them when it's shown again.
-    seconds = min(now - last_frame, 250.0) / 1000.0
+    seconds = min(now - last_frame, 250.0) / 1000.0 * game.pace()
     last_frame = now
+    game.pass_time(seconds)
     cues = Cat.all.map(cat => cue_for(cat, @stage.clock))
     @stage.advance(cues, seconds)
+    @camera.follow(closeup(), seconds)
   }
 }
 
@@ -38,10 +61,20 @@ fn draw(canvas: HTMLCanvasElement, pen: Pen) {
     canvas.height = (F64(pixels) * layout.height / layout.width).to_int_clamped(1, 4096)
   }
 
-  scale = F64(pixels) / layout.width
-  pen.set_transform(scale, 0, 0, scale, 0, 0)
-  paint_playroom(pen, @stage, game.litter, game.plan.toys)
-  paint_names(pen, @stage, game.litter, game.plan.playmates, max(1.0, 720.0 / shown_width))
+  scale = F64(pixels) / @camera.width
+  pen.set_transform(scale, 0, 0, scale, -@camera.corner.x * scale, -@camera.corner.y * scale)
+  paint_playroom(pen, @stage, game.litter, game.room.toys)
+  draw_labels(pen, max(1.0, 0.8 * @camera.width / shown_width))
+}
+
+fn draw_labels(pen: Pen, zoom: F64) {
+  (some(meeting), some(playback)) = (game.meeting, game.playback)
+    else return paint_names(pen, @stage, game.litter, game.room.playmates, zoom)
+
+  for cat in [meeting.occasion.host, meeting.occasion.guest] {
+    remark = remark_of(meeting, cat, playback.phase, game.progress()) else continue
+    paint_remark_over(pen, @stage, cat, remark, zoom)
+  }
 }
 
 pub view Playroom() {

@@ -1,4 +1,5 @@
-import test_tabs { BrowserTab, css, open_tab, wait }
+import test_tabs { BrowserTab, css }
+import ../visits { open_page }
 
 with test_tabs
 
@@ -7,7 +8,7 @@ fn playmates(tab: BrowserTab) -> List<Text> {
 }
 
 test "a day can't start until two cats are in the playroom" {
-  tab = open_tab("/")
+  tab = open_page()
   expect playmates(tab) == ["Brutus", "Mabel", "Ziggy"]
   tab.click("Mabel")
   tab.click("Ziggy")
@@ -17,7 +18,7 @@ test "a day can't start until two cats are in the playroom" {
 }
 
 test "the room is left as it was for the next day, even after a reload" {
-  tab = open_tab("/")
+  tab = open_page()
   tab.click("Clover")
   tab.type("On the rug", "Nothing")
   tab.click("Start day 1")
@@ -27,7 +28,7 @@ test "the room is left as it was for the next day, even after a reload" {
 }
 
 test "the old cat costs a sardine each day, until there are none" {
-  tab = open_tab("/")
+  tab = open_page()
   for day in 1..=3 {
     expect tab.is_visible((4 - day).with_noun("sardine", "sardines"))
     tab.click("Duchess")

@@ -1,0 +1,26 @@
+.commentary {
+  display: flex;
+  align-items: center;
+  gap: 8px 12px;
+  min-height: 96px;
+  padding: 8px 14px;
+  border-bottom: 1px solid var(--edge);
+  background: #fdf2dc;
+}
+
+.bout { flex: 1; min-width: 0 }
+.caption { margin: 0 0 6px; line-height: 1.3 }
+
+.chain { display: flex; flex-wrap: wrap; gap: 3px; min-height: 22px; margin: 0; padding: 0; list-style: none }
+.chain li { margin: 0; padding: 1px 8px; border: 1px solid var(--edge); border-radius: 99px; background: white; font-size: 0.75rem }
+.chain b { color: var(--good) }
+.chain .hurts { border-color: var(--bad); background: var(--bad); color: white }
+.chain .hurts b { color: inherit }
+
+.controls { display: flex; gap: 4px }
+.controls [aria-pressed="true"] { background: var(--ink); color: white }
+
+@media (max-width: 640px) {
+  .commentary { flex-wrap: wrap; align-content: space-between; min-height: 172px; padding: 8px 10px; font-size: 0.9rem }
+  .bout { flex-basis: 100% }
+}

@@ -1,0 +1,60 @@
+// The strip under the canvas, which says what's going on.
+import icons { Icon }
+import ../game
+import ../rules/meeting { Meeting }
+import ../scene/playback { Playback }
+import ../words/narration { lesson, opening, outcome, verb }
+
+pub view Commentary() {
+  <div class="commentary">
+    if game.meeting is some(meeting) and game.playback is some(playback) {
+      <Bout meeting={meeting} playback={playback}/>
+      <Controls is_replay={playback.is_replay}/>
+    }
+  </div>
+}
+
+view Bout(meeting: Meeting, playback: Playback) {
+  <div class="bout">
+    <p class="caption" role="status">
+      if playback.phase == :ending {
+        {outcome(game.litter, meeting)}
+        if lesson(game.litter, meeting) is some(text) { " " <strong class="good">{text}</strong> }
+      } else {
+        {opening(game.litter, meeting)}
+      }
+    </p>
+    <ol class="chain" aria-label="Moves so far">
+      for i, beat in meeting.beats[..playback.beats_seen(game.whole_diary.meetings)] key i {
+        <li class.hurts={beat.force > meeting.occasion.partner_of(beat.by).limit}>
+          "{game.litter.name(beat.by)} {verb(beat.move)}"
+          if beat.force > 0 { " " <b>"{beat.force}"</b> }
+        </li>
+      }
+    </ol>
+  </div>
+}
+
+view Controls(is_replay: Bool) {
+  <div class="controls">
+    <button
+      class="icon"
+      autofocus
+      aria-label={if game.is_paused { "Resume" } else { "Pause" }}
+      on.click={game.toggle_pause()}
+    >
+      <Icon name={if game.is_paused { icons.play } else { icons.pause }}/>
+    </button>
+    <button aria-label="Triple speed" aria-pressed={game.is_fast} on.click={game.toggle_speed()}>
+      "3×"
+    </button>
+    <button
+      on.click={
+        game.stop_watching()
+        Window.focus("start")
+      }
+    >
+      if is_replay { "Stop" } else { "Skip" }
+    </button>
+  </div>
+}

@@ -1,0 +1,63 @@
+import test_tabs { BrowserTab, becomes_true, css, wait }
+import ../visits { open_page, start_a_rough_day }
+
+with test_tabs
+
+fn caption(tab: BrowserTab) -> Text { tab.texts(css(".caption")).join("") }
+
+test "a bout is told a move at a time, and its ending isn't given away" {
+  tab = start_a_rough_day()
+  expect caption(tab) == "Ziggy asks Mabel to play by the box."
+  expect tab.count(css(".chain li")) == 0
+  wait(3250ms)
+  expect tab.texts(css(".chain li")) == ["Ziggy stalks", "Ziggy pounces 2"]
+  expect becomes_true(5s, () => caption(tab) == "Ziggy pins Mabel by the box.")
+  expect tab.count(css(".chain .hurts")) == 0
+}
+
+test "a squeak marks the move that ended the bout, and says what was learned" {
+  tab = start_a_rough_day()
+  tab.click("Triple speed")
+  expect becomes_true(11s, () => tab.count(css(".caption .good")) == 1)
+  expect caption(tab)
+    == "Brutus kicks too hard, and Pip squeaks and quits. Brutus's kick softens from 5 to 4."
+  expect tab.texts(css(".chain li")) == ["Pip stalks", "Pip pounces 1", "Brutus kicks 5"]
+  expect tab.texts(css(".chain .hurts")) == ["Brutus kicks 5"]
+  expect becomes_true(7s, () => tab.is_visible("Start day 2"))
+}
+
+test "a paused day stands still, and skipping it doesn't leave the next one paused" {
+  tab = start_a_rough_day()
+  tab.click("Pause")
+  wait(4s)
+  expect tab.count(css(".chain li")) == 0
+  tab.click("Skip")
+  expect tab.is_focused("Start day 2")
+  tab.click("Start day 2")
+  expect tab.is_visible("Pause")
+  wait(2500ms)
+  expect caption(tab) == "Pip turns Ziggy down."
+}
+
+test "the plan can't be changed while its day is running, and a double click starts one day" {
+  tab = open_page()
+  tab.double_click("Start day 1")
+  expect tab.is_disabled("Pip") and tab.is_disabled("On the rug") and tab.is_disabled("Start day 1")
+  tab.click("Skip")
+  expect tab.is_enabled("Start day 2") and tab.is_enabled("Pip")
+}
+
+test "two tabs share one season" {
+  first = start_a_rough_day()
+  second = open_page()
+  second.click("Start day 2")
+  expect becomes_true(1s, () => first.is_visible("Start day 3"))
+  expect not first.is_visible("Skip") and second.is_visible("Skip")
+}
+
+test "a plan for a day that another tab has already played isn't used" {
+  tab = open_page()
+  tab.store(:local, "season", `{"plans":[{"playmates":["dreamer","runt"]}]}`, is_heard: false)
+  tab.click("Start day 1")
+  expect tab.is_visible("Start day 2") and not tab.is_visible("Skip")
+}
