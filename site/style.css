@@ -22,6 +22,8 @@ html, body, .page { background: #f6ecd9; color: var(--ink) }
 
 .page > main { display: grid; grid-template-columns: minmax(0, 1fr) 400px; gap: 16px; align-items: start }
 
+.page aside { display: grid; grid-template-columns: minmax(0, 1fr); gap: 12px }
+
 .stage, .panel {
   background: var(--paper);
   border: 1px solid var(--edge);
@@ -34,6 +36,7 @@ html, body, .page { background: #f6ecd9; color: var(--ink) }
 
 .portrait { width: var(--portrait, 40px); height: var(--portrait, 40px); flex: none }
 
+.footnote { margin: 10px 0 0; color: var(--muted-foreground); font-size: 0.75rem }
 .good { color: var(--good) }
 .bad { color: var(--bad) }
 

@@ -1,4 +1,6 @@
 import ./views/commentary { Commentary }
+import ./views/goals { Goals }
+import ./views/notebook { Notebook }
 import ./views/planner { Planner }
 import ./views/playroom { Playroom }
 
@@ -11,6 +13,7 @@ view Page() {
         <Commentary/>
         <Planner/>
       </div>
+      <aside><Goals/><Notebook/></aside>
     </main>
   </div>
 }

@@ -75,6 +75,10 @@ pub fn start_day() {
   if is_added and at < end { watch(Playback { at, end }) }
 }
 
+pub fn replay(at: Int) {
+  if not @is_day_running { watch(Playback { at, end: at + 1, is_replay: true }) }
+}
+
 fn watch(take playback: Playback) {
   @playback = playback
   @seconds_in_phase = 0.0

@@ -56,6 +56,15 @@ pub fn Diary.first(self, count: Size) -> Diary {
   Diary { litter: @litter, meetings: @meetings[..count] }
 }
 
+pub fn Diary.positions_on(self, day: Int) -> List<Int> {
+  var positions = List<Int>()
+  for at, meeting in @meetings {
+    if meeting.occasion.day == day { positions.push(at) }
+  }
+
+  positions
+}
+
 // How many bouts have ended because this cat made this move too hard.
 pub fn lessons(history: [Meeting], cat: Cat, move: Move) -> Size {
   history.count(meeting => meeting.ending == :too_hard(cat, move))

@@ -6,10 +6,10 @@ import ./trust { trust }
 // A kitten counts a partner as a friend once its memories of it add up to this.
 pub const friendship = 2
 
-pub table Goal | title: Str            | unit: Str {
-  soft_bully   | "The bully softens"   | "moves gentle"
-  brave_runt   | "The runt joins in"   | "friends made"
-  good_manners | "Everyone plays nice" | "kittens gentle"
+pub table Goal | title: Str          | unit: Str {
+  soft_bully   | "The bully softens" | "moves gentle"
+  brave_runt   | "The runt joins in" | "friends made"
+  good_manners | "Good manners"      | "kittens gentle"
 }
 
 pub data Progress { done: Int, needed: Int }

@@ -6,7 +6,7 @@ import ./point { Point, xy }
 
 pub data Camera { corner: Point = Point {}, width: F64 = layout.width }
 
-const closeup_width = 640.0
+const closeup_width = 580.0
 
 // Eases toward a closeup of the spot, or back to the whole room.
 pub fn Camera.follow(edit self, spot: Spot?, seconds: F64) {

@@ -71,7 +71,9 @@ fn draw_labels(pen: Pen, zoom: F64) {
   (some(meeting), some(playback)) = (game.meeting, game.playback)
     else return paint_names(pen, @stage, game.litter, game.room.playmates, zoom)
 
-  for cat in [meeting.occasion.host, meeting.occasion.guest] {
+  pair = [meeting.occasion.host, meeting.occasion.guest]
+  if playback.phase == :approach { paint_names(pen, @stage, game.litter, pair, zoom) }
+  for cat in pair {
     remark = remark_of(meeting, cat, playback.phase, game.progress()) else continue
     paint_remark_over(pen, @stage, cat, remark, zoom)
   }

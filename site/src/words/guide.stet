@@ -1,5 +1,8 @@
 // What the page tells the carer about the cats and the toys.
 import ../rules/cats { Cat, Toy }
+import ../rules/goals { friendship }
+import ../rules/meeting { Meeting }
+import ../rules/trust { accepts, trust }
 
 pub table role_of(cat: Cat) -> Str {
   :bully   => "the bully"
@@ -15,4 +18,22 @@ pub table toy_hint(toy: Toy) -> Str {
   :string => "Two who won't wrestle bat it together, and make up."
   :box    => "The smaller cat springs out, and is likelier to win."
   :tunnel => "Just pounces and a chase. Nobody gets pinned."
+}
+
+pub table Attitude | label: Str {
+  friend           | "friend"
+  willing          | "yes"
+  wary             | "wary"
+  refusing         | "no"
+}
+
+pub fn attitude_of(history: [Meeting], cat: Cat, partner: Cat) -> Attitude {
+  if not accepts(history, cat, partner) { return :refusing }
+
+  total = trust(history, cat, partner)
+  if total >= friendship { :friend } else if total >= 0 { :willing } else { :wary }
+}
+
+pub fn signed(number: Int) -> Text {
+  if number > 0 { "+{number}" } else if number < 0 { "−{-number}" } else { "0" }
 }
