@@ -15,10 +15,7 @@
 
 html, body, .page { background: #f6ecd9; color: var(--ink) }
 
-.page { max-width: 1400px; margin: 0 auto; padding: 0 20px 24px }
-
-.masthead { display: flex; flex-wrap: wrap; align-items: center; gap: 4px 20px; padding: 10px 0 }
-.masthead h1 { font-size: 1.65rem; margin: 0 }
+.page { max-width: clamp(1240px, (100vh - 330px) * 16 / 9 + 456px, 1600px); margin: 0 auto; padding: 0 20px 24px }
 
 .page > main { display: grid; grid-template-columns: minmax(0, 1fr) 400px; gap: 16px; align-items: start }
 
@@ -40,11 +37,14 @@ html, body, .page { background: #f6ecd9; color: var(--ink) }
 .good { color: var(--good) }
 .bad { color: var(--bad) }
 
+@media (min-width: 1081px) {
+  .page aside > .outlook { order: 1 }
+}
+
 @media (max-width: 1080px) {
   .page > main { grid-template-columns: minmax(0, 1fr) }
 }
 
 @media (max-width: 640px) {
   .page { padding: 0 8px 16px }
-  .masthead h1 { font-size: 1.3rem }
 }

@@ -1,19 +1,28 @@
+import widgets/dialog
+import ./game
+import ./views/bulletin { Outlook }
 import ./views/commentary { Commentary }
 import ./views/goals { Goals }
+import ./views/masthead { Masthead }
 import ./views/notebook { Notebook }
 import ./views/planner { Planner }
 import ./views/playroom { Playroom }
 
 view Page() {
   <div class="page light">
-    <header class="masthead"><h1>"Rough and Tumble"</h1></header>
+    <Masthead/>
     <main>
       <div class="stage">
         <Playroom/>
         <Commentary/>
         <Planner/>
       </div>
-      <aside><Goals/><Notebook/></aside>
+      <aside>
+        if game.can_plan { <Outlook/> }
+        <Goals/>
+        <Notebook/>
+      </aside>
     </main>
+    <dialog.ConfirmDialog/>
   </div>
 }

@@ -79,6 +79,11 @@ pub fn replay(at: Int) {
   if not @is_day_running { watch(Playback { at, end: at + 1, is_replay: true }) }
 }
 
+pub fn take_in(litter_number: Int) {
+  @saved.set(Season(litter_number))
+  start_afresh()
+}
+
 fn watch(take playback: Playback) {
   @playback = playback
   @seconds_in_phase = 0.0

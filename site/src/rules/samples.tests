@@ -29,7 +29,14 @@ pub const sample_litter = Litter {
 pub fn by_host(move: Move) -> Attempt { Attempt { is_by_host: true, move } }
 pub fn by_guest(move: Move) -> Attempt { Attempt { is_by_host: false, move } }
 
-pub fn play(edit diary: Diary, host: Cat, guest: Cat, attempts: [Attempt], toy: Toy = :bare) {
+pub fn play(
+  edit diary: Diary,
+  host: Cat,
+  guest: Cat,
+  attempts: [Attempt],
+  toy: Toy = :bare,
+  day: Int = 1,
+) {
   if host == guest { panic("a cat can't play with itself") }
-  diary.meet(Occasion { day: 1, spot: :rug, toy, host, guest }, attempts)
+  diary.meet(Occasion { day, spot: :rug, toy, host, guest }, attempts)
 }

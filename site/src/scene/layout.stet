@@ -27,11 +27,11 @@ pub table bed(cat: Cat) -> Point {
 
 // Where a playmate waits for its turn.
 pub table seat(cat: Cat) -> Point {
-  :bully   => xy(286.0, 376.0)
-  :bruiser => xy(388.0, 384.0)
-  :scamp   => xy(584.0, 384.0)
-  :dreamer => xy(680.0, 374.0)
-  :runt    => xy(876.0, 378.0)
+  :bully   => xy(268.0, 368.0)
+  :bruiser => xy(392.0, 372.0)
+  :scamp   => xy(572.0, 374.0)
+  :dreamer => xy(690.0, 362.0)
+  :runt    => xy(892.0, 378.0)
   :elder   => xy(84.0, 376.0)
 }
 

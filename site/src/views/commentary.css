@@ -21,6 +21,7 @@
 .controls [aria-pressed="true"] { background: var(--ink); color: white }
 
 @media (max-width: 640px) {
-  .commentary { flex-wrap: wrap; align-content: space-between; min-height: 172px; padding: 8px 10px; font-size: 0.9rem }
+  .commentary { flex-wrap: wrap; align-content: space-between; min-height: 0; padding: 8px 10px; font-size: 0.85rem }
+  .commentary:has(.bout) { min-height: 160px }
   .bout { flex-basis: 100% }
 }

@@ -4,12 +4,15 @@ import ../game
 import ../rules/meeting { Meeting }
 import ../scene/playback { Playback }
 import ../words/narration { lesson, opening, outcome, verb }
+import ./bulletin { News }
 
 pub view Commentary() {
   <div class="commentary">
     if game.meeting is some(meeting) and game.playback is some(playback) {
       <Bout meeting={meeting} playback={playback}/>
       <Controls is_replay={playback.is_replay}/>
+    } else {
+      <News/>
     }
   </div>
 }

@@ -17,7 +17,7 @@
 .playmate:disabled { opacity: 0.55 }
 .playmate[aria-pressed="true"]:disabled { opacity: 1 }
 .playmate strong, .playmate small { display: block; white-space: nowrap }
-.playmate small { font-size: 0.72rem }
+.playmate small { font-size: 0.68rem }
 
 .toys { display: grid; grid-template-columns: repeat(3, minmax(0, 1fr)); gap: 12px }
 .toys label { gap: 3px; align-content: start; font-size: 0.8rem }
@@ -28,6 +28,6 @@
 @media (max-width: 800px) {
   .planner { grid-template-columns: minmax(0, 1fr); padding: 10px }
   .playmates { grid-template-columns: repeat(3, minmax(0, 1fr)) }
-  .playmate { --portrait: 34px }
+  .playmate { --portrait: 30px; font-size: 0.85rem }
   .toys { gap: 6px }
 }

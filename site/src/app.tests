@@ -1,0 +1,46 @@
+import test_tabs { css }
+import ./visits { open_page, start_a_rough_day }
+
+with test_tabs
+
+test "the day's news and the next day's outlook follow what happened" {
+  tab = start_a_rough_day()
+  expect tab.is_visible("Day 1 of 10")
+  tab.click("Skip")
+  expect tab.is_visible("Day 2 of 10") and tab.count(css(".calendar .past")) == 1
+  expect tab.texts(css(".news span")) == [
+    "Brutus learned a softer pounce and kick.",
+    "Ziggy learned a softer bite.",
+    "Pip now says no to Brutus and Ziggy.",
+  ]
+  expect tab.texts(css(".outlook .bad")) == ["Pip says no to Brutus and Ziggy."]
+  for name in ["Pip", "Ziggy", "Mabel"] { tab.click(name) }
+  expect tab.texts(css(".outlook span")) == ["It takes two to play. Choose another cat."]
+}
+
+test "a new litter has to be confirmed, and stops the day that's running" {
+  tab = start_a_rough_day()
+  tab.click("New litter")
+  tab.click("Cancel")
+  expect tab.is_visible("Skip")
+  tab.click("New litter")
+  tab.click("Take in a new litter")
+  expect not tab.is_visible("Skip") and tab.is_enabled("Start day 1")
+  expect tab.texts(css(".playmate[aria-pressed=true] strong")) == ["Dumpling", "Waffle", "Pickle"]
+}
+
+test "a damaged save starts a fresh litter" {
+  tab = open_page()
+  tab.store(:local, "season", `{"plans":[{"playmates":["dog"]}]}`)
+  tab.reload()
+  tab.click("Start day 1")
+  expect tab.is_visible("Skip")
+}
+
+test "the help opens and closes" {
+  tab = open_page()
+  tab.click("How it works")
+  expect tab.texts(css("dialog li b")) == ["+2", "+1", "+1", "0", "−1", "−2"]
+  tab.click("Got it")
+  expect tab.count(css("dialog")) == 0
+}

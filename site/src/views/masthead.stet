@@ -1,0 +1,45 @@
+import icons { Icon }
+import widgets/dialog
+import ../game
+import ../rules/season { days_in_season }
+import ./help { Help }
+
+pub view Masthead() {
+  var is_helping = false
+
+  <header class="masthead">
+    <h1>"Rough and Tumble"</h1>
+    <p class="calendar">
+      <span>
+        if game.day > days_in_season {
+          "Adoption day"
+        } else {
+          "Day {game.day} of {days_in_season}"
+        }
+      </span>
+      for day in 1..=days_in_season {
+        <i class.past={day < game.day} class.today={day == game.day}></i>
+      }
+    </p>
+    <div class="tools">
+      <button class="ghost small" aria-label="How it works" on.click={@is_helping = true}>
+        <Icon name={icons.book_open}/><span class="wide-only">"How it works"</span>
+      </button>
+      <button class="ghost small" aria-label="New litter" on.click={await ask_for_new_litter()}>
+        <Icon name={icons.cat}/><span class="wide-only">"New litter"</span>
+      </button>
+    </div>
+  </header>
+  if @is_helping { <Help on.close={@is_helping = false}/> }
+}
+
+fn ask_for_new_litter() {
+  is_sure = game.season.plans.is_empty()
+    or await dialog.confirm(
+      "Take in a new litter?",
+      detail: "These kittens will leave, and their diary with them.",
+      accept: "Take in a new litter",
+      is_destructive: true,
+    )
+  if is_sure { game.take_in(game.season.litter_number +% 1) }
+}

@@ -1,0 +1,116 @@
+// What changed on the last day, and what to expect from the plan for the next.
+import ../rules/cats { Cat, Spot, contact_moves, kittens }
+import ../rules/diary { Diary }
+import ../rules/goals { friendship }
+import ../rules/season { Plan, has_elder_left }
+import ../rules/trust { accepts, trust }
+import ./phrases { listed }
+
+pub type Tone = plain | good | bad
+pub data Note { text: Text, tone: Tone }
+
+// `day` is the last day that the diary covers.
+pub fn news(diary: Diary, day: Int) -> List<Note> {
+  first = diary.positions_on(day).first()
+    else return [Note { text: "Nobody would ask anybody to play.", tone: :bad }]
+
+  before = diary.first(first)
+  var notes = kittens.filter_map(cat => softening(before, diary, cat))
+  for cat in kittens { notes += changes_of_heart(before, diary, cat) }
+  if has_elder_left(diary.meetings, day) {
+    notes.push(Note { text: "{diary.litter.name(:elder)} had enough, and left.", tone: :plain })
+  }
+
+  if notes.is_empty() {
+    [Note { text: "A quiet day, with no squeaks.", tone: :plain }]
+  } else {
+    notes
+  }
+}
+
+fn softening(before: Diary, after: Diary, cat: Cat) -> Note? {
+  softer = contact_moves.filter(move => after.force(cat, move) < before.force(cat, move))
+  if softer.is_empty() { return none }
+
+  name = after.litter.name(cat)
+  if after.is_gentle(cat) {
+    return Note { text: "{name} is gentle at last!", tone: :good }
+  }
+
+  Note { text: "{name} learned a softer {listed(softer.map(move => move.name))}.", tone: :good }
+}
+
+fn changes_of_heart(before: Diary, after: Diary, cat: Cat) -> List<Note> {
+  (then, now) = (before.meetings, after.meetings)
+  others = cat.littermates()
+  soured = others.filter(other => accepts(then, cat, other) and not accepts(now, cat, other))
+  forgiven = others.filter(other => accepts(now, cat, other) and not accepts(then, cat, other))
+  befriended =
+    others.filter(other => trust(then, cat, other) < friendship <= trust(now, cat, other))
+
+  var notes = about(after, cat, "now says no to", soured, :bad)
+  notes += about(after, cat, "will play again with", forgiven, :good)
+  if cat == :runt {
+    notes += about(after, cat, "made friends with", befriended, :good)
+  }
+
+  notes
+}
+
+// A sentence on how one cat stands with some others, unless there are none.
+fn about(diary: Diary, cat: Cat, words: Str, others: [Cat], tone: Tone) -> List<Note> {
+  if others.is_empty() { return [] }
+
+  names = listed(others.map(other => diary.litter.name(other)))
+  [Note { text: "{diary.litter.name(cat)} {words} {names}.", tone }]
+}
+
+pub fn outlook(diary: Diary, plan: Plan) -> List<Note> {
+  cats = plan.cats()
+  if cats.size < 2 {
+    return [Note { text: "It takes two to play. Choose another cat.", tone: :bad }]
+  }
+
+  var notes = List<Note>(), refusals = List<Note>()
+  for cat in cats {
+    others = cats.filter(other => other != cat)
+    notes += about(
+      diary,
+      cat,
+      "is too rough for",
+      others.filter(it => is_too_rough(diary, cat, it)),
+      :plain,
+    )
+    refusals += about(
+      diary,
+      cat,
+      "says no to",
+      others.filter(it => not accepts(diary.meetings, cat, it)),
+      :bad,
+    )
+  }
+
+  notes.push(Note {
+    text: if notes.is_empty() {
+      "Nobody here is too rough for anybody else, so there'll be no squeaks and no lessons."
+    } else {
+      "Each squeak teaches a lesson, but costs a kitten's trust."
+    },
+    tone: :plain,
+  })
+
+  if refusals.is_empty() { return notes }
+
+  has_string = Spot.all.any(spot => plan.toys.at(spot) == :string)
+  advice = if has_string {
+    "The string may win them round."
+  } else {
+    "Only a string can mend that."
+  }
+
+  notes + refusals + [Note { text: advice, tone: :plain }]
+}
+
+fn is_too_rough(diary: Diary, cat: Cat, partner: Cat) -> Bool {
+  contact_moves.any(move => diary.force(cat, move) > partner.limit)
+}
