@@ -43,6 +43,7 @@ html, body, .page { background: #f6ecd9; color: var(--ink) }
 
 @media (max-width: 1080px) {
   .page > main { grid-template-columns: minmax(0, 1fr) }
+  .page aside { order: 1 }
 }
 
 @media (max-width: 640px) {

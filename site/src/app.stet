@@ -1,5 +1,6 @@
 import widgets/dialog
 import ./game
+import ./views/adoption { Farewell, Sketches }
 import ./views/bulletin { Outlook }
 import ./views/commentary { Commentary }
 import ./views/goals { Goals }
@@ -15,13 +16,14 @@ view Page() {
       <div class="stage">
         <Playroom/>
         <Commentary/>
-        <Planner/>
+        if game.is_adoption_day { <Farewell/> } else { <Planner/> }
       </div>
       <aside>
         if game.can_plan { <Outlook/> }
         <Goals/>
         <Notebook/>
       </aside>
+      if game.is_adoption_day { <Sketches/> }
     </main>
     <dialog.ConfirmDialog/>
   </div>

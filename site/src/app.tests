@@ -24,7 +24,7 @@ test "a new litter has to be confirmed, and stops the day that's running" {
   tab.click("Cancel")
   expect tab.is_visible("Skip")
   tab.click("New litter")
-  tab.click("Take in a new litter")
+  tab.click("Start from day 1")
   expect not tab.is_visible("Skip") and tab.is_enabled("Start day 1")
   expect tab.texts(css(".playmate[aria-pressed=true] strong")) == ["Dumpling", "Waffle", "Pickle"]
 }

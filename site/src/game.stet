@@ -1,5 +1,6 @@
 // The season that's being played, the carer's plan for its next day, and what's being shown.
 import storage
+import widgets/dialog
 import ./rules/cats { Cat, Spot, Toy }
 import ./rules/meeting { Meeting }
 import ./rules/season { Plan, Season, Toys }
@@ -29,6 +30,8 @@ pub live meeting: Meeting? = @whole_diary.meetings.get(@playback?.at else -1)
 pub live is_day_running = @playback?.is_replay == false
 pub live day = @season.plans.size + (if @is_day_running { 0 } else { 1 })
 
+pub live is_adoption_day = @season.is_over() and not @is_day_running
+
 // The diary as far as the carer has seen it.
 live meetings_told = @playback?.meetings_told(@whole_diary.meetings) else @whole_diary.meetings.size
 pub live diary = @whole_diary.first(@meetings_told)
@@ -42,6 +45,8 @@ pub live room = if @meeting is some(meeting) {
 
 // The room stays as it was left, but the old cat has to be lured down afresh each day.
 fn next_plan(season: Season) -> Plan {
+  if season.is_over() { return Plan {} }
+
   last = season.plans.last() else return first_plan
   Plan { ..last, playmates: last.playmates.filter(cat => cat != :elder) }
 }
@@ -79,7 +84,21 @@ pub fn replay(at: Int) {
   if not @is_day_running { watch(Playback { at, end: at + 1, is_replay: true }) }
 }
 
-pub fn take_in(litter_number: Int) {
+// Starts a season with this litter, once the carer has agreed to lose the present one.
+pub fn ask_to_take_in(litter_number: Int) {
+  is_sure = @season.plans.is_empty()
+    or await dialog.confirm(
+      if litter_number == @season.litter_number {
+        "Try this litter again?"
+      } else {
+        "Take in a new litter?"
+      },
+      detail: "The diary will be wiped, and you'll start from day 1.",
+      accept: "Start from day 1",
+      is_destructive: true,
+    )
+  if not is_sure { return }
+
   @saved.set(Season(litter_number))
   start_afresh()
 }

@@ -144,3 +144,15 @@ fn paint_sunbeam(pen: Pen, seconds: F64) {
     )
   }
 }
+
+pub fn paint_bunting(pen: Pen, seconds: F64) {
+  colors = ["#e2574f", "#f6c85a", "#5d9a9a", "#8d7cc4"]
+  outline(pen, "M0 6Q240 86 480 6Q720 86 960 6", 2, "#8a5b38")
+  for i in 0..24 {
+    along = (F64(i % 12) + 0.5) / 12.0
+    placed(pen, xy(F64(i) * 40.0 + 20.0, 6.0 + 160.0 * along * (1.0 - along)), 1, 1, () => {
+      pen.rotate((0.5 - along) * 0.66 + (seconds * 2.0 + F64(i)).sin() * 0.05)
+      shape(pen, "M-15 0H15L0 34Z", colors[i % 4])
+    })
+  }
+}

@@ -72,7 +72,7 @@ fn had_soured(history: [Meeting], cat: Cat, partner: Cat) -> Bool {
   false
 }
 
-// Some traits also say how things stand today, which old examples can't show.
+// Some traits also say how things stand today, which examples alone can't show.
 fn is_still_true(diary: Diary, cat: Cat, about: Trait) -> Bool {
   history = diary.meetings
   match about {
@@ -80,12 +80,23 @@ fn is_still_true(diary: Diary, cat: Cat, about: Trait) -> Bool {
     :reformed => diary.is_gentle(cat)
     :soft_pawed => diary.is_gentle(cat) and not history.any(meeting => overdid(meeting, cat))
     :learned(move) => diary.force(cat, move) <= gentle
+    :champion | :ringleader =>
+      cat.littermates().all(other => tally(history, other, about) <= tally(history, cat, about))
     :good_sport => cat.littermates().all(other => accepts(history, cat, other))
     :friend(other) => trust(history, cat, other) >= friendship and accepts(history, other, cat)
     :avoids(other) => not accepts(history, cat, other)
     :forgave(other) => accepts(history, cat, other)
     else => true
   }
+}
+
+fn tally(history: [Meeting], cat: Cat, about: Trait) -> Int {
+  var count = 0
+  for at in 0..history.size {
+    if shows(history, at, cat, about) { count += 1 }
+  }
+
+  count
 }
 
 fn overdid(meeting: Meeting, cat: Cat) -> Bool { memory_of(meeting, cat) == Memory.overdid }

@@ -44,6 +44,18 @@ test "a friend is one that would still play" {
   expect said(diary, :scamp) == [(:soft_pawed, [0, 1, 2])]
 }
 
+test "only the kitten with the most wins is a champion" {
+  var diary = Diary(sample_litter)
+  for (winner, loser, wins) in [(Cat.bully, Cat.bruiser, 5), (Cat.scamp, Cat.dreamer, 6)] {
+    for _ in 0..wins {
+      play(edit diary, winner, loser, [by_host(:pin)])
+      play(edit diary, loser, winner, [])
+    }
+  }
+
+  expect kittens.filter(cat => sketch(diary, cat).any(line => line.about == :champion)) == [:scamp]
+}
+
 test "each trait counts its own meetings" {
   var diary = Diary(sample_litter)
   play(edit diary, :runt, :scamp, [by_host(:pin)], toy: :box)

@@ -27,3 +27,22 @@ pub fn waiting(cat: Cat, clock: F64) -> Cue {
     else => sitting
   }
 }
+
+// On adoption day the litter lines up on the rug, and the old cat looks on from the sofa.
+pub fn posing(cat: Cat, is_gentle: Bool, clock: F64) -> Cue {
+  if cat == :elder { return Cue { place: layout.bed(:scamp), face: :haughty } }
+
+  cue = Cue {
+    place: xy(250.0 + F64(Int(cat)) * 120.0, 470),
+    facing: if cat.size > 2 { 1.0 } else { -1.0 },
+  }
+
+  is_showing_off = (clock + F64(Int(cat)) * 1.9).floor_mod(6.0) < 2.0
+  if not is_showing_off { return cue }
+
+  if is_gentle {
+    Cue { ..cue, face: :happy }
+  } else {
+    Cue { ..cue, stance: :rear, face: :fierce, fidget: :swat }
+  }
+}

@@ -1,5 +1,4 @@
 import icons { Icon }
-import widgets/dialog
 import ../game
 import ../rules/season { days_in_season }
 import ./help { Help }
@@ -25,21 +24,14 @@ pub view Masthead() {
       <button class="ghost small" aria-label="How it works" on.click={@is_helping = true}>
         <Icon name={icons.book_open}/><span class="wide-only">"How it works"</span>
       </button>
-      <button class="ghost small" aria-label="New litter" on.click={await ask_for_new_litter()}>
+      <button
+        class="ghost small"
+        aria-label="New litter"
+        on.click={await game.ask_to_take_in(game.season.litter_number +% 1)}
+      >
         <Icon name={icons.cat}/><span class="wide-only">"New litter"</span>
       </button>
     </div>
   </header>
   if @is_helping { <Help on.close={@is_helping = false}/> }
-}
-
-fn ask_for_new_litter() {
-  is_sure = game.season.plans.is_empty()
-    or await dialog.confirm(
-      "Take in a new litter?",
-      detail: "These kittens will leave, and their diary with them.",
-      accept: "Take in a new litter",
-      is_destructive: true,
-    )
-  if is_sure { game.take_in(game.season.litter_number +% 1) }
 }

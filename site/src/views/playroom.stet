@@ -3,7 +3,8 @@ import browser
 import ../game
 import ../paint/pen { Pen }
 import ../paint/picture { paint_names, paint_playroom, paint_remark_over }
-import ../rules/cats { Cat, Spot }
+import ../paint/room { paint_bunting }
+import ../rules/cats { Cat, Spot, kittens }
 import ../rules/season { has_elder_left }
 import ../scene/actor { Cue }
 import ../scene/camera { Camera }
@@ -27,8 +28,11 @@ fn cue_for(cat: Cat, clock: F64) -> Cue {
     if game.room.playmates.has(cat) { return idle.watching(cat, meeting.occasion.spot) }
   }
 
+  if is_party() { return idle.posing(cat, game.diary.is_gentle(cat), clock) }
   if game.room.playmates.has(cat) { idle.waiting(cat, clock) } else { idle.napping(cat) }
 }
+
+fn is_party() -> Bool { game.is_adoption_day and game.playback is none }
 
 // The camera moves in on a meeting, unless the person has asked for less motion.
 fn closeup() -> Spot? {
@@ -64,12 +68,15 @@ fn draw(canvas: HTMLCanvasElement, pen: Pen) {
   scale = F64(pixels) / @camera.width
   pen.set_transform(scale, 0, 0, scale, -@camera.corner.x * scale, -@camera.corner.y * scale)
   paint_playroom(pen, @stage, game.litter, game.room.toys)
+  if is_party() { paint_bunting(pen, @stage.clock) }
   draw_labels(pen, max(1.0, 0.8 * @camera.width / shown_width))
 }
 
 fn draw_labels(pen: Pen, zoom: F64) {
-  (some(meeting), some(playback)) = (game.meeting, game.playback)
-    else return paint_names(pen, @stage, game.litter, game.room.playmates, zoom)
+  (some(meeting), some(playback)) = (game.meeting, game.playback) else {
+    named = if is_party() { kittens } else { game.room.playmates }
+    return paint_names(pen, @stage, game.litter, named, zoom)
+  }
 
   pair = [meeting.occasion.host, meeting.occasion.guest]
   if playback.phase == :approach { paint_names(pen, @stage, game.litter, pair, zoom) }

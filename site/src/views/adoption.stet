@@ -1,0 +1,54 @@
+import ../game
+import ../rules/goals { Goal }
+import ../words/adoption { Advert, adverts, sentence, verdict }
+import ./journal { Entries }
+import ./portrait { Portrait }
+
+pub view Farewell() {
+  <section class="farewell" aria-label="Adoption day">
+    <h2>{verdict(Goal.all.count(goal => goal.progress(game.diary).is_met()))}</h2>
+    <button on.click={await game.ask_to_take_in(game.season.litter_number)}>
+      "Try this litter again"
+    </button>
+    <button id="start" class="primary" on.click={Window.scroll_to("sketches")}>
+      "Read their sketches"
+    </button>
+  </section>
+}
+
+pub view Sketches() {
+  <section id="sketches" aria-label="Adoption sketches">
+    <h2>"Ready for adoption"</h2>
+    <p>
+      "Every line is counted from the diary. Open one to see its meetings, and watch them again."
+    </p>
+    <div class="cards">
+      for advert in adverts(game.diary) { <Sketch advert={advert}/> }
+    </div>
+  </section>
+}
+
+view Sketch(advert: Advert) {
+  cat = advert.cat
+
+  <article class="panel" data-sketch={cat.name}>
+    <header>
+      <Portrait
+        coat={game.litter.coat(cat)}
+        face={if game.diary.is_gentle(cat) { :calm } else { :fierce }}
+      />
+      <h3>{game.litter.name(cat)}</h3>
+      <p class="nickname">{advert.nickname}</p>
+    </header>
+    if advert.lines.is_empty() {
+      <p class="blank">"Hasn't played enough for the diary to say."</p>
+    }
+    for i, line in advert.lines key i {
+      <details name="evidence">
+        <summary>{sentence(game.litter, line)}</summary>
+        <Entries positions={line.evidence} shows_day/>
+      </details>
+    }
+    <p class="home">"Would suit {advert.home}."</p>
+  </article>
+}

@@ -1,0 +1,61 @@
+import test_tabs { BrowserTab, css, wait }
+import ../rules/carers { foster, plan_of, thoughtful }
+import ../rules/season { Season }
+import ../visits { open_season }
+
+with test_tabs
+
+// Brutus hurts Pip twice on the first day, and asks in vain at all 58 meetings after that.
+const feud = plan_of([:bully, :runt], :bare, :bare, :bare)
+
+fn sketch_of(tab: BrowserTab, cat: Str) -> List<Text> {
+  tab.texts(css("[data-sketch={cat}] :is(.nickname, summary, .blank, .home)"))
+}
+
+test "the sketches appear once the last day has been seen" {
+  var season = Season(0)
+  for _ in 0..9 { _ = season.add_day(feud) }
+  tab = open_season(season)
+  tab.click("Start day 10")
+  expect not tab.is_visible("Ready for adoption")
+  tab.click("Skip")
+  expect tab.is_visible("Ready for adoption") and tab.is_visible("Adoption day")
+  expect tab.is_visible("No rosettes this time. Smaller groups learn faster.")
+}
+
+test "a sketch's counts match the meetings listed under it, which can be watched" {
+  tab = open_season(foster(0, _ => feud))
+  expect sketch_of(tab, "runt") == [
+    "The wallflower",
+    "Can't be hurried, and turned down 58 invitations.",
+    "Won't play with Brutus, after being pinned or hurt twice.",
+    "Would suit a quiet reader with a warm lap.",
+  ]
+  expect sketch_of(tab, "scamp") == [
+    "The mystery",
+    "Hasn't played enough for the diary to say.",
+    "Would suit someone who likes a surprise.",
+  ]
+
+  tab.click(css("summary", text: "Can't be hurried, and turned down 58 invitations."))
+  expect tab.count(css("details[open] li")) == 58
+  expect tab.texts(css("details[open] li"))[57] == "Day 10: Pip turns Brutus down."
+  tab.click(css("details[open] li:first-child button"))
+  wait(2s)
+  expect tab.texts(css(".caption")) == ["Pip turns Brutus down."]
+  wait(3s)
+  expect tab.count(css(".caption")) == 0 and tab.count(css("details[open]")) == 1
+}
+
+test "a softened bully earns a rosette, and the litter can be tried again" {
+  tab = open_season(foster(0, thoughtful))
+  expect tab.texts(css(".goals .met strong")) == ["The bully softens"]
+  expect tab.is_visible("One rosette of three. There's some growing up left to do.")
+
+  // Brutus was born with forces of 5, 5, 5 and 4, which is 11 notches above gentle.
+  expect sketch_of(tab, "bully")[1] == "Plays gently now, after a playmate walked out 11 times."
+  tab.click("Try this litter again")
+  tab.click("Start from day 1")
+  expect tab.is_enabled("Start day 1") and tab.is_enabled("Brutus")
+  expect not tab.is_visible("Ready for adoption")
+}
