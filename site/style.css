@@ -30,6 +30,8 @@ html, body, .page { background: #f6ecd9; color: var(--ink) }
 }
 
 #playroom { display: block; width: 100%; aspect-ratio: 16 / 9 }
+#playroom.plannable { touch-action: none }
+#playroom.hovering { cursor: pointer }
 
 .portrait { width: var(--portrait, 40px); height: var(--portrait, 40px); flex: none }
 

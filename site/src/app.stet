@@ -1,4 +1,5 @@
 import widgets/dialog
+import widgets/toasts
 import ./game
 import ./views/adoption { Farewell, Sketches }
 import ./views/bulletin { Outlook }
@@ -26,5 +27,6 @@ view Page() {
       if game.is_adoption_day { <Sketches/> }
     </main>
     <dialog.ConfirmDialog/>
+    <toasts.ToastList/>
   </div>
 }

@@ -2,7 +2,7 @@
 import browser
 import ../rules/cats { Cat, Spot }
 import ../rules/litter { Litter }
-import ../rules/season { Toys }
+import ../rules/season { Plan, Toys }
 import ../scene/layout
 import ../scene/point { xy }
 import ../scene/pose { Face }
@@ -13,12 +13,17 @@ import ./fur { fur_of }
 import ./labels { paint_remark, paint_tag }
 import ./pen { Pen, oval, placed }
 import ./room { paint_room }
-import ./toys { paint_toy_back, paint_toy_front }
+import ./toys { paint_empty_spot, paint_sardine, paint_toy_back, paint_toy_front }
 
 type Piece = cat(Cat) | toy_back(Spot) | toy_front(Spot)
 
-pub fn paint_playroom(pen: Pen, stage: Stage, litter: Litter, toys: Toys) {
+pub fn paint_playroom(pen: Pen, stage: Stage, litter: Litter, room: Plan) {
+  toys = room.toys
   paint_room(pen, stage.clock)
+  if room.playmates.has(:elder) {
+    placed(pen, layout.seat(:elder) + xy(8, 52), 1, 1, () => paint_sardine(pen))
+  }
+
   pieces = Cat.all.map(cat => Piece.cat(cat))
     + Spot.all.flat_map(spot => [Piece.toy_back(spot), Piece.toy_front(spot)])
   for piece in pieces.sorted_by(piece => depth(stage, piece)) {
@@ -65,6 +70,14 @@ fn paint_actor(pen: Pen, stage: Stage, litter: Litter, cat: Cat) {
     size,
     () => paint_cat(pen, fur_of(litter.coat(cat)), actor.pose, face, cat == :elder),
   )
+}
+
+pub fn paint_empty_spots(pen: Pen, toys: Toys) {
+  for spot in Spot.all {
+    if toys.at(spot) == :bare {
+      placed(pen, layout.toy_place(spot), 1, 1, () => paint_empty_spot(pen))
+    }
+  }
 }
 
 pub fn paint_names(pen: Pen, stage: Stage, litter: Litter, named: [Cat], zoom: F64) {

@@ -67,3 +67,18 @@ fn paint_string(pen: Pen, swing: F64) {
   dot(pen, tuft, 8.5, ink)
   dot(pen, tuft, 7, "#e2574f")
 }
+
+pub fn paint_empty_spot(pen: Pen) {
+  pen.set_line_dash([7, 9])
+  outline(pen, "M-50 0A50 16 0 0 0 50 0A50 16 0 0 0 -50 0", 2.5, "#4a332870")
+  pen.set_line_dash([1, 0])
+  outline(pen, "M-10 0H10M0 -6V6", 3, "#4a332870")
+}
+
+// The saucer that lures the old cat.
+pub fn paint_sardine(pen: Pen) {
+  oval(pen, xy(0, 0), 30, 9.5, ink)
+  oval(pen, xy(0, -0.5), 28.5, 8, "#fffaf0")
+  inked(pen, "M-19 -3Q-4 -12 11 -4L19 -8V2L11 -2Q-4 5 -19 -3Z", "#9db8cc")
+  dot(pen, xy(-12, -4), 1.3, ink)
+}

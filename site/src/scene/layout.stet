@@ -15,6 +15,10 @@ pub table arena(spot: Spot) -> Point {
 
 pub fn toy_place(spot: Spot) -> Point { arena(spot) - xy(0.0, 38.0) }
 
+pub fn spot_at(point: Point) -> Spot? {
+  Spot.all.first_where(spot => (point - toy_place(spot) + xy(0.0, 25.0)).length() < 75.0)
+}
+
 // Kittens that aren't playing nap on the sofa, and the old cat keeps to the windowsill.
 pub table bed(cat: Cat) -> Point {
   :bully   => xy(424.0, 246.0)

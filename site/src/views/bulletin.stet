@@ -9,7 +9,7 @@ pub view News() {
     if @last_day == 0 {
       <strong>"Five kittens, and {days_in_season} days to learn their manners. "</strong>
       "A kitten softens a move only when a playmate squeaks and quits, but one who keeps getting "
-      "hurt or pinned stops saying yes. Choose who comes down to play, and set out the toys."
+      "hurt or pinned stops saying yes. Carry kittens down from the sofa, and tap a toy to swap it."
     } else {
       <strong>"Day {@last_day}:"</strong>
       <Notes notes={news(game.diary, @last_day)}/>

@@ -2,42 +2,45 @@
 import browser
 import ../game
 import ../paint/pen { Pen }
-import ../paint/picture { paint_names, paint_playroom, paint_remark_over }
+import ../paint/picture { paint_empty_spots, paint_names, paint_playroom, paint_remark_over }
 import ../paint/room { paint_bunting }
 import ../rules/cats { Cat, Spot, kittens }
-import ../rules/season { has_elder_left }
-import ../scene/actor { Cue }
 import ../scene/camera { Camera }
-import ../scene/choreography { cue_in }
-import ../scene/idle
 import ../scene/layout
+import ../scene/playback { Phase }
+import ../scene/point { Point, xy }
 import ../scene/remarks { remark_of }
 import ../scene/stage { Stage }
+import ./direction { cue_for }
+import ./hand { Target }
 
 var stage = Stage(cat => cue_for(cat, 0.0))
 var camera = Camera {}
 
-fn cue_for(cat: Cat, clock: F64) -> Cue {
-  if game.meeting is some(meeting) and game.playback is some(playback) {
-    if meeting.occasion.includes(cat) {
-      return cue_in(meeting, cat, playback.phase, game.progress())
-    }
-
-    so_far = game.whole_diary.meetings[..playback.at]
-    if cat == :elder and has_elder_left(so_far, meeting.occasion.day) { return idle.napping(cat) }
-    if game.room.playmates.has(cat) { return idle.watching(cat, meeting.occasion.spot) }
-  }
-
-  if is_party() { return idle.posing(cat, game.diary.is_gentle(cat), clock) }
-  if game.room.playmates.has(cat) { idle.waiting(cat, clock) } else { idle.napping(cat) }
+pub view Playroom() {
+  <canvas
+    id="playroom"
+    role="img"
+    aria-label="The playroom"
+    class.plannable={game.can_plan}
+    class.hovering={game.can_plan and hand.hovered is not none}
+    on.mount={await animate(element)}
+    on.pointerdown={hand.press(event, point_of(event), target_of(event))}
+    on.pointermove={hand.move(event, point_of(event), target_of(event))}
+    on.pointerup={hand.release(event)}
+    on.pointercancel={hand.cancel(event)}
+    on.pointerleave={hand.leave()}
+  ></canvas>
 }
 
-fn is_party() -> Bool { game.is_adoption_day and game.playback is none }
+fn point_of(event: PointerEvent) -> Point {
+  @camera.corner + xy(event.x, event.y) * (@camera.width / max(event.width, 1.0))
+}
 
-// The camera moves in on a meeting, unless the person has asked for less motion.
-fn closeup() -> Spot? {
-  if Window.matches_media("(prefers-reduced-motion: reduce)") { return none }
-  game.meeting?.occasion.spot
+fn target_of(event: PointerEvent) -> Target? {
+  point = point_of(event)
+  if @stage.cat_at(point) is some(cat) { return Target.cat(cat) }
+  Target.spot(try layout.spot_at(point))
 }
 
 fn animate(canvas: HTMLCanvasElement) {
@@ -48,13 +51,22 @@ fn animate(canvas: HTMLCanvasElement) {
     now = await Window.next_frame()
 
     // A hidden tab gets no frames, and shouldn't make up for them when it's shown again.
-    seconds = min(now - last_frame, 250.0) / 1000.0 * game.pace()
+    advance(min(now - last_frame, 250.0) / 1000.0 * game.pace())
     last_frame = now
-    game.pass_time(seconds)
-    cues = Cat.all.map(cat => cue_for(cat, @stage.clock))
-    @stage.advance(cues, seconds)
-    @camera.follow(closeup(), seconds)
   }
+}
+
+fn advance(seconds: F64) {
+  game.pass_time(seconds)
+  cues = Cat.all.map(cat => cue_for(cat, @stage.clock))
+  @stage.advance(cues, seconds)
+  @camera.follow(closeup(), seconds)
+}
+
+// The camera moves in on a meeting, unless the person has asked for less motion.
+fn closeup() -> Spot? {
+  if Window.matches_media("(prefers-reduced-motion: reduce)") { return none }
+  game.meeting?.occasion.spot
 }
 
 fn draw(canvas: HTMLCanvasElement, pen: Pen) {
@@ -67,30 +79,28 @@ fn draw(canvas: HTMLCanvasElement, pen: Pen) {
 
   scale = F64(pixels) / @camera.width
   pen.set_transform(scale, 0, 0, scale, -@camera.corner.x * scale, -@camera.corner.y * scale)
-  paint_playroom(pen, @stage, game.litter, game.room.toys)
-  if is_party() { paint_bunting(pen, @stage.clock) }
-  draw_labels(pen, max(1.0, 0.8 * @camera.width / shown_width))
+  paint_playroom(pen, @stage, game.litter, game.room)
+  if game.can_plan { paint_empty_spots(pen, game.room.toys) }
+  if direction.is_party { paint_bunting(pen, @stage.clock) }
+  draw_labels(pen, max(1.0, 0.72 * @camera.width / shown_width))
 }
 
 fn draw_labels(pen: Pen, zoom: F64) {
-  (some(meeting), some(playback)) = (game.meeting, game.playback) else {
-    named = if is_party() { kittens } else { game.room.playmates }
-    return paint_names(pen, @stage, game.litter, named, zoom)
-  }
-
-  pair = [meeting.occasion.host, meeting.occasion.guest]
-  if playback.phase == :approach { paint_names(pen, @stage, game.litter, pair, zoom) }
-  for cat in pair {
+  paint_names(pen, @stage, game.litter, named_cats(), zoom)
+  meeting = game.meeting else return
+  playback = game.playback else return
+  for cat in [meeting.occasion.host, meeting.occasion.guest] {
     remark = remark_of(meeting, cat, playback.phase, game.progress()) else continue
     paint_remark_over(pen, @stage, cat, remark, zoom)
   }
 }
 
-pub view Playroom() {
-  <canvas
-    id="playroom"
-    role="img"
-    aria-label="The playroom"
-    on.mount={await animate(element)}
-  ></canvas>
+fn named_cats() -> List<Cat> {
+  if direction.is_party { return kittens }
+  if game.meeting is some(meeting) {
+    is_starting = game.playback?.phase == Phase.approach
+    return Cat.all.filter(cat => is_starting and meeting.occasion.includes(cat))
+  }
+
+  Cat.all.filter(cat => game.room.playmates.has(cat) or hand.hovered == Target.cat(cat))
 }

@@ -1,0 +1,32 @@
+// Decides what each cat should be doing at this moment.
+import ../game
+import ../rules/cats { Cat }
+import ../rules/meeting { Meeting }
+import ../rules/season { has_elder_left }
+import ../scene/actor { Cue }
+import ../scene/choreography { cue_in }
+import ../scene/idle
+import ../scene/playback { Playback }
+import ./hand
+
+pub live is_party = game.is_adoption_day and game.playback is none
+
+pub fn cue_for(cat: Cat, clock: F64) -> Cue {
+  if game.meeting is some(meeting) and game.playback is some(playback) {
+    return cue_during(meeting, playback, cat)
+  }
+
+  if @is_party { return idle.posing(cat, game.diary.is_gentle(cat), clock) }
+  if hand.cue_for(cat) is some(cue) { return cue }
+  if game.room.playmates.has(cat) { idle.waiting(cat, clock) } else { idle.napping(cat) }
+}
+
+fn cue_during(meeting: Meeting, playback: Playback, cat: Cat) -> Cue {
+  occasion = meeting.occasion
+  if occasion.includes(cat) { return cue_in(meeting, cat, playback.phase, game.progress()) }
+
+  has_left =
+    cat == :elder and has_elder_left(game.whole_diary.meetings[..playback.at], occasion.day)
+  if has_left or not game.room.playmates.has(cat) { return idle.napping(cat) }
+  idle.watching(cat, occasion.spot)
+}

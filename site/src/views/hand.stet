@@ -1,0 +1,75 @@
+// The carer's hand on the canvas. It taps a cat or a toy, or carries a cat by the scruff.
+import widgets/toasts
+import ../game
+import ../rules/cats { Cat, Spot, Toy }
+import ../scene/actor { Cue }
+import ../scene/layout
+import ../scene/point { Point, xy }
+import ../scene/pose { Face }
+
+pub type Target = cat(Cat) | spot(Spot)
+
+data Grip { target: Target, pointer_id: Int, start: Point, now: Point, has_moved: Bool = false }
+
+// A press that strays further than this is a drag, and not a tap.
+const slack = 12.0
+
+var grip: Grip? = none
+pub var hovered: Target? = none
+
+pub fn press(event: PointerEvent, point: Point, target: Target?) {
+  if event.button != 0 or @grip is not none or not game.can_plan { return }
+  @grip = Grip { target: target else return, pointer_id: event.id, start: point, now: point }
+}
+
+pub fn move(event: PointerEvent, point: Point, target: Target?) {
+  @hovered = target
+  if edit @grip is some(grip) and grip.pointer_id == event.id {
+    grip.now = point
+    if (point - grip.start).length() > slack { grip.has_moved = true }
+  }
+}
+
+pub fn release(event: PointerEvent) {
+  held = @grip else return
+  if held.pointer_id != event.id { return }
+
+  @grip = none
+  if not game.can_plan { return }
+  match held.target {
+    :cat(cat) if held.has_moved => put(cat, is_playing: paws_at(cat, held.now).y > layout.floor_top)
+    :cat(cat) => put(cat, is_playing: not game.room.playmates.has(cat))
+    :spot(spot) => if not held.has_moved { game.set_toy(spot, next_toy(game.room.toys.at(spot))) }
+  }
+}
+
+pub fn cancel(event: PointerEvent) {
+  if @grip?.pointer_id == event.id { @grip = none }
+}
+
+pub fn leave() { @hovered = none }
+
+fn put(cat: Cat, is_playing: Bool = true) {
+  if is_playing and not game.can_join(cat) {
+    toasts.show("{game.litter.name(cat)} won't come down without a sardine.")
+  }
+
+  game.set_playing(cat, is_playing)
+}
+
+fn next_toy(toy: Toy) -> Toy { Toy.all[(Int(toy) + 1) % Toy.all.size] }
+
+// Where the paws of a cat that's held at this point are.
+fn paws_at(cat: Cat, point: Point) -> Point {
+  inside = xy(point.x.clamp(20.0, layout.width - 20.0), point.y.clamp(20.0, layout.height - 60.0))
+  inside + xy(0, 62.0 * layout.scale(cat, inside.y))
+}
+
+// The cue for a cat that's being carried.
+pub fn cue_for(cat: Cat) -> Cue? {
+  held = try @grip
+  if held.target != :cat(cat) or not held.has_moved or not game.can_plan { return none }
+
+  face = if cat == :elder { Face.haughty } else { Face.keen }
+  Cue { place: paws_at(cat, held.now), stance: :dangle, face, is_exact: true }
+}

@@ -1,0 +1,105 @@
+import test_tabs { BrowserTab, css, wait }
+import ../rules/carers { foster, plan_of }
+import ../scene/point { Point, xy }
+import ../visits { open_page, open_season }
+
+with test_tabs
+
+const canvas = "#playroom"
+
+// Places in the picture's units.
+const pip_asleep = xy(712, 232)
+const duchess_asleep = xy(184, 200)
+const brutus_waiting = xy(268, 330)
+const open_floor = xy(640, 440)
+const empty_sofa = xy(500, 180)
+const box_front = xy(480, 440)
+
+fn on_screen(tab: BrowserTab, point: Point) -> Point {
+  point * (tab.bounding_box(css(canvas)).width / layout.width)
+}
+
+fn point_at(tab: BrowserTab, point: Point) {
+  Point { x, y } = on_screen(tab, point)
+  tab.point_at(css(canvas), x, y)
+}
+
+fn carry(tab: BrowserTab, from: Point, to: Point) {
+  point_at(tab, from)
+  tab.pointer_down()
+  point_at(tab, to)
+  tab.pointer_up()
+}
+
+fn tap(tab: BrowserTab, point: Point) { carry(tab, point, point) }
+
+fn is_playing(tab: BrowserTab, name: Str) -> Bool { tab.attribute(name, "aria-pressed") == "true" }
+
+fn color(tab: BrowserTab, point: Point) -> Text {
+  Point { x, y } = on_screen(tab, point)
+  found = tab.color_at(css(canvas), x, y)
+  "#{found.r.hex(2)}{found.g.hex(2)}{found.b.hex(2)}"
+}
+
+test "a tapped kitten leaves the sofa for the floor" {
+  tab = open_page()
+  wait(500ms)
+  (white_fur, haunch, flank) = ("#fffdfa", xy(697, 234), xy(901, 364))
+  expect color(tab, haunch) == white_fur and color(tab, flank) != white_fur
+  tap(tab, pip_asleep)
+  expect is_playing(tab, "Pip")
+  wait(2s)
+  expect color(tab, haunch) != white_fur and color(tab, flank) == white_fur
+}
+
+test "a carried cat plays if it's put on the floor, and naps if it's put on the sofa" {
+  tab = open_page()
+  carry(tab, pip_asleep, empty_sofa)
+  expect not is_playing(tab, "Pip")
+  carry(tab, pip_asleep, open_floor)
+  expect is_playing(tab, "Pip")
+  carry(tab, brutus_waiting, open_floor)
+  expect is_playing(tab, "Brutus")
+  carry(tab, brutus_waiting, empty_sofa)
+  expect not is_playing(tab, "Brutus")
+}
+
+test "tapping a toy swaps it, in the plan and in the picture" {
+  tab = open_page()
+  wait(500ms)
+  expect color(tab, box_front) == "#cf9b5c"
+  tap(tab, box_front)
+  wait(500ms)
+  expect tab.value("On the rug") == "tunnel" and color(tab, box_front) == "#8d7cc4"
+  tap(tab, box_front)
+  expect tab.value("On the rug") == "bare" and tab.value("By the door") == "tunnel"
+}
+
+test "a carry that's interrupted changes nothing, and the next one works" {
+  tab = open_page()
+  (from, to) = (on_screen(tab, pip_asleep), on_screen(tab, open_floor))
+  tab.finger_down(css(canvas), from.x, from.y)
+  tab.finger_move(css(canvas), to.x, to.y)
+  tab.cancel_touch()
+  expect not is_playing(tab, "Pip")
+  carry(tab, pip_asleep, open_floor)
+  expect is_playing(tab, "Pip")
+}
+
+test "a cat that's still held when the day starts is left out of the next plan" {
+  tab = open_page()
+  point_at(tab, pip_asleep)
+  tab.pointer_down()
+  point_at(tab, open_floor)
+  tab.press_in("Start day 1", "enter")
+  tab.pointer_up()
+  tab.click("Skip")
+  expect not is_playing(tab, "Pip") and is_playing(tab, "Brutus")
+}
+
+test "the old cat can't be carried down without a sardine" {
+  tab = open_season(foster(0, _ => plan_of([:bully, :elder], :bare, :bare, :bare)))
+  carry(tab, duchess_asleep, open_floor)
+  expect not is_playing(tab, "Duchess")
+  expect tab.is_visible("Duchess won't come down without a sardine.")
+}
