@@ -1,4 +1,4 @@
-import test_tabs { css }
+import test_tabs { css, wait }
 import ./visits { open_page, start_a_rough_day }
 
 with test_tabs
@@ -43,4 +43,12 @@ test "the help opens and closes" {
   expect tab.texts(css("dialog li b")) == ["+2", "+1", "+1", "0", "−1", "−2"]
   tab.click("Got it")
   expect tab.count(css("dialog")) == 0
+}
+
+test "the sound is off until it's asked for, and a bout plays through with it on" {
+  tab = start_a_rough_day()
+  expect tab.attribute("Sound", "aria-pressed") == "false"
+  tab.click("Sound")
+  wait(10s)
+  expect tab.attribute("Sound", "aria-pressed") == "true" and tab.browser_messages().is_empty()
 }

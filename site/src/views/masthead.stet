@@ -2,6 +2,7 @@ import icons { Icon }
 import ../game
 import ../rules/season { days_in_season }
 import ./help { Help }
+import ./sound { SoundButton }
 
 pub view Masthead() {
   var is_helping = false
@@ -21,6 +22,7 @@ pub view Masthead() {
       }
     </p>
     <div class="tools">
+      <SoundButton/>
       <button class="ghost small" aria-label="How it works" on.click={@is_helping = true}>
         <Icon name={icons.book_open}/><span class="wide-only">"How it works"</span>
       </button>
