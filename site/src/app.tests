@@ -1,5 +1,7 @@
 import test_tabs { css, wait }
-import ./visits { open_page, start_a_rough_day }
+import ./rules/carers { foster, thoughtful }
+import ./rules/season { Season }
+import ./visits { open_page, open_season, start_a_rough_day }
 
 with test_tabs
 
@@ -51,4 +53,37 @@ test "the sound is off until it's asked for, and a bout plays through with it on
   tab.click("Sound")
   wait(10s)
   expect tab.attribute("Sound", "aria-pressed") == "true" and tab.browser_messages().is_empty()
+}
+
+test "every screen fits a small phone" {
+  for season in [Season(1), foster(1, thoughtful)] {
+    tab = open_season(season)
+    tab.resize(360, 700)
+    for section in ["Manners", "Friendships", "Diary"] {
+      tab.click(section)
+      expect not tab.overflows_horizontally(css("html"))
+      expect not tab.overflows_horizontally(css("[role=tabpanel]"))
+    }
+
+    expect not tab.overflows_horizontally(css(".stage"))
+    tab.close()
+  }
+}
+
+test "no run of random clicks breaks the page" {
+  set_time_limit(2m)
+  tab = start_a_rough_day()
+  tab.run_random_steps(80)
+  expect tab.is_visible("Rough and Tumble")
+}
+
+test "the season goes on when the browser won't save it" {
+  tab = open_page()
+  tab.set_storage_full(true)
+  for day in 1..=2 {
+    tab.click("Start day {day}")
+    tab.click("Skip")
+  }
+
+  expect tab.is_visible("Day 3 of 10")
 }

@@ -26,7 +26,12 @@ pub var is_fast = false
 // This changes on every frame, so it's kept apart from what the views read.
 var seconds_in_phase = 0.0
 
-pub live meeting: Meeting? = @whole_diary.meetings.get(@playback?.at else -1)
+pub live meeting: Meeting? = if @playback is some(playback) {
+  @whole_diary.meetings.get(playback.at)
+} else {
+  none
+}
+
 pub live is_day_running = @playback?.is_replay == false
 pub live day = @season.plans.size + (if @is_day_running { 0 } else { 1 })
 
@@ -86,13 +91,10 @@ pub fn replay(at: Int) {
 
 // Starts a season with this litter, once the carer has agreed to lose the present one.
 pub fn ask_to_take_in(litter_number: Int) {
+  is_retry = litter_number == @season.litter_number
   is_sure = @season.plans.is_empty()
     or await dialog.confirm(
-      if litter_number == @season.litter_number {
-        "Try this litter again?"
-      } else {
-        "Take in a new litter?"
-      },
+      if is_retry { "Try this litter again?" } else { "Take in a new litter?" },
       detail: "The diary will be wiped, and you'll start from day 1.",
       accept: "Start from day 1",
       is_destructive: true,
@@ -101,6 +103,7 @@ pub fn ask_to_take_in(litter_number: Int) {
 
   @saved.set(Season(litter_number))
   start_afresh()
+  Window.scroll_into_view("playroom")
 }
 
 fn watch(take playback: Playback) {
@@ -136,5 +139,6 @@ pub fn pass_time(seconds: F64) {
 
 // How far through its phase the playback is, from 0 to 1.
 pub fn progress() -> F64 {
-  @seconds_in_phase / (@playback?.phase_seconds(@whole_diary.meetings) else return 0.0)
+  length = @playback?.phase_seconds(@whole_diary.meetings) else return 0.0
+  @seconds_in_phase / length
 }

@@ -33,7 +33,7 @@ pub fn posing(cat: Cat, is_gentle: Bool, clock: F64) -> Cue {
   if cat == :elder { return Cue { place: layout.bed(:scamp), face: :haughty } }
 
   cue = Cue {
-    place: xy(250.0 + F64(Int(cat)) * 120.0, 470),
+    place: xy(195.0 + F64(Int(cat)) * 145.0, 470),
     facing: if cat.size > 2 { 1.0 } else { -1.0 },
   }
 

@@ -17,7 +17,7 @@ h3 { margin: 0; font-family: var(--font-heading); font-size: 1.45rem }
 .nickname { margin: 0; font-style: italic }
 
 details { margin: 0 12px; padding: 0; border: 0; border-bottom: 1px solid var(--edge) }
-summary { padding: 8px 0; font-size: 0.82rem; font-weight: 400; line-height: 1.35 }
+summary { justify-content: space-between; width: 100%; padding: 8px 0; font-size: 0.82rem; font-weight: 400; line-height: 1.35 }
 summary::after { flex: none; margin-inline: 4px 3px }
 details :global(.entries) { max-height: 220px; overflow-y: auto }
 details[open] summary { font-weight: 600 }

@@ -20,7 +20,7 @@ test "the sketches appear once the last day has been seen" {
   expect not tab.is_visible("Ready for adoption")
   tab.click("Skip")
   expect tab.is_visible("Ready for adoption") and tab.is_visible("Adoption day")
-  expect tab.is_visible("No rosettes this time. Smaller groups learn faster.")
+  expect tab.is_visible("No rosettes this time. “How it works” has some tips.")
 }
 
 test "a sketch's counts match the meetings listed under it, which can be watched" {

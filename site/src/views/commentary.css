@@ -6,6 +6,7 @@
   padding: 8px 14px;
   border-bottom: 1px solid var(--edge);
   background: #fdf2dc;
+  outline: none;
 }
 
 .bout { flex: 1; min-width: 0 }

@@ -7,7 +7,7 @@ import ../words/narration { lesson, opening, outcome, verb }
 import ./bulletin { News }
 
 pub view Commentary() {
-  <div class="commentary">
+  <div class="commentary" tabindex="-1">
     if game.meeting is some(meeting) and game.playback is some(playback) {
       <Bout meeting={meeting} playback={playback}/>
       <Controls is_replay={playback.is_replay}/>

@@ -61,3 +61,15 @@ test "a plan for a day that another tab has already played isn't used" {
   tab.click("Start day 1")
   expect tab.is_visible("Start day 2") and not tab.is_visible("Skip")
 }
+
+test "a day stops if another tab takes in a new litter partway through it" {
+  first = start_a_rough_day()
+  wait(10s)
+  second = open_page()
+  second.click("New litter")
+  second.click("Start from day 1")
+  wait(1s)
+  expect first.is_enabled("Dumpling") and first.is_enabled("Start day 1")
+  expect first.texts(css(".goals small"))[0] == "0 of 4 moves gentle"
+  expect first.browser_messages().is_empty()
+}

@@ -31,3 +31,7 @@
   .playmate { --portrait: 30px; font-size: 0.85rem }
   .toys { gap: 6px }
 }
+
+@media (max-width: 440px) {
+  .playmate { --portrait: 36px; flex-direction: column; gap: 0; text-align: center }
+}

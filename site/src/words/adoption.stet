@@ -91,5 +91,5 @@ pub table verdict(goals_met: Int) -> Str {
   3    => "All three rosettes. Even Duchess looks impressed."
   2    => "Two rosettes of three. They're very nearly civilized."
   1    => "One rosette of three. There's some growing up left to do."
-  else => "No rosettes this time. Smaller groups learn faster."
+  else => "No rosettes this time. “How it works” has some tips."
 }
