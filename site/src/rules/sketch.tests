@@ -44,6 +44,17 @@ test "a friend is one that would still play" {
   expect said(diary, :scamp) == [(:soft_pawed, [0, 1, 2])]
 }
 
+test "a good sport still says yes to every littermate" {
+  var diary = Diary(sample_litter)
+  for winner in [Cat.bully, Cat.scamp, Cat.bully, Cat.scamp] {
+    play(edit diary, winner, :runt, [by_host(:pin)])
+  }
+
+  expect said(diary, :runt).has((:good_sport, [0, 1, 2, 3]))
+  play(edit diary, :bully, :runt, [by_host(:pin)])
+  expect not sketch(diary, :runt).any(line => line.about == :good_sport)
+}
+
 test "only the kitten with the most wins is a champion" {
   var diary = Diary(sample_litter)
   for (winner, loser, wins) in [(Cat.bully, Cat.bruiser, 5), (Cat.scamp, Cat.dreamer, 6)] {

@@ -1,14 +1,20 @@
 // What a cat does when it isn't in a meeting.
-import ../rules/cats { Cat, Spot }
+import ../rules/cats { Cat }
+import ../rules/meeting { Meeting, Occasion }
+import ../rules/season { Plan, has_elder_left }
 import ./actor { Cue }
 import ./layout
 import ./point { xy }
 
 pub fn napping(cat: Cat) -> Cue { Cue { place: layout.bed(cat), stance: :curl, face: :asleep } }
 
-pub fn watching(cat: Cat, spot: Spot) -> Cue {
+// A cat that isn't in this meeting watches it, if it's in the playroom and hasn't walked out.
+pub fn looking_on(cat: Cat, occasion: Occasion, room: Plan, earlier: [Meeting]) -> Cue {
+  has_left = cat == :elder and has_elder_left(earlier, occasion.day)
+  if has_left or not room.playmates.has(cat) { return napping(cat) }
+
   place = layout.seat(cat)
-  facing = if place.x < layout.arena(spot).x { 1.0 } else { -1.0 }
+  facing = if place.x < layout.arena(occasion.spot).x { 1.0 } else { -1.0 }
   Cue { place, facing, face: if cat == :elder { :haughty } else { :calm } }
 }
 

@@ -2,7 +2,6 @@
 import ../game
 import ../rules/cats { Cat }
 import ../rules/meeting { Meeting }
-import ../rules/season { has_elder_left }
 import ../scene/actor { Cue }
 import ../scene/choreography { cue_in }
 import ../scene/idle
@@ -25,8 +24,5 @@ fn cue_during(meeting: Meeting, playback: Playback, cat: Cat) -> Cue {
   occasion = meeting.occasion
   if occasion.includes(cat) { return cue_in(meeting, cat, playback.phase, game.progress()) }
 
-  has_left =
-    cat == :elder and has_elder_left(game.whole_diary.meetings[..playback.at], occasion.day)
-  if has_left or not game.room.playmates.has(cat) { return idle.napping(cat) }
-  idle.watching(cat, occasion.spot)
+  idle.looking_on(cat, occasion, game.room, game.whole_diary.meetings[..playback.at])
 }

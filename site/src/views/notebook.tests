@@ -77,3 +77,12 @@ test "the goals start from the kittens as they were born" {
     == ["0 of 4 moves gentle", "0 of 4 friends made", "1 of 5 kittens gentle"]
   expect tab.count(css(".goals .met")) == 0
 }
+
+test "a goal doesn't move until the meeting that moves it has been seen" {
+  tab = open_page()
+  for name in ["Brutus", "Mabel", "Ziggy", "Clover", "Duchess"] { tab.click(name) }
+  tab.click("Start day 1")
+  expect tab.is_visible("1 of 5 kittens gentle")
+  tab.click("Skip")
+  expect tab.is_visible("2 of 5 kittens gentle")
+}

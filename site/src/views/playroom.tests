@@ -1,7 +1,7 @@
 import test_tabs { BrowserTab, css, wait }
 import ../rules/carers { foster, plan_of }
 import ../scene/point { Point, xy }
-import ../visits { open_page, open_season }
+import ../visits { open_page, open_season, start_a_rough_day }
 
 with test_tabs
 
@@ -102,4 +102,25 @@ test "the old cat can't be carried down without a sardine" {
   carry(tab, duchess_asleep, open_floor)
   expect not is_playing(tab, "Duchess")
   expect tab.is_visible("Duchess won't come down without a sardine.")
+}
+
+test "a kick of 5 on a kitten that takes 2 is drawn as two green pips and three red" {
+  tab = start_a_rough_day()
+  tab.set_reduced_motion(true)
+  tab.click("Skip")
+  tab.click("Diary")
+  tab.click("Watch meeting 4 again")
+  wait(4250ms)
+  tab.click("Pause")
+
+  // This reads across the label over Brutus's head, and notes where each pip begins.
+  var pips = "", previous = ""
+  for x in 520..620 by 2 {
+    found = color(tab, xy(F64(x), 350))
+    if found != previous and found == "#2f8069" { pips.add("G") }
+    if found != previous and found == "#d03f33" { pips.add("R") }
+    previous = found
+  }
+
+  expect pips == "GGRRR"
 }

@@ -1,0 +1,14 @@
+import ../rules/samples { met, sample_litter }
+
+test "the old cat's bouts are told in her own way" {
+  expect outcome(sample_litter, met(:runt, :elder, :pinned(:runt))) == "Duchess lets Pip win."
+  expect outcome(sample_litter, met(:bully, :elder, :too_hard(:bully, :pin)))
+    == "Brutus pins too hard, and Duchess hisses and quits."
+}
+
+test "nobody is said to ask when two cats share the string" {
+  shared = met(:runt, :bully, :side_by_side, toy: :string)
+  expect opening(sample_litter, shared) == "Pip and Brutus drift over to the string."
+  expect outcome(sample_litter, shared) == "Pip and Brutus won't wrestle, but share the string."
+  expect lesson(sample_litter, shared) is none
+}
