@@ -162,7 +162,6 @@ fn line_for(diary: Diary, cat: Cat, about: Trait) -> Line? {
   var evidence = List<Int>()
   for at in 0..history.size {
     invariant evidence == range_list(0, at).filter(i => shows(history, i, cat, about))
-    invariant every i in evidence { 0 <= i < at and history[i].occasion.includes(cat) }
 
     if shows(history, at, cat, about) { evidence.push(at) }
   }
