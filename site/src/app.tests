@@ -17,7 +17,7 @@ test "the day's news and the next day's outlook follow what happened" {
   ]
   expect tab.texts(css(".outlook .bad")) == ["Pip says no to Brutus and Ziggy."]
   for name in ["Pip", "Ziggy", "Mabel"] { tab.click(name) }
-  expect tab.texts(css(".outlook span")) == ["It takes two to play. Choose another cat."]
+  expect tab.texts(css(".outlook span")) == ["It takes two to play. Choose more cats."]
 }
 
 test "a new litter has to be confirmed, and stops the day that's running" {

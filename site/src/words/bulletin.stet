@@ -9,23 +9,21 @@ import ./phrases { listed }
 pub type Tone = plain | good | bad
 pub data Note { text: Text, tone: Tone }
 
+fn Note.new(take text: Text, tone: Tone) -> Note { Note { text, tone } }
+
 // `day` is the last day that the diary covers.
 pub fn news(diary: Diary, day: Int) -> List<Note> {
-  first = diary.positions_on(day).first()
-    else return [Note { text: "Nobody would ask anybody to play.", tone: :bad }]
+  first =
+    diary.positions_on(day).first() else return [Note("Nobody would ask anybody to play.", :bad)]
 
   before = diary.first(first)
   var notes = kittens.filter_map(cat => softening(before, diary, cat))
   for cat in kittens { notes += changes_of_heart(before, diary, cat) }
   if has_elder_left(diary.meetings, day) {
-    notes.push(Note { text: "{diary.litter.name(:elder)} had enough, and left.", tone: :plain })
+    notes.push(Note("{diary.litter.name(:elder)} had enough, and left.", :plain))
   }
 
-  if notes.is_empty() {
-    [Note { text: "A quiet day, with no squeaks.", tone: :plain }]
-  } else {
-    notes
-  }
+  if notes.is_empty() { [Note("A quiet day, with no squeaks.", :plain)] } else { notes }
 }
 
 fn softening(before: Diary, after: Diary, cat: Cat) -> Note? {
@@ -33,11 +31,9 @@ fn softening(before: Diary, after: Diary, cat: Cat) -> Note? {
   if softer.is_empty() { return none }
 
   name = after.litter.name(cat)
-  if after.is_gentle(cat) {
-    return Note { text: "{name} is gentle at last!", tone: :good }
-  }
+  if after.is_gentle(cat) { return Note("{name} is gentle at last!", :good) }
 
-  Note { text: "{name} learned a softer {listed(softer.map(move => move.name))}.", tone: :good }
+  Note("{name} learned a softer {listed(softer.map(move => move.name))}.", :good)
 }
 
 fn changes_of_heart(before: Diary, after: Diary, cat: Cat) -> List<Note> {
@@ -68,38 +64,32 @@ fn about(diary: Diary, cat: Cat, words: Str, others: [Cat], tone: Tone) -> List<
 pub fn outlook(diary: Diary, plan: Plan) -> List<Note> {
   cats = plan.cats()
   if cats.size < 2 {
-    return [Note { text: "It takes two to play. Choose another cat.", tone: :bad }]
+    return [Note("It takes two to play. Choose more cats.", :bad)]
   }
 
-  var notes = List<Note>(), refusals = List<Note>()
-  for cat in cats {
-    others = cats.filter(other => other != cat)
-    notes += about(
-      diary,
-      cat,
-      "is too rough for",
-      others.filter(it => is_too_rough(diary, cat, it)),
-      :plain,
-    )
-    refusals += about(
-      diary,
-      cat,
-      "says no to",
-      others.filter(it => not accepts(diary.meetings, cat, it)),
-      :bad,
-    )
-  }
+  roughness(diary, cats) + refusals(diary, plan)
+}
 
-  notes.push(Note {
-    text: if notes.is_empty() {
-      "Nobody here is too rough for anybody else, so there'll be no squeaks and no lessons."
-    } else {
-      "Each squeak teaches a lesson, but costs a kitten's trust."
-    },
-    tone: :plain,
+fn roughness(diary: Diary, cats: [Cat]) -> List<Note> {
+  notes = cats.flat_map(cat => {
+    outmatched = cats.filter(other => other != cat and is_too_rough(diary, cat, other))
+    about(diary, cat, "is too rough for", outmatched, :plain)
   })
 
-  if refusals.is_empty() { return notes }
+  if notes.is_empty() {
+    return [Note("Nobody here is too rough for anybody else, so there'll be no lessons.", :plain)]
+  }
+
+  notes + [Note("Each squeak teaches a lesson, but costs a kitten's trust.", :plain)]
+}
+
+fn refusals(diary: Diary, plan: Plan) -> List<Note> {
+  notes = plan.cats().flat_map(cat => {
+    refused = plan.cats().filter(other => not accepts(diary.meetings, cat, other))
+    about(diary, cat, "says no to", refused, :bad)
+  })
+
+  if notes.is_empty() { return [] }
 
   has_string = Spot.all.any(spot => plan.toys.at(spot) == :string)
   advice = if has_string {
@@ -108,7 +98,7 @@ pub fn outlook(diary: Diary, plan: Plan) -> List<Note> {
     "Only a string can mend that."
   }
 
-  notes + refusals + [Note { text: advice, tone: :plain }]
+  notes + [Note(advice, :plain)]
 }
 
 fn is_too_rough(diary: Diary, cat: Cat, partner: Cat) -> Bool {

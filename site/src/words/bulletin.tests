@@ -25,7 +25,7 @@ test "the outlook says who is too rough, and who will refuse" {
   var diary = Diary(sample_litter)
   for _ in 0..2 { play(edit diary, :bully, :runt, [by_host(:bite)]) }
   expect told(outlook(diary, plan_of([:bully, :scamp], :bare, :bare, :bare)))
-    == "Nobody here is too rough for anybody else, so there'll be no squeaks and no lessons."
+    == "Nobody here is too rough for anybody else, so there'll be no lessons."
 
   warning =
     "Brutus is too rough for Pip. Each squeak teaches a lesson, but costs a kitten's trust. "
