@@ -3,7 +3,7 @@
 import ./cats { Cat, Move, contact_moves, gentle }
 import ./litter { Litter }
 import ./meeting { Beat, Ending, Meeting, Occasion }
-import ./trust { accepts }
+import ./trust { a_losing_streak_ends_in_no, accepts, went_badly }
 
 must only panic explicitly
 
@@ -25,6 +25,44 @@ spec fn was_willing(before: [Meeting], meeting: Meeting) -> Bool {
     :declined => host_is_willing and not guest_is_willing
     :side_by_side => toy == :string and not (host_is_willing and guest_is_willing)
     else => host_is_willing and guest_is_willing
+  }
+}
+
+// A kitten that has said no to a partner goes on saying it, and is in no bout with that partner,
+// until the two have shared the string.
+pub proof fn only_the_string_mends(diary: Diary, from: Size, to: Size, cat: Cat, partner: Cat) {
+  spec history = diary.meetings
+
+  require from <= to <= history.size and not accepts(history[..from], cat, partner)
+  require every at in from..to {
+    not (history[at].is_between(cat, partner) and history[at].ending == :side_by_side)
+  }
+
+  claim not accepts(history[..to], cat, partner)
+  claim every at in from..to {
+    if history[at].is_between(cat, partner) { history[at].ending == :declined }
+  }
+
+  if from < to { only_the_string_mends(diary, from, to - 1, cat, partner) }
+}
+
+// No kitten is ever pinned or hurt by one partner six times running.
+pub proof fn nobody_loses_for_ever(diary: Diary, from: Size, to: Size, cat: Cat, partner: Cat) {
+  require cat != :elder and from <= to <= diary.meetings.size
+
+  spec shared = diary.meetings[from..to].filter(meeting => meeting.is_between(cat, partner))
+
+  require every meeting in shared { went_badly(meeting, cat) or meeting.ending == :declined }
+
+  claim shared.count(meeting => went_badly(meeting, cat)) <= 5
+
+  if from == to { return }
+  spec before = diary.meetings[from..to - 1].filter(meeting => meeting.is_between(cat, partner))
+  prove diary.meetings[from..to] == diary.meetings[from..to - 1] + [diary.meetings[to - 1]]
+  prove diary.meetings[..to - 1][from..] == diary.meetings[from..to - 1]
+  nobody_loses_for_ever(diary, from, to - 1, cat, partner)
+  if before.count(meeting => went_badly(meeting, cat)) == 5 {
+    a_losing_streak_ends_in_no(diary.meetings[..to - 1], from, cat, partner)
   }
 }
 

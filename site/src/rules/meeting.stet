@@ -19,6 +19,10 @@ pub data Meeting { occasion: Occasion, beats: List<Beat> = [], ending: Ending }
 pub fn Occasion.includes(self, cat: Cat) -> Bool { @host == cat or @guest == cat }
 
 pub fn Occasion.partner_of(self, cat: Cat) -> Cat {
+  claim if cat == @host or cat == @guest {
+    (cat, result) == (@host, @guest) or (cat, result) == (@guest, @host)
+  }
+
   if cat == @host { @guest } else { @host }
 }
 
@@ -27,6 +31,8 @@ pub fn Occasion.smaller(self) -> Cat {
 }
 
 pub fn Meeting.is_between(self, cat: Cat, partner: Cat) -> Bool {
+  claim result == (@occasion.includes(cat) and @occasion.partner_of(cat) == partner)
+
   Occasion { host, guest, .. } = @occasion
   (host == cat and guest == partner) or (host == partner and guest == cat)
 }

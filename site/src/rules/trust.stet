@@ -36,12 +36,50 @@ pub fn memories(history: [Meeting], cat: Cat, partner: Cat) -> List<Memory> {
 }
 
 pub fn trust(history: [Meeting], cat: Cat, partner: Cat) -> Int {
+  claim result == last_five(worths(history, cat, partner)).sum()
+
+  proof memories_have_their_worth(history, cat, partner)
   memories(history, cat, partner).sum(memory => memory.feeling)
 }
 
 // The old cat is above holding a grudge.
 pub fn accepts(history: [Meeting], cat: Cat, partner: Cat) -> Bool {
+  claim result == (cat == :elder or last_five(worths(history, cat, partner)).sum() > -3)
+
   cat == :elder or trust(history, cat, partner) > breaking_point
+}
+
+// The README's rule for saying no. It has its own numbers, so that a slip above can't change it.
+spec fn worths(history: [Meeting], cat: Cat, partner: Cat) -> List<Int> {
+  history.filter_map(meeting => if meeting.is_between(cat, partner) {
+    worth(meeting, cat)
+  } else {
+    none
+  })
+}
+
+spec fn worth(meeting: Meeting, cat: Cat) -> Int? {
+  match meeting.ending {
+    :pinned(by) => if by == cat { 2 } else { -1 }
+    :too_hard(by, _) => if by == cat { 0 } else { -2 }
+    :even | :side_by_side => 1
+    :declined => none
+  }
+}
+
+spec fn last_five(numbers: [Int]) -> [Int] { numbers[max(0, numbers.size - 5)..] }
+
+proof fn memories_have_their_worth(history: [Meeting], cat: Cat, partner: Cat) {
+  claim history
+      .filter(meeting => meeting.is_between(cat, partner))
+      .filter_map(meeting => memory_of(meeting, cat))
+      .map(memory => memory.feeling)
+    == worths(history, cat, partner)
+}
+
+proof fn all_but_refusals_are_remembered(history: [Meeting], cat: Cat, partner: Cat) {
+  spec shared = history.filter(meeting => meeting.is_between(cat, partner))
+  claim worths(history, cat, partner).size == shared.count(meeting => meeting.ending != :declined)
 }
 
 // Two lives that agree on the meetings of this pair give the same answer, however else they differ.
@@ -56,7 +94,7 @@ pub proof fn only_their_own_history_counts(
   claim accepts(one, cat, partner) == accepts(other, cat, partner)
 }
 
-spec fn went_badly(meeting: Meeting, cat: Cat) -> Bool {
+pub spec fn went_badly(meeting: Meeting, cat: Cat) -> Bool {
   match meeting.ending {
     :pinned(by) | :too_hard(by, _) => by != cat
     else => false
@@ -72,6 +110,52 @@ pub proof fn a_constant_loser_says_no(history: [Meeting], cat: Cat, partner: Cat
   require shared.count(meeting => went_badly(meeting, cat)) >= 3
 
   claim not accepts(history, cat, partner)
+}
+
+// However well a pair began, five losses running are enough.
+pub proof fn a_losing_streak_ends_in_no(history: [Meeting], from: Size, cat: Cat, partner: Cat) {
+  require from <= history.size
+
+  spec shared = history[from..].filter(meeting => meeting.is_between(cat, partner))
+
+  require cat != :elder
+  require every meeting in shared { went_badly(meeting, cat) or meeting.ending == :declined }
+  require shared.count(meeting => went_badly(meeting, cat)) >= 5
+
+  claim not accepts(history, cat, partner)
+
+  spec (all, recent) = (worths(history, cat, partner), worths(history[from..], cat, partner))
+  prove history == history[..from] + history[from..]
+  prove all == worths(history[..from], cat, partner) + recent
+  all_but_refusals_are_remembered(history[from..], cat, partner)
+  prove recent.size >= 5
+  prove every number in recent { number <= -1 }
+  prove last_five(all) == last_five(recent)
+}
+
+// However badly a pair began, sharing the string three times running is enough.
+pub proof fn the_string_mends_any_grudge(history: [Meeting], from: Size, cat: Cat, partner: Cat) {
+  require from <= history.size
+
+  spec shared = history[from..].filter(meeting => meeting.is_between(cat, partner))
+
+  require every meeting in shared { meeting.ending is :side_by_side | :declined }
+  require shared.count(meeting => meeting.ending == :side_by_side) >= 3
+
+  claim accepts(history, cat, partner)
+
+  spec (all, recent) = (worths(history, cat, partner), worths(history[from..], cat, partner))
+  prove history == history[..from] + history[from..]
+  prove all == worths(history[..from], cat, partner) + recent
+  all_but_refusals_are_remembered(history[from..], cat, partner)
+  prove recent.size >= 3
+  prove every number in recent { number == 1 }
+  prove every number in all { number >= -2 }
+  spec five = last_five(all)
+  prove five[five.size - 3..] == [1, 1, 1]
+  prove five[..five.size - 3].sum() >= -4
+  prove five == five[..five.size - 3] + [1, 1, 1]
+  prove five.sum() >= -1
 }
 
 // Nobody is shunned for nothing: a kitten says yes to a partner that has never pinned or hurt it.

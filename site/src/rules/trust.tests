@@ -34,6 +34,18 @@ test "only the last five memories count" {
   expect trust(history, :runt, :bully) == 2
 }
 
+test "a kitten that began by winning holds out for five losses, and no longer" {
+  wins = times(9, met(:bully, :runt, :pinned(:runt)))
+  expect accepts(wins + times(4, pinned), :runt, :bully)
+  expect not accepts(wins + times(5, pinned), :runt, :bully)
+}
+
+test "the deepest grudge takes three turns at the string" {
+  soured = times(5, met(:bully, :runt, :pinned(:runt))) + times(4, bitten)
+  expect not accepts(soured + times(2, string), :runt, :bully)
+  expect accepts(soured + times(3, string), :runt, :bully)
+}
+
 test "the old cat holds no grudge" {
   expect accepts(times(5, met(:bully, :elder, :too_hard(:bully, :bite))), :elder, :bully)
 }
