@@ -70,13 +70,14 @@ spec fn hurts(occasion: Occasion, beat: Beat) -> Bool {
   beat.force > occasion.partner_of(beat.by).limit
 }
 
-// Nothing follows a move that hurts, and a bout ends in a squeak only if its last move hurt.
+// Nothing follows a pin or a move that hurts, and a bout ends in a squeak only if its last move
+// hurt.
 spec fn stopped_in_time(meeting: Meeting) -> Bool {
   Meeting { occasion, beats, ending } = meeting
   last = beats.last() else return ending is not (:too_hard(_, _) | :pinned(_))
   meeting.is_bout()
     and (every beat in beats { occasion.includes(beat.by) })
-    and (every beat in beats[..beats.size - 1] { not hurts(occasion, beat) })
+    and (every beat in beats[..beats.size - 1] { beat.move != :pin and not hurts(occasion, beat) })
     and if hurts(occasion, last) {
       ending == :too_hard(last.by, last.move)
     } else {
@@ -84,7 +85,13 @@ spec fn stopped_in_time(meeting: Meeting) -> Bool {
     }
 }
 
-pub fn Diary.new(take litter: Litter) -> Diary { Diary { litter, meetings: [] } }
+pub fn Diary.new(take litter: Litter) -> Diary {
+  claim every cat: Cat {
+    every move: Move { result.force(cat, move) == litter.born_force(cat, move) }
+  }
+
+  Diary { litter, meetings: [] }
+}
 
 // The diary as it stood when it had only this many meetings.
 pub fn Diary.first(self, count: Size) -> Diary {
@@ -124,6 +131,17 @@ pub fn Diary.is_gentle(self, cat: Cat) -> Bool {
 // A move that one of the pair means to make, if the bout lasts that long.
 pub data Attempt { is_by_host: Bool, move: Move }
 
+// The beats are the first of the attempts, in order, and a bout is even only if all were played.
+pub spec fn plays_out(meeting: Meeting, attempts: [Attempt]) -> Bool {
+  Meeting { occasion, beats, ending } = meeting
+  beats.size <= attempts.size
+    and (ending != :even or beats.size == attempts.size)
+    and every i, beat in beats {
+      beat.move == attempts[i].move
+        and beat.by == (if attempts[i].is_by_host { occasion.host } else { occasion.guest })
+    }
+}
+
 // Brings two cats together, and writes down what comes of it. If the host won't ask, and there's no
 // string to share, nothing does.
 pub fn Diary.meet(edit self, occasion: Occasion, attempts: [Attempt]) {
@@ -134,6 +152,7 @@ pub fn Diary.meet(edit self, occasion: Occasion, attempts: [Attempt]) {
   claim @litter == old @litter and @meetings[..count] == old @meetings
   claim @meetings.size == count + (if is_recorded { 1 } else { 0 })
   claim if is_recorded { @meetings[count].occasion == occasion }
+  claim if is_recorded and @meetings[count].is_bout() { plays_out(@meetings[count], attempts) }
 
   // Each move lands as hard as its cat had learned to make it.
   claim if is_recorded {

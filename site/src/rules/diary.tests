@@ -8,6 +8,15 @@ test "a bout stops at the first move that's too hard, and only that move softens
   expect contact_moves.map(move => diary.force(:bully, move)) == [3, 2, 2, 4]
 }
 
+test "a bout plays its moves in order, until a pin or the last of them" {
+  var diary = Diary(sample_litter)
+  play(edit diary, :scamp, :runt, [by_host(:stalk), by_guest(:kick), by_host(:bite)])
+  play(edit diary, :scamp, :runt, [by_host(:pounce), by_guest(:pin), by_host(:pin)])
+  expect diary.meetings.map(meeting => meeting.beats.map(beat => (beat.by, beat.move)))
+    == [[(:scamp, :stalk), (:runt, :kick), (:scamp, :bite)], [(:scamp, :pounce), (:runt, :pin)]]
+  expect diary.meetings.map(meeting => meeting.ending) == [:even, :pinned(:runt)]
+}
+
 test "a sturdy playmate teaches only as far as its own limit" {
   var diary = Diary(sample_litter)
   for _ in 0..4 { play(edit diary, :bully, :bruiser, [by_host(:bite)]) }
