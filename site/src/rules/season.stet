@@ -67,9 +67,36 @@ pub fn Season.add_day(edit self, take plan: Plan) -> Bool {
   true
 }
 
+// Only the cats that the carer brought down meet, and at the toys that the carer set out.
+spec fn follows(plan: Plan, occasion: Occasion) -> Bool {
+  plan.playmates.has(occasion.host)
+    and plan.playmates.has(occasion.guest)
+    and occasion.toy == plan.toys.at(occasion.spot)
+}
+
+// A bout is really played: it opens with a stalk and a pounce, and any chase is at a tunnel.
+spec fn is_real_play(meeting: Meeting) -> Bool {
+  Meeting { occasion, beats, .. } = meeting
+  not meeting.is_bout()
+    or (beats.size >= 2
+      and beats[0].move == :stalk
+      and beats[1].move == :pounce
+      and (occasion.toy != :box or beats[1].by == occasion.smaller())
+      and every beat in beats { beat.move != :chase or occasion.toy == :tunnel })
+}
+
+spec fn is_from(plans: [Plan], meeting: Meeting) -> Bool {
+  day = meeting.occasion.day
+  1 <= day <= plans.size and follows(plans[day - 1], meeting.occasion)
+}
+
 pub fn Season.diary(self) -> Diary {
+  claim every meeting in result.meetings { is_from(@plans, meeting) and is_real_play(meeting) }
+
   var diary = Diary(Litter(@litter_number))
   for i, plan in @plans {
+    invariant every meeting in diary.meetings { is_from(@plans, meeting) and is_real_play(meeting) }
+
     var rng = random.stream(@litter_number, i)
     play_day(edit diary, edit rng, i + 1, plan)
   }
@@ -78,9 +105,22 @@ pub fn Season.diary(self) -> Diary {
 }
 
 fn play_day(edit diary: Diary, edit rng: Rng, day: Int, plan: Plan) {
+  spec count = old diary.meetings.size
+  claim count <= diary.meetings.size <= count + meetings_a_day
+  claim diary.meetings[..count] == old diary.meetings
+  claim every meeting in diary.meetings[count..] {
+    meeting.occasion.day == day and follows(plan, meeting.occasion) and is_real_play(meeting)
+  }
+
   // Play goes round the room, so that each toy gets an equal share.
   first_spot = rng.below(Spot.all.size)
   for turn in 0..meetings_a_day {
+    invariant count <= diary.meetings.size <= count + turn
+    invariant diary.meetings[..count] == old diary.meetings
+    invariant every meeting in diary.meetings[count..] {
+      meeting.occasion.day == day and follows(plan, meeting.occasion) and is_real_play(meeting)
+    }
+
     spot = Spot.all[(first_spot + turn) % Spot.all.size]
     toy = plan.toys.at(spot)
     present = plan.cats().filter(cat => cat != :elder or not has_elder_left(diary.meetings, day))

@@ -9,6 +9,14 @@ import ./meeting { Meeting, Occasion }
 const ambush_advantage = 3
 
 pub fn improvise(edit rng: Rng, diary: Diary, occasion: Occasion) -> List<Attempt> {
+  claim result.size >= 4 and result[0].move == :stalk and result[1].move == :pounce
+  claim (occasion.toy == :tunnel) == any attempt in result { attempt.move == :chase }
+
+  // It's the smaller cat that springs from a box.
+  claim if occasion.toy == :box and occasion.host != occasion.guest {
+    result[1].is_by_host == (occasion.host.size < occasion.guest.size)
+  }
+
   opener = if occasion.toy == :box { occasion.smaller() } else { occasion.host }
   var chain: List<(Cat, Move)> = [(opener, :stalk), (opener, :pounce)]
 
