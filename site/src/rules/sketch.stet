@@ -2,6 +2,7 @@
 import ./cats { Cat, Move, contact_moves, gentle }
 import ./diary { Diary }
 import ./goals { friendship }
+import ./meaning { examples, had_given_up, holds_today, is_example }
 import ./meeting { Meeting }
 import ./trust { Memory, accepts, memory_of, trust }
 
@@ -31,6 +32,9 @@ pub data Line { about: Trait, evidence: List<Int> }
 
 // Whether the meeting at this position is an example of the trait.
 pub fn shows(history: [Meeting], at: Int, cat: Cat, about: Trait) -> Bool {
+  require 0 <= at < history.size
+  claim result == is_example(history, at, cat, about)
+
   meeting = history[at]
   if not meeting.occasion.includes(cat) { return false }
 
@@ -64,7 +68,11 @@ fn refused(meeting: Meeting, cat: Cat) -> Bool {
 
 // Whether there was ever a time when the cat wouldn't play with this partner.
 fn had_soured(history: [Meeting], cat: Cat, partner: Cat) -> Bool {
+  claim result == had_given_up(history, cat, partner)
+
   for count in 0..history.size {
+    invariant every earlier in 0..=count { accepts(history[..earlier], cat, partner) }
+
     is_new = history[count].is_between(cat, partner)
     if is_new and not accepts(history[..count + 1], cat, partner) { return true }
   }
@@ -74,6 +82,8 @@ fn had_soured(history: [Meeting], cat: Cat, partner: Cat) -> Bool {
 
 // Some traits also say how things stand today, which examples alone can't show.
 fn is_still_true(diary: Diary, cat: Cat, about: Trait) -> Bool {
+  claim result == holds_today(diary, cat, about)
+
   history = diary.meetings
   match about {
     :rough(move) => diary.force(cat, move) > gentle
@@ -91,6 +101,8 @@ fn is_still_true(diary: Diary, cat: Cat, about: Trait) -> Bool {
 }
 
 fn tally(history: [Meeting], cat: Cat, about: Trait) -> Int {
+  claim result == examples(history, cat, about).size
+
   var count = 0
   for at in 0..history.size {
     if shows(history, at, cat, about) { count += 1 }
@@ -116,10 +128,9 @@ fn topics(cat: Cat) -> List<List<Trait>> {
 
 // A line cites every meeting that shows its trait, once each, and no other.
 spec fn is_backed(diary: Diary, cat: Cat, line: Line) -> Bool {
-  history = diary.meetings
-  line.evidence == range_list(0, history.size).filter(at => shows(history, at, cat, line.about))
+  line.evidence == examples(diary.meetings, cat, line.about)
     and line.evidence.size >= line.about.needs
-    and is_still_true(diary, cat, line.about)
+    and holds_today(diary, cat, line.about)
 }
 
 // Nothing is said on no evidence, or on evidence from another kitten's life.
@@ -161,7 +172,7 @@ fn line_for(diary: Diary, cat: Cat, about: Trait) -> Line? {
   history = diary.meetings
   var evidence = List<Int>()
   for at in 0..history.size {
-    invariant evidence == range_list(0, at).filter(i => shows(history, i, cat, about))
+    invariant evidence == range_list(0, at).filter(i => is_example(history, i, cat, about))
 
     if shows(history, at, cat, about) { evidence.push(at) }
   }

@@ -36,6 +36,39 @@ test "a kitten avoids a partner that hurt it, until it plays with that partner a
     == [(:soft_pawed, [0, 1, 7]), (:shy, [2, 3, 4]), (:forgave(:bully), [7])]
 }
 
+fn says(diary: Diary, cat: Cat, about: Trait) -> Bool {
+  sketch(diary, cat).any(line => line.about == about)
+}
+
+test "a move isn't called learned until it's gentle" {
+  var diary = Diary(sample_litter)
+  for _ in 0..2 { play(edit diary, :bully, :elder, [by_host(:bite)]) }
+  expect diary.force(:bully, :bite) == 3 and not says(diary, :bully, :learned(:bite))
+  play(edit diary, :bully, :elder, [by_host(:bite)])
+  expect says(diary, :bully, :learned(:bite))
+}
+
+test "a kitten that has given up a second time isn't said to have come back" {
+  var diary = Diary(sample_litter)
+  for _ in 0..3 { play(edit diary, :bully, :runt, [by_host(:pin)]) }
+  for _ in 0..4 { play(edit diary, :bully, :runt, [], toy: :string) }
+  expect says(diary, :runt, :forgave(:bully))
+  for _ in 0..4 { play(edit diary, :bully, :runt, [by_host(:pin)]) }
+  expect says(diary, :runt, :avoids(:bully)) and not says(diary, :runt, :forgave(:bully))
+}
+
+test "a ringleader may be tied with a littermate, but not behind one" {
+  var diary = Diary(sample_litter)
+  for _ in 0..8 {
+    play(edit diary, :bully, :bruiser, [])
+    play(edit diary, :scamp, :dreamer, [])
+  }
+
+  expect kittens.filter(cat => says(diary, cat, :ringleader)) == [:bully, :scamp]
+  play(edit diary, :scamp, :runt, [])
+  expect kittens.filter(cat => says(diary, cat, :ringleader)) == [:scamp]
+}
+
 test "a friend is one that would still play" {
   var diary = Diary(sample_litter)
   for _ in 0..2 { play(edit diary, :scamp, :runt, [by_host(:pin)]) }
@@ -52,7 +85,7 @@ test "a good sport still says yes to every littermate" {
 
   expect said(diary, :runt).has((:good_sport, [0, 1, 2, 3]))
   play(edit diary, :bully, :runt, [by_host(:pin)])
-  expect not sketch(diary, :runt).any(line => line.about == :good_sport)
+  expect not says(diary, :runt, :good_sport)
 }
 
 test "only the kitten with the most wins is a champion" {
@@ -64,7 +97,7 @@ test "only the kitten with the most wins is a champion" {
     }
   }
 
-  expect kittens.filter(cat => sketch(diary, cat).any(line => line.about == :champion)) == [:scamp]
+  expect kittens.filter(cat => says(diary, cat, :champion)) == [:scamp]
 }
 
 test "each trait counts its own meetings" {

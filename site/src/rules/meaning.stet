@@ -1,0 +1,75 @@
+// What each line of a sketch tells a family, as facts about the diary's pages. sketch.stet is
+// proved against this. It must not share that file's helpers or numbers, or one slip would change
+// both.
+import ./cats { Cat, Move }
+import ./diary { Diary }
+import ./meeting { Meeting }
+import ./sketch { Trait }
+import ./trust { accepts, trust }
+
+// Whether a line about this trait counts the meeting at this position.
+pub spec fn is_example(history: [Meeting], at: Int, cat: Cat, about: Trait) -> Bool {
+  require 0 <= at < history.size
+
+  Meeting { occasion, beats, ending } = history[at]
+  if cat != occasion.host and cat != occasion.guest { return false }
+
+  partner = if cat == occasion.host { occasion.guest } else { occasion.host }
+  is_bout = ending is :pinned(_) | :too_hard(_, _) | :even
+  won = ending == :pinned(cat)
+  was_pinned = ending is :pinned(by) and by != cat
+  was_hurt = ending is :too_hard(by, _) and by != cat
+  match about {
+    :rough(move) => any beat in beats { beat.by == cat and beat.move == move and beat.force > 2 }
+    :reformed => was_walked_out_on(history[at], cat)
+    :soft_pawed => is_bout
+    :learned(move) => ending == :too_hard(cat, move)
+    :champion => won
+    :underdog => won and cat.size < partner.size
+    :ambusher => won and occasion.toy == :box and cat.size <= partner.size
+    :sprinter => any beat in beats { beat.move == :chase }
+    :string_lover => ending == :side_by_side
+    :ringleader => is_bout and occasion.host == cat
+    :teacher => was_hurt
+    :good_sport => was_pinned
+    :shy => ending == :declined and occasion.guest == cat
+    :pupil => partner == :elder and was_walked_out_on(history[at], cat)
+    :friend(other) => partner == other and (won or ending is :even | :side_by_side)
+    :avoids(other) => partner == other and (was_pinned or was_hurt)
+    :forgave(other) => partner == other and is_bout and had_given_up(history[..at], cat, other)
+  }
+}
+
+spec fn was_walked_out_on(meeting: Meeting, cat: Cat) -> Bool {
+  meeting.ending is :too_hard(by, _) and by == cat
+}
+
+pub spec fn had_given_up(history: [Meeting], cat: Cat, partner: Cat) -> Bool {
+  any count in 0..=history.size { not accepts(history[..count], cat, partner) }
+}
+
+pub spec fn examples(history: [Meeting], cat: Cat, about: Trait) -> List<Int> {
+  range_list(0, history.size).filter(at => is_example(history, at, cat, about))
+}
+
+// What a line says besides its count, such as "and no littermate won more".
+pub spec fn holds_today(diary: Diary, cat: Cat, about: Trait) -> Bool {
+  history = diary.meetings
+  match about {
+    :rough(move) => diary.force(cat, move) > 2
+    :reformed => every move: Move { diary.force(cat, move) <= 2 }
+    :soft_pawed => (every move: Move { diary.force(cat, move) <= 2 })
+      and every meeting in history { not was_walked_out_on(meeting, cat) }
+    :learned(move) => diary.force(cat, move) <= 2
+    :champion | :ringleader => every other: Cat {
+      other == :elder or examples(history, other, about).size <= examples(history, cat, about).size
+    }
+    :good_sport => every other: Cat {
+      other == :elder or other == cat or accepts(history, cat, other)
+    }
+    :friend(other) => trust(history, cat, other) >= 2 and accepts(history, other, cat)
+    :avoids(other) => not accepts(history, cat, other)
+    :forgave(other) => accepts(history, cat, other)
+    :underdog | :ambusher | :sprinter | :string_lover | :teacher | :shy | :pupil => true
+  }
+}
