@@ -1,4 +1,5 @@
 // Ways of fostering a litter, for tests that need a whole season.
+import random
 import ./cats { Cat, Toy, contact_moves, gentle, kittens }
 import ./goals { friendship }
 import ./season { Plan, Season, Toys, days_in_season }
@@ -32,4 +33,13 @@ pub fn thoughtful(season: Season) -> Plan {
   strangers = Cat.runt.littermates().filter(cat => trust(diary.meetings, :runt, cat) < friendship)
   guests = if strangers.is_empty() { rough + [Cat.dreamer] } else { strangers }
   plan_of([Cat.runt] + guests[..min(2, guests.size)], :tunnel, :tunnel, :tunnel)
+}
+
+// Draws each day's playmates and toys by lot. The same season always gets the same plan.
+pub fn haphazard(season: Season) -> Plan {
+  var rng = random.stream(season.litter_number, days_in_season + season.plans.size)
+  candidates = if season.sardines_left() > 0 { kittens + [Cat.elder] } else { kittens }
+  playmates = rng.sample(candidates, rng.between(2, 5))
+  toys = List.filled_by(3, _ => Toy.all[rng.below(Toy.all.size)])
+  plan_of(playmates, toys[0], toys[1], toys[2])
 }

@@ -119,7 +119,8 @@ fn topics(cat: Cat) -> List<List<Trait>> {
   [
     contact_moves.map(move => Trait.rough(move)) + [Trait.reformed, Trait.soft_pawed],
     contact_moves.map(move => Trait.learned(move)),
-    [:underdog, :ambusher, :champion, :sprinter, :string_lover, :ringleader],
+    // Every ambush is an upset too, so the ambusher has to come first, and win their tie.
+    [:ambusher, :underdog, :champion, :sprinter, :string_lover, :ringleader],
     [:teacher, :pupil, :good_sport, :shy],
     others.map(other => Trait.friend(other)),
     others.map(other => Trait.avoids(other)) + others.map(other => Trait.forgave(other)),

@@ -1,4 +1,4 @@
-import ./carers { foster, thoughtful }
+import ./carers { foster, haphazard, thoughtful }
 import ./cats { kittens }
 import ./samples { by_guest, by_host, play, sample_litter }
 import ./season { Plan, Season }
@@ -156,4 +156,25 @@ test "a family is always warned about a hard move that the kitten has been seen 
 test "a well fostered kitten has plenty said about it" {
   diary = foster(0, thoughtful).diary()
   expect kittens.all(cat => sketch(diary, cat).size >= 3)
+}
+
+// A trait can be true and yet never be said, if another on its topic always beats it.
+test "every trait is said of some kitten in a real season" {
+  var unsaid = topics(:runt).flat_map(traits => traits)
+  for number in 0..400 {
+    diary = foster(number, haphazard).diary()
+    for line in kittens.flat_map(cat => sketch(diary, cat)) {
+      unsaid.retain(about => about != line.about)
+    }
+  }
+
+  expect unsaid == []
+}
+
+test "a kitten whose upsets all came from a box lurks in boxes, until it has one in the open" {
+  var diary = Diary(sample_litter)
+  for rival in [Cat.scamp, Cat.bully] { play(edit diary, :runt, rival, [by_host(:pin)], toy: :box) }
+  expect said(diary, :runt) == [(:ambusher, [0, 1])]
+  play(edit diary, :runt, :dreamer, [by_host(:pin)])
+  expect said(diary, :runt) == [(:soft_pawed, [0, 1, 2]), (:underdog, [0, 1, 2])]
 }
