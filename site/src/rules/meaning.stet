@@ -73,3 +73,27 @@ pub spec fn holds_today(diary: Diary, cat: Cat, about: Trait) -> Bool {
     :underdog | :ambusher | :sprinter | :string_lover | :teacher | :shy | :pupil => true
   }
 }
+
+pub type Topic = manners | lessons | style | temper | friend | grudge
+
+pub table topic_of(about: Trait) -> Topic {
+  :rough(_) or :reformed or :soft_pawed     => :manners
+  :learned(_)                               => :lessons
+  :champion or :underdog or :ambusher or :sprinter or :string_lover or :ringleader => :style
+  :teacher or :good_sport or :shy or :pupil => :temper
+  :friend(_)                                => :friend
+  :avoids(_) or :forgave(_)                 => :grudge
+}
+
+// A sketch only names a kitten's littermates as its friends or foes, and only its contact moves.
+pub spec fn is_about_the_litter(cat: Cat, about: Trait) -> Bool {
+  match about {
+    :friend(other) | :avoids(other) | :forgave(other) => other != cat and other != :elder
+    :rough(move) | :learned(move) => move is not (:stalk | :chase)
+    else => true
+  }
+}
+
+pub spec fn is_borne_out(diary: Diary, cat: Cat, about: Trait) -> Bool {
+  examples(diary.meetings, cat, about).size >= about.needs and holds_today(diary, cat, about)
+}

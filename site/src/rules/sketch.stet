@@ -2,7 +2,9 @@
 import ./cats { Cat, Move, contact_moves, gentle }
 import ./diary { Diary }
 import ./goals { friendship }
-import ./meaning { examples, had_given_up, holds_today, is_example }
+import ./meaning {
+  examples, had_given_up, holds_today, is_about_the_litter, is_borne_out, is_example, topic_of,
+}
 import ./meeting { Meeting }
 import ./trust { Memory, accepts, memory_of, trust }
 
@@ -115,6 +117,15 @@ fn overdid(meeting: Meeting, cat: Cat) -> Bool { memory_of(meeting, cat) == Memo
 
 // A sketch says at most one thing on each of these topics, in this order.
 fn topics(cat: Cat) -> List<List<Trait>> {
+  claim result.size == 6
+  claim every i, traits in result {
+    every about in traits { Int(topic_of(about)) == i }
+  }
+
+  claim every about: Trait {
+    if is_about_the_litter(cat, about) { result[Int(topic_of(about))].has(about) }
+  }
+
   others = cat.littermates()
   [
     contact_moves.map(move => Trait.rough(move)) + [Trait.reformed, Trait.soft_pawed],
@@ -130,8 +141,7 @@ fn topics(cat: Cat) -> List<List<Trait>> {
 // A line cites every meeting that shows its trait, once each, and no other.
 spec fn is_backed(diary: Diary, cat: Cat, line: Line) -> Bool {
   line.evidence == examples(diary.meetings, cat, line.about)
-    and line.evidence.size >= line.about.needs
-    and holds_today(diary, cat, line.about)
+    and is_borne_out(diary, cat, line.about)
 }
 
 // Nothing is said on no evidence, or on evidence from another kitten's life.
@@ -153,6 +163,19 @@ pub fn sketch(diary: Diary, cat: Cat) -> List<Line> {
     }
   }
 
+  // Wherever the diary bears something out, the sketch has a line on that topic.
+  claim every about: Trait {
+    if is_about_the_litter(cat, about) and is_borne_out(diary, cat, about) {
+      any line in result { topic_of(line.about) == topic_of(about) }
+    }
+  }
+
+  claim every later in 0..result.size {
+    every earlier in 0..later {
+      topic_of(result[earlier].about) != topic_of(result[later].about)
+    }
+  }
+
   topics(cat).filter_map(traits => best_line(diary, cat, traits))
 }
 
@@ -160,6 +183,8 @@ pub fn sketch(diary: Diary, cat: Cat) -> List<Line> {
 fn best_line(diary: Diary, cat: Cat, traits: [Trait]) -> Line? {
   claim if result is some(line) { is_backed(diary, cat, line) }
   claim if result is some(line) { is_from_its_own_life(diary.meetings, cat, line) }
+  claim if result is some(line) { traits.has(line.about) }
+  claim (result is none) == every about in traits { not is_borne_out(diary, cat, about) }
 
   lines = traits.filter_map(about => line_for(diary, cat, about))
   lines.max_by(line => F64(line.evidence.size) / F64(line.about.needs))
@@ -168,6 +193,8 @@ fn best_line(diary: Diary, cat: Cat, traits: [Trait]) -> Line? {
 fn line_for(diary: Diary, cat: Cat, about: Trait) -> Line? {
   claim if result is some(line) { is_backed(diary, cat, line) }
   claim if result is some(line) { is_from_its_own_life(diary.meetings, cat, line) }
+  claim if result is some(line) { line.about == about }
+  claim (result is none) == not is_borne_out(diary, cat, about)
 
   if not is_still_true(diary, cat, about) { return none }
   history = diary.meetings

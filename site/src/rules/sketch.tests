@@ -11,6 +11,19 @@ test "a kitten that never played has an empty sketch" {
   expect kittens.all(cat => sketch(Diary(sample_litter), cat).is_empty())
 }
 
+test "each trait takes so many meetings" (move: Move, cat: Cat) {
+  thresholds: List<(Int, List<Trait>)> = [
+    (1, [:rough(move), :reformed, :avoids(cat), :forgave(cat)]),
+    (2, [:learned(move), :underdog, :ambusher, :teacher, :shy, :pupil, :friend(cat)]),
+    (3, [:soft_pawed]),
+    (4, [:good_sport]),
+    (5, [:champion, :sprinter]),
+    (6, [:string_lover]),
+    (8, [:ringleader]),
+  ]
+  for (count, traits) in thresholds { expect traits.all(about => about.needs == count) }
+}
+
 test "a bully is called rough until its last hard move has softened" {
   var diary = Diary(sample_litter)
   play(edit diary, :bully, :scamp, [by_host(:pounce), by_guest(:kick)])
