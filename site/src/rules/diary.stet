@@ -10,6 +10,7 @@ must only panic explicitly
 pub type Diary { pub readonly litter: Litter, pub readonly meetings: List<Meeting> }
   claim every i in 0..@meetings.size { was_willing(@meetings[..i], @meetings[i]) }
   claim every meeting in @meetings { stopped_in_time(meeting) }
+  claim every i in 0..@meetings.size { landed_as_learned(@litter, @meetings[..i], @meetings[i]) }
   // No kitten has the play trained out of it.
   claim every cat: Cat {
     every move: Move {
@@ -83,6 +84,23 @@ spec fn stopped_in_time(meeting: Meeting) -> Bool {
     } else {
       ending == (if last.move == :pin { Ending.pinned(last.by) } else { Ending.even })
     }
+}
+
+// Each move is as hard as its cat was born to make it, less a notch for each bout that it had
+// ended.
+spec fn landed_as_learned(litter: Litter, before: [Meeting], meeting: Meeting) -> Bool {
+  every beat in meeting.beats {
+    bouts_ended = before.count(earlier => earlier.ending == :too_hard(beat.by, beat.move))
+    beat.force == litter.born_force(beat.by, beat.move) - bouts_ended
+  }
+}
+
+// No move is ever harder than it was the last time that it was seen.
+pub proof fn moves_never_harden(diary: Diary, at: Int) {
+  require 0 <= at < diary.meetings.size
+  claim every beat in diary.meetings[at].beats { diary.force(beat.by, beat.move) <= beat.force }
+
+  prove diary.meetings == diary.meetings[..at] + diary.meetings[at..]
 }
 
 pub fn Diary.new(take litter: Litter) -> Diary {
@@ -179,6 +197,8 @@ pub fn Diary.meet(edit self, occasion: Occasion, attempts: [Attempt]) {
 
 // Plays the attempts in order, until one is too hard or somebody is pinned.
 fn Diary.referee(self, occasion: Occasion, attempts: [Attempt]) -> Meeting {
+  claim plays_out(result, attempts)
+
   var beats = List<Beat>()
   for attempt in attempts {
     by = if attempt.is_by_host { occasion.host } else { occasion.guest }

@@ -97,3 +97,10 @@ pub spec fn is_about_the_litter(cat: Cat, about: Trait) -> Bool {
 pub spec fn is_borne_out(diary: Diary, cat: Cat, about: Trait) -> Bool {
   examples(diary.meetings, cat, about).size >= about.needs and holds_today(diary, cat, about)
 }
+
+// Whether the diary has this kitten making a move that's still too hard for some cat.
+pub spec fn is_known_to_be_rough(diary: Diary, cat: Cat) -> Bool {
+  any meeting in diary.meetings {
+    any beat in meeting.beats { beat.by == cat and diary.force(cat, beat.move) > 2 }
+  }
+}

@@ -1,9 +1,10 @@
 // An adoption sketch is a handful of traits, each with the diary's meetings that show it.
 import ./cats { Cat, Move, contact_moves, gentle }
-import ./diary { Diary }
+import ./diary { Diary, moves_never_harden }
 import ./goals { friendship }
 import ./meaning {
-  examples, had_given_up, holds_today, is_about_the_litter, is_borne_out, is_example, topic_of,
+  examples, had_given_up, holds_today, is_about_the_litter, is_borne_out, is_example,
+  is_known_to_be_rough, topic_of,
 }
 import ./meeting { Meeting }
 import ./trust { Memory, accepts, memory_of, trust }
@@ -151,6 +152,23 @@ spec fn is_from_its_own_life(history: [Meeting], cat: Cat, line: Line) -> Bool {
   }
 }
 
+// Wherever the diary bears something out, there's a line on that topic.
+spec fn leaves_no_topic_out(diary: Diary, cat: Cat, lines: [Line]) -> Bool {
+  every about: Trait {
+    if is_about_the_litter(cat, about) and is_borne_out(diary, cat, about) {
+      any line in lines { topic_of(line.about) == topic_of(about) }
+    }
+  }
+}
+
+spec fn repeats_no_topic(lines: [Line]) -> Bool {
+  every later in 0..lines.size {
+    every earlier in 0..later {
+      topic_of(lines[earlier].about) != topic_of(lines[later].about)
+    }
+  }
+}
+
 pub fn sketch(diary: Diary, cat: Cat) -> List<Line> {
   claim every line in result { is_backed(diary, cat, line) }
 
@@ -163,20 +181,65 @@ pub fn sketch(diary: Diary, cat: Cat) -> List<Line> {
     }
   }
 
-  // Wherever the diary bears something out, the sketch has a line on that topic.
-  claim every about: Trait {
-    if is_about_the_litter(cat, about) and is_borne_out(diary, cat, about) {
-      any line in result { topic_of(line.about) == topic_of(about) }
+  // Nor that a move is gentle while there's a cat that it would hurt.
+  claim every line in result {
+    if line.about is :learned(move) {
+      every other: Cat { diary.force(cat, move) <= other.limit }
     }
   }
 
-  claim every later in 0..result.size {
-    every earlier in 0..later {
-      topic_of(result[earlier].about) != topic_of(result[later].about)
+  // It's warned of a move that's still too hard, if and only if one has been seen.
+  claim is_known_to_be_rough(diary, cat) == any line in result { line.about is :rough(_) }
+
+  claim leaves_no_topic_out(diary, cat, result)
+  claim repeats_no_topic(result)
+
+  var lines = List<Line>()
+  for i, traits in topics(cat) {
+    invariant repeats_no_topic(lines) and every line in lines { Int(topic_of(line.about)) < i }
+    invariant every line in lines {
+      is_backed(diary, cat, line) and is_from_its_own_life(diary.meetings, cat, line)
     }
+
+    invariant every about: Trait {
+      if Int(topic_of(about)) < i
+          and is_about_the_litter(cat, about)
+          and is_borne_out(diary, cat, about) {
+        any line in lines { topic_of(line.about) == topic_of(about) }
+      }
+    }
+
+    if best_line(diary, cat, traits) is some(line) { lines.push(line) }
   }
 
-  topics(cat).filter_map(traits => best_line(diary, cat, traits))
+  proof warns_of_what_was_seen(diary, cat, lines)
+  lines
+}
+
+proof fn warns_of_what_was_seen(diary: Diary, cat: Cat, lines: [Line]) {
+  require every line in lines { is_backed(diary, cat, line) }
+  require leaves_no_topic_out(diary, cat, lines)
+  claim is_known_to_be_rough(diary, cat) == any line in lines { line.about is :rough(_) }
+
+  prove every at, meeting in diary.meetings {
+    every beat in meeting.beats {
+      if beat.by == cat and diary.force(cat, beat.move) > 2 {
+        any line in lines { line.about is :rough(_) }
+      }
+    }
+  } by {
+    moves_never_harden(diary, at)
+    prove is_example(diary.meetings, at, cat, :rough(beat.move))
+    prove is_borne_out(diary, cat, :rough(beat.move))
+    prove is_about_the_litter(cat, :rough(beat.move))
+    prove any line in lines { topic_of(line.about) == :manners }
+  }
+
+  prove every line in lines {
+    if line.about is :rough(_) { is_known_to_be_rough(diary, cat) }
+  } by {
+    prove is_example(diary.meetings, line.evidence[0], cat, line.about)
+  }
 }
 
 // Of the traits that the diary bears out, picks the first that most exceeds what it needs.
