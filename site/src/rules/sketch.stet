@@ -140,7 +140,7 @@ fn topics(cat: Cat) -> List<List<Trait>> {
 }
 
 // A line cites every meeting that shows its trait, once each, and no other.
-spec fn is_backed(diary: Diary, cat: Cat, line: Line) -> Bool {
+pub spec fn is_backed(diary: Diary, cat: Cat, line: Line) -> Bool {
   line.evidence == examples(diary.meetings, cat, line.about)
     and is_borne_out(diary, cat, line.about)
 }
@@ -153,7 +153,7 @@ spec fn is_from_its_own_life(history: [Meeting], cat: Cat, line: Line) -> Bool {
 }
 
 // Wherever the diary bears something out, there's a line on that topic.
-spec fn leaves_no_topic_out(diary: Diary, cat: Cat, lines: [Line]) -> Bool {
+pub spec fn leaves_no_topic_out(diary: Diary, cat: Cat, lines: [Line]) -> Bool {
   every about: Trait {
     if is_about_the_litter(cat, about) and is_borne_out(diary, cat, about) {
       any line in lines { topic_of(line.about) == topic_of(about) }

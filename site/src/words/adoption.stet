@@ -3,7 +3,8 @@
 import ../rules/cats { Cat, kittens }
 import ../rules/diary { Diary }
 import ../rules/litter { Litter }
-import ../rules/sketch { Line, Trait, sketch }
+import ../rules/meaning { is_known_to_be_rough }
+import ../rules/sketch { Line, Trait, is_backed, leaves_no_topic_out, sketch }
 import ./narration { verb }
 
 pub fn sentence(litter: Litter, line: Line) -> Text {
@@ -59,9 +60,22 @@ table calling(about: Trait) -> (Str, Str)? {
 
 pub data Advert { key cat: Cat, lines: List<Line>, nickname: Text, home: Text }
 
+spec fn is_honest(diary: Diary, it: Advert) -> Bool {
+  (every line in it.lines { is_backed(diary, it.cat, line) })
+    and leaves_no_topic_out(diary, it.cat, it.lines)
+    // A kitten that's known to be rough is offered to this home alone, and no other kitten is.
+    and (it.home == "an old hand with thick sleeves") == is_known_to_be_rough(diary, it.cat)
+}
+
 pub fn adverts(diary: Diary) -> List<Advert> {
+  claim result.size == kittens.size
+  claim every i, it in result { it.cat == kittens[i] and is_honest(diary, it) }
+
   var written = List<Advert>(), taken = List<Trait>()
-  for cat in kittens {
+  for count, cat in kittens {
+    invariant written.size == count
+    invariant every i, it in written { it.cat == kittens[i] and is_honest(diary, it) }
+
     lines = sketch(diary, cat)
 
     // Where it can, a kitten is named for something that no littermate has been named for.
