@@ -1,4 +1,5 @@
-import ../rules/carers { foster, plan_of, thoughtful }
+import ../rules/carers { foster, haphazard, plan_of, thoughtful }
+import ../rules/cats { Move }
 import ../rules/samples { sample_litter }
 
 fn line(about: Trait, count: Size) -> Line {
@@ -7,6 +8,43 @@ fn line(about: Trait, count: Size) -> Line {
 
 test "every sentence gives the number of its meetings" (about: Trait) {
   expect sentence(sample_litter, line(about, 17)).contains(" 17 ")
+}
+
+fn worded(about: Trait, count: Size) -> Text { sentence(sample_litter, line(about, count)) }
+
+test worded {
+  :reformed, 1     => "Plays gently now, after a playmate walked out once."
+  :soft_pawed, 3   => "Played 3 bouts, and never hurt anyone."
+  :champion, 5     => "Won 5 bouts, and no littermate won more."
+  :underdog, 2     => "Isn't put off by size, and pinned a bigger cat twice."
+  :ambusher, 2     => "Lurks in boxes, and won 2 bouts by springing from one."
+  :sprinter, 5     => "Loves a run, and tore through the tunnel in 5 chases."
+  :string_lover, 6 => "Keeps the peace, and shared the string 6 times."
+  :ringleader, 8   => "Started 8 bouts, and no littermate started more."
+  :teacher, 3      => "Knows when enough is enough, and squeaked and quit 3 times."
+  :good_sport, 4   => "Was pinned 4 times, and still says yes to every littermate."
+  :shy, 2          => "Can't be hurried, and turned down 2 invitations."
+  :pupil, 2        => "Was taken in hand by Duchess, and told off twice."
+}
+
+test "a sentence names the littermate that its line is about" {
+  names: List<(Cat, Text)> = [
+    (:bully, "Brutus"), (:bruiser, "Mabel"), (:scamp, "Ziggy"), (:dreamer, "Clover"),
+    (:runt, "Pip"),
+  ]
+  for (cat, name) in names {
+    expect worded(:friend(cat), 2) == "Is fond of {name}, after 2 happy meetings."
+    expect worded(:avoids(cat), 3) == "Won't play with {name}, after being pinned or hurt 3 times."
+    expect worded(:forgave(cat), 1) == "Gave up on {name} for a while, but came back for 1 bout."
+  }
+}
+
+test "a sentence names the move that its line is about" {
+  names: List<(Move, Text)> = [(:pounce, "pounce"), (:pin, "pin"), (:kick, "kick"), (:bite, "bite")]
+  for (move, name) in names {
+    expect worded(:rough(move), 4) == "Still {name}s too hard, as seen in 4 bouts."
+    expect worded(:learned(move), 2) == "Learned a gentle {name}, after a hard one ended 2 bouts."
+  }
 }
 
 expect sentence(sample_litter, line(:avoids(:bully), 2))
@@ -37,4 +75,60 @@ test "the warning stops at what the diary has seen" {
 
 test "a well fostered litter has five different nicknames" {
   expect Set.of(adverts(foster(0, thoughtful).diary()).map(it => it.nickname)).size == 5
+}
+
+// Each word of a nickname, and how the sentence that earns it begins.
+const manners: List<(Text, Text)> = [
+  ("rowdy", "Still "), ("reformed", "Plays gently"), ("soft-pawed", "Played "),
+]
+
+// The same for each calling, with the home that goes with it.
+const callings: List<(Text, Text, Text)> = [
+  ("champion", "Won ", "a big house to be in charge of"),
+  ("giant-killer", "Isn't put off", "a home with a large, patient dog"),
+  ("ambusher", "Lurks in boxes", "someone who gets a lot of parcels"),
+  ("sprinter", "Loves a run", "a house with a long hallway"),
+  ("peacemaker", "Keeps the peace", "a knitter with wool to spare"),
+  ("ringleader", "Started ", "a noisy family that's home all day"),
+  ("plain speaker", "Knows when", "a home with a younger kitten to bring up"),
+  ("good sport", "Was pinned", "a house that's full of other cats"),
+  ("wallflower", "Can't be hurried", "a quiet reader with a warm lap"),
+  ("apprentice", "Was taken in hand", "a home with a wise old cat"),
+]
+
+// The nicknames and homes that a reader of these sentences would find fair.
+fn fair_headings(sentences: [Text]) -> List<(Text, Text)> {
+  manner = manners
+      .first_where(it => sentences.any(said => said.starts_with(it.1)))
+      .map(it => "{it.0} ")
+    else ""
+  earned = callings.filter(it => sentences.any(said => said.starts_with(it.1)))
+  choices: List<(Text, Text, Text)> = if earned.is_empty() {
+    [("mystery", "", "someone who likes a surprise")]
+  } else {
+    earned
+  }
+
+  choices.map(
+    ((noun, _, home)) => (
+      "The {manner}{noun}",
+      if manner == "rowdy " { "an old hand with thick sleeves" } else { home },
+    )
+  )
+}
+
+test "a nickname and a home are earned by the kitten's own sentences" {
+  var nicknames = List<Text>()
+  for number in 0..200 {
+    diary = foster(number, haphazard).diary()
+    for it in adverts(diary) {
+      sentences = it.lines.map(said => sentence(diary.litter, said))
+      expect fair_headings(sentences).has((it.nickname, it.home))
+      nicknames.push(it.nickname)
+    }
+  }
+
+  for word in manners.map(it => it.0) + callings.map(it => it.0) {
+    expect nicknames.any(nickname => nickname.contains(word))
+  }
 }
