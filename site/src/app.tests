@@ -20,6 +20,18 @@ test "the day's news and the next day's outlook follow what happened" {
   expect tab.texts(css(".outlook span")) == ["It takes two to play. Choose more cats."]
 }
 
+test "reloading partway through a day only skips the show" {
+  tab = start_a_rough_day()
+  wait(3s)
+  tab.reload()
+  expect tab.is_visible("Day 2 of 10") and not tab.is_visible("Skip")
+  expect tab.texts(css(".news span")) == [
+    "Brutus learned a softer pounce and kick.",
+    "Ziggy learned a softer bite.",
+    "Pip now says no to Brutus and Ziggy.",
+  ]
+}
+
 test "a new litter has to be confirmed, and stops the day that's running" {
   tab = start_a_rough_day()
   tab.click("New litter")

@@ -56,3 +56,47 @@ test "a saved season with too many sardines in it can't be read" {
   expect json.try_decode<Season>("\{\"plans\":[{day},{day},{day}]}") is not none
   expect json.try_decode<Season>("\{\"plans\":[{day},{day},{day},{day}]}") is none
 }
+
+const saved_season = """
+  \{"litter_number":4,"plans":[
+  \{"playmates":["bully","bruiser","scamp"],"toys":\{"window":"string","rug":"box","door":"tunnel"}},
+  \{"playmates":["bully","runt","elder"],"toys":\{"window":"box","rug":"bare","door":"bare"}},
+  \{"playmates":["bully","dreamer","runt"],"toys":\{"window":"bare","rug":"string","door":"box"}},
+  \{"playmates":["bruiser","scamp","runt"],"toys":\{"window":"box","rug":"box","door":"bare"}}]}
+  """
+
+// Only the plans are saved, so if this has to change, everyone's saved season is retold.
+test "a season that was saved earlier still tells the same story" {
+  season = json.try_decode<Season>(saved_season) else panic("the saved season can't be read")
+  story = season.diary().meetings.map(meeting => {
+    Occasion { day, toy, host, guest, .. } = meeting.occasion
+    "{day} {toy.name}: {host.name} and {guest.name}, {meeting.beats.size} moves, {meeting.ending}"
+  })
+
+  expect story == [
+    "1 string: scamp and bruiser, 3 moves, too_hard(bruiser, bite)",
+    "1 box: scamp and bully, 3 moves, too_hard(bully, kick)",
+    "1 tunnel: bruiser and scamp, 4 moves, even",
+    "1 string: bully and scamp, 2 moves, too_hard(bully, pounce)",
+    "1 box: bully and bruiser, 3 moves, too_hard(bully, bite)",
+    "1 tunnel: bruiser and bully, 4 moves, even",
+    "2 bare: bully and runt, 2 moves, too_hard(bully, pounce)",
+    "2 bare: bully and runt, 2 moves, too_hard(bully, pounce)",
+    "2 box: bully and elder, 4 moves, too_hard(bully, kick)",
+    "2 bare: bully and runt, 0 moves, declined",
+    "2 bare: bully and elder, 4 moves, too_hard(bully, bite)",
+    "2 box: bully and runt, 0 moves, declined",
+    "3 box: bully and runt, 0 moves, declined",
+    "3 bare: bully and dreamer, 4 moves, too_hard(bully, bite)",
+    "3 string: dreamer and bully, 3 moves, too_hard(bully, kick)",
+    "3 box: bully and dreamer, 0 moves, declined",
+    "3 bare: bully and runt, 0 moves, declined",
+    "3 string: dreamer and bully, 0 moves, side_by_side",
+    "4 box: bruiser and runt, 3 moves, too_hard(bruiser, kick)",
+    "4 box: bruiser and scamp, 5 moves, even",
+    "4 bare: scamp and bruiser, 5 moves, pinned(bruiser)",
+    "4 box: bruiser and runt, 3 moves, too_hard(bruiser, bite)",
+    "4 box: bruiser and runt, 0 moves, declined",
+    "4 bare: bruiser and scamp, 6 moves, pinned(bruiser)",
+  ]
+}

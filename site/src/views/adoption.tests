@@ -1,7 +1,8 @@
 import test_tabs { BrowserTab, css, wait }
-import ../rules/carers { foster, plan_of, thoughtful }
+import ../rules/carers { foster, haphazard, plan_of, thoughtful }
 import ../rules/season { Season }
 import ../visits { open_season }
+import ../words/narration { outcome }
 
 with test_tabs
 
@@ -45,6 +46,29 @@ test "a sketch's counts match the meetings listed under it, which can be watched
   expect tab.texts(css(".caption")) == ["Pip turns Brutus down."]
   wait(3s)
   expect tab.count(css(".caption")) == 0 and tab.count(css("details[open]")) == 1
+}
+
+test "every line of every sketch opens onto the very meetings that it counts" {
+  set_time_limit(2m)
+  season = foster(3, haphazard)
+  diary = season.diary()
+  tab = open_season(season)
+  for advert in adverts(diary) {
+    card = "[data-sketch={advert.cat.name}]"
+    expect tab.texts(css("{card} h3")) == [diary.litter.name(advert.cat)]
+    expect not advert.lines.is_empty() and tab.count(css("{card} details")) == advert.lines.size
+    for line in advert.lines {
+      tab.click(css("{card} summary", text: sentence(diary.litter, line)))
+      entries = tab.texts(css("{card} details[open] li"))
+      expect entries.size == line.evidence.size
+      for i, at in line.evidence {
+        meeting = diary.meetings[at]
+        expect entries[i].starts_with(
+          "Day {meeting.occasion.day}: {outcome(diary.litter, meeting)}"
+        )
+      }
+    }
+  }
 }
 
 test "a softened bully earns a rosette, and the litter can be tried again" {
