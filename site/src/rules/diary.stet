@@ -60,7 +60,6 @@ pub proof fn nobody_loses_for_ever(diary: Diary, from: Size, to: Size, cat: Cat,
   if from == to { return }
   spec before = diary.meetings[from..to - 1].filter(meeting => meeting.is_between(cat, partner))
   prove diary.meetings[from..to] == diary.meetings[from..to - 1] + [diary.meetings[to - 1]]
-  prove diary.meetings[..to - 1][from..] == diary.meetings[from..to - 1]
   nobody_loses_for_ever(diary, from, to - 1, cat, partner)
   if before.count(meeting => went_badly(meeting, cat)) == 5 {
     a_losing_streak_ends_in_no(diary.meetings[..to - 1], from, cat, partner)
@@ -99,8 +98,6 @@ spec fn landed_as_learned(litter: Litter, before: [Meeting], meeting: Meeting) -
 pub proof fn moves_never_harden(diary: Diary, at: Int) {
   require 0 <= at < diary.meetings.size
   claim every beat in diary.meetings[at].beats { diary.force(beat.by, beat.move) <= beat.force }
-
-  prove diary.meetings == diary.meetings[..at] + diary.meetings[at..]
 }
 
 pub fn Diary.new(take litter: Litter) -> Diary {
@@ -193,11 +190,15 @@ pub fn Diary.meet(edit self, occasion: Occasion, attempts: [Attempt]) {
   } else if host_is_willing {
     @meetings.push(Meeting { occasion, ending: :declined })
   }
+
+  // The earlier pages stand as they were, so only the new one has to be checked.
+  prove every i in 0..count { @meetings[..i] == (old @meetings)[..i] }
+  prove if is_recorded { was_willing(old @meetings, @meetings[count]) }
 }
 
 // Plays the attempts in order, until one is too hard or somebody is pinned.
 fn Diary.referee(self, occasion: Occasion, attempts: [Attempt]) -> Meeting {
-  claim plays_out(result, attempts)
+  claim result.occasion == occasion and result.is_bout() and plays_out(result, attempts)
 
   var beats = List<Beat>()
   for attempt in attempts {

@@ -74,8 +74,6 @@ fn had_soured(history: [Meeting], cat: Cat, partner: Cat) -> Bool {
   claim result == had_given_up(history, cat, partner)
 
   for count in 0..history.size {
-    invariant every earlier in 0..=count { accepts(history[..earlier], cat, partner) }
-
     is_new = history[count].is_between(cat, partner)
     if is_new and not accepts(history[..count + 1], cat, partner) { return true }
   }
@@ -197,9 +195,6 @@ pub fn sketch(diary: Diary, cat: Cat) -> List<Line> {
   var lines = List<Line>()
   for i, traits in topics(cat) {
     invariant repeats_no_topic(lines) and every line in lines { Int(topic_of(line.about)) < i }
-    invariant every line in lines {
-      is_backed(diary, cat, line) and is_from_its_own_life(diary.meetings, cat, line)
-    }
 
     invariant every about: Trait {
       if Int(topic_of(about)) < i
@@ -231,14 +226,6 @@ proof fn warns_of_what_was_seen(diary: Diary, cat: Cat, lines: [Line]) {
     moves_never_harden(diary, at)
     prove is_example(diary.meetings, at, cat, :rough(beat.move))
     prove is_borne_out(diary, cat, :rough(beat.move))
-    prove is_about_the_litter(cat, :rough(beat.move))
-    prove any line in lines { topic_of(line.about) == :manners }
-  }
-
-  prove every line in lines {
-    if line.about is :rough(_) { is_known_to_be_rough(diary, cat) }
-  } by {
-    prove is_example(diary.meetings, line.evidence[0], cat, line.about)
   }
 }
 

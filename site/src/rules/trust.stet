@@ -124,13 +124,9 @@ pub proof fn a_losing_streak_ends_in_no(history: [Meeting], from: Size, cat: Cat
 
   claim not accepts(history, cat, partner)
 
-  spec (all, recent) = (worths(history, cat, partner), worths(history[from..], cat, partner))
-  prove history == history[..from] + history[from..]
-  prove all == worths(history[..from], cat, partner) + recent
+  // The streak fills the kitten's whole memory, and each loss is worth -1 at best.
   all_but_refusals_are_remembered(history[from..], cat, partner)
-  prove recent.size >= 5
-  prove every number in recent { number <= -1 }
-  prove last_five(all) == last_five(recent)
+  prove every number in worths(history[from..], cat, partner) { number <= -1 }
 }
 
 // However badly a pair began, sharing the string three times running is enough.
@@ -144,18 +140,14 @@ pub proof fn the_string_mends_any_grudge(history: [Meeting], from: Size, cat: Ca
 
   claim accepts(history, cat, partner)
 
+  // Three memories are worth 1 each, and the two before them are worth -2 each at worst.
   spec (all, recent) = (worths(history, cat, partner), worths(history[from..], cat, partner))
-  prove history == history[..from] + history[from..]
-  prove all == worths(history[..from], cat, partner) + recent
   all_but_refusals_are_remembered(history[from..], cat, partner)
   prove recent.size >= 3
-  prove every number in recent { number == 1 }
   prove every number in all { number >= -2 }
   spec five = last_five(all)
-  prove five[five.size - 3..] == [1, 1, 1]
   prove five[..five.size - 3].sum() >= -4
   prove five == five[..five.size - 3] + [1, 1, 1]
-  prove five.sum() >= -1
 }
 
 // Nobody is shunned for nothing: a kitten says yes to a partner that has never pinned or hurt it.

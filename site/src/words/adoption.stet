@@ -72,10 +72,7 @@ pub fn adverts(diary: Diary) -> List<Advert> {
   claim every i, it in result { it.cat == kittens[i] and is_honest(diary, it) }
 
   var written = List<Advert>(), taken = List<Trait>()
-  for count, cat in kittens {
-    invariant written.size == count
-    invariant every i, it in written { it.cat == kittens[i] and is_honest(diary, it) }
-
+  for cat in kittens {
     lines = sketch(diary, cat)
 
     // Where it can, a kitten is named for something that no littermate has been named for.
