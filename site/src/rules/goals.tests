@@ -13,6 +13,18 @@ test "progress counts gentle moves, the runt's own friends and gentle kittens" {
   expect Goal.all.map(goal => goal.progress(diary).done) == [3, 1, 4]
 }
 
+test "the runt's rosette takes a friendship with every littermate, and one draw isn't one" {
+  var diary = Diary(sample_litter)
+  for cat in Cat.runt.littermates() { play(edit diary, :runt, cat, []) }
+  for friends, cat in Cat.runt.littermates() {
+    progress = Goal.brave_runt.progress(diary)
+    expect progress == Progress { done: friends, needed: 4 } and not progress.is_met()
+    play(edit diary, :runt, cat, [])
+  }
+
+  expect Goal.brave_runt.progress(diary).is_met()
+}
+
 // How many of twenty litters meet all three goals.
 fn successes(choose: fn(Season) -> Plan) -> Int {
   var count = 0

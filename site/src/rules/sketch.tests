@@ -113,6 +113,16 @@ test "only the kitten with the most wins is a champion" {
   expect kittens.filter(cat => says(diary, cat, :champion)) == [:scamp]
 }
 
+test "a topic's line is the trait that most exceeds what it needs, and not the commonest" {
+  var diary = Diary(sample_litter)
+  for rival in [Cat.bully, Cat.bully, Cat.bruiser, Cat.dreamer, Cat.runt] {
+    play(edit diary, :scamp, rival, [by_host(:pin)])
+  }
+
+  // Three upsets of the two needed beat five wins of the five needed.
+  expect says(diary, :scamp, :underdog) and not says(diary, :scamp, :champion)
+}
+
 test "each trait counts its own meetings" {
   var diary = Diary(sample_litter)
   play(edit diary, :runt, :scamp, [by_host(:pin)], toy: :box)

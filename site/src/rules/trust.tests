@@ -46,6 +46,12 @@ test "the deepest grudge takes three turns at the string" {
   expect accepts(soured + times(3, string), :runt, :bully)
 }
 
+test "even a draw can end in a no, when it pushes an old win out of memory" {
+  history = [met(:bully, :runt, :pinned(:runt)), bitten, bitten, pinned, string]
+  expect accepts(history, :runt, :bully)
+  expect not accepts(history + [met(:bully, :runt, :even)], :runt, :bully)
+}
+
 test "the old cat holds no grudge" {
   expect accepts(times(5, met(:bully, :elder, :too_hard(:bully, :bite))), :elder, :bully)
 }

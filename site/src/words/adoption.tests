@@ -1,6 +1,6 @@
 import ../rules/carers { foster, haphazard, plan_of, thoughtful }
 import ../rules/cats { Move }
-import ../rules/samples { sample_litter }
+import ../rules/samples { by_host, play, sample_litter }
 
 fn line(about: Trait, count: Size) -> Line {
   Line { about, evidence: List.filled_by(count, i => i) }
@@ -75,6 +75,18 @@ test "the warning stops at what the diary has seen" {
 
 test "a well fostered litter has five different nicknames" {
   expect Set.of(adverts(foster(0, thoughtful).diary()).map(it => it.nickname)).size == 5
+}
+
+test "a kitten isn't named for what a littermate was named for, if it has another trait" {
+  var diary = Diary(sample_litter)
+  for _ in 0..5 {
+    play(edit diary, :scamp, :runt, [by_host(:chase)], toy: :tunnel)
+  }
+
+  for _ in 0..2 { play(edit diary, :bully, :runt, [by_host(:bite)]) }
+  written = adverts(diary)
+  expect written[2].nickname == "The soft-pawed sprinter"
+  expect written[4].nickname == "The soft-pawed plain speaker"
 }
 
 // Each word of a nickname, and how the sentence that earns it begins.

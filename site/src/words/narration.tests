@@ -6,6 +6,12 @@ test "the old cat's bouts are told in her own way" {
     == "Brutus pins too hard, and Duchess hisses and quits."
 }
 
+test "it's the guest who turns an invitation down" {
+  refusal = met(:bully, :runt, :declined)
+  expect opening(sample_litter, refusal) == "Brutus asks Pip to play on the open floor."
+  expect outcome(sample_litter, refusal) == "Pip turns Brutus down."
+}
+
 test "nobody is said to ask when two cats share the string" {
   shared = met(:runt, :bully, :side_by_side, toy: :string)
   expect opening(sample_litter, shared) == "Pip and Brutus drift over to the string."
