@@ -19,49 +19,78 @@ onto the meetings that it counts. The season is saved in the browser.
 ## Where the brief was silent
 
 - **Saying no.** A kitten adds up its last five memories of a partner: a win is +2, a draw or a shared
-  string +1, being pinned −1, and being hurt −2. It says no at −3, and won't ask that partner either.
-  Only sharing the string brings it round. Duchess isn't a kitten, and never refuses.
+  string +1, going too hard 0, being pinned −1, and being hurt −2. It says no at −3, and won't ask
+  that partner either. Even a draw can take it there, by pushing an old win out of memory. Only
+  sharing the string brings it round. Duchess isn't a kitten, and never refuses.
 - **Ending a bout.** A move "ends a bout" when it makes the playmate quit. A fair pin finishes a bout
   too, but softens nothing.
+- **A hard move that nobody saw.** A sketch speaks only from the diary, so it can't warn of a move
+  that the kitten never made. A kitten whose pin is still 4, but which never pinned anyone, may be
+  offered to "a quiet reader with a warm lap". It's never called reformed or soft-pawed, and the
+  notebook shows the 4. Whether its home should allow for that is an open question for the owner.
 - **Luck.** The same litter and the same plans always give the same days. A day counts as soon as it
   starts, so reloading only skips the show. Only the plans are saved, so a change to the rules would
   retell a saved season.
 
 ## The rules, and what's proved
 
-The claims are in site/src/rules.
+The claims are in site/src/rules, apart from those on `adverts` in words/adoption.stet.
 
 **Each kitten accepts or declines from its own history with that partner** (trust.stet, diary.stet).
 It's proved that:
-- the answer depends on that pair's meetings and on nothing else;
+- the answer is the sum under "Saying no", and depends on that pair's meetings and on nothing else;
 - every bout in the diary had two willing cats, and every refusal an unwilling guest;
-- a kitten that has only ever been pinned or hurt by a partner, three times or more, says no;
+- a kitten that has only ever been pinned or hurt by a partner says no after three times. However
+  well they began, it says no after five in a row, so no diary has a sixth;
+- once it says no, it has no bout with that partner, and goes on saying no, until they share the
+  string. Sharing it three times in a row always brings it round;
 - a kitten never says no to a partner that hasn't pinned or hurt it.
 
-The worth of each memory, and the span of five, are only tested.
+Who asks whom, and that a day has any meetings at all, are only tested.
 
-**A kitten softens a move only when that move ended a bout** (diary.stet). It's proved that:
-- a bout stops at its first move that's harder than the playmate can take, and ends in a squeak only
-  then;
+**A kitten softens a move only when that move ended a bout** (diary.stet, tussle.stet). It's proved
+that:
+- a bout plays the moves that the cats try, in order, until a pin, a move that's harder than the
+  playmate can take, or the last of them. It ends in a squeak just when a move was too hard;
 - that move gets one notch softer, and no other move of any cat changes;
-- each move lands as hard as its cat had learned to make it, and none is trained below gentle.
+- each move lands as hard as its cat had learned to make it, and none is trained below gentle;
+- every bout of a season opens with a stalk and a pounce. At a box it's the smaller cat that
+  pounces, and a chase only happens at a tunnel.
 
-Which moves the cats try, that the bout plays them in that order, and who wins, are only tested.
+The rest of what the cats try, and so who wins, is only tested. The proofs take each cat's size,
+limit and starting forces as they find them.
 
-**Every claim in a sketch is backed by counted events** (sketch.stet). It's proved that:
+**Every claim in a sketch is backed by counted events** (sketch.stet). What each trait means is
+written out in meaning.stet, apart from the code that writes a sketch. It's proved that:
 - each line cites at least one meeting, and only meetings that the kitten was in;
-- it cites every meeting that counts as an example of its trait, once each, and no other;
-- a kitten is never called reformed or soft-pawed while any of its moves is above gentle.
+- it cites every meeting that's an example of its trait, once each, and no other;
+- what it says besides its count is true too, such as that no littermate started more, or that the
+  kitten would play with that partner today;
+- a kitten is never called reformed or soft-pawed while any of its moves is above gentle, and a move
+  is never called learned while it would hurt some cat;
+- a sketch has exactly one line on each of its six topics that the diary bears out. A friendship or
+  a grudge with Duchess needn't be mentioned;
+- a sketch warns of a hard move, and offers the kitten to "an old hand with thick sleeves", just
+  when the diary has it making a move that's still above gentle. **That promise stops at what was
+  seen,** as "A hard move that nobody saw" says.
 
-What counts as an example of each trait is only tested. So are the wording, the nicknames and homes
-that are drawn from the lines, and that a sketch warns of a hard move that has been seen.
+The proofs end at a line's trait and meetings. Its wording is only tested, word for word, for every
+trait, littermate and move. So are the nicknames and the other homes, how many meetings each trait
+needs, which trait wins its topic, and that each trait is said in some real season.
 
-It's also proved that a season has at most ten days, and at most three with Duchess.
+**A season** (season.stet). It's proved that it has at most ten days, and at most three with Duchess.
+A saved season is checked for both as it's read. It's also proved that a day has at most six meetings,
+among the cats and at the toys of that day's plan. The rosettes, Duchess's patience, and that an old
+save still tells the same story, are only tested.
 
-Everything that the page shows is only tested: the figures, the commentary, carrying and tapping, a
-few of the canvas's pixels, two tabs at once, and a phone's width. The tests also check that one
-thoughtful strategy wins all three rosettes for some litters, and that two ways of letting everyone
-in don't. They check that sound plays without an error, but nobody has listened to it.
+The proofs cover calls that return. Where the compiler couldn't show that an index or a sum is safe,
+it's checked at run time.
+
+Everything that the page shows is only tested: the figures, the commentary, the meetings under each
+line of a sketch, carrying and tapping, a few of the canvas's pixels, two tabs at once, and a phone's
+width. The tests also check that one thoughtful strategy wins all three rosettes for some litters,
+and that two ways of letting everyone in don't. They check that sound plays without an error, but
+nobody has listened to it.
 
 ## The code
 
