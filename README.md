@@ -78,10 +78,11 @@ The proofs end at a line's trait and meetings. Its wording is only tested, word 
 trait, littermate and move. So are the nicknames and the other homes, how many meetings each trait
 needs, which trait wins its topic, and that each trait is said in some real season.
 
-**A season** (season.stet). It's proved that it has at most ten days, and at most three with Duchess.
-A saved season is checked for both as it's read. It's also proved that a day has at most six meetings,
-among the cats and at the toys of that day's plan. The rosettes, Duchess's patience, and that an old
-save still tells the same story, are only tested.
+**A season** (season.stet). It's proved that it never has more days than its limit, or more days with
+Duchess than there are sardines. A saved season is checked for both as it's read. It's also proved
+that every meeting is between cats, and at a toy, from that day's plan. The numbers themselves (ten
+days, three sardines and six meetings a day), the rosettes, Duchess's patience, and that an old save
+still tells the same story, are only tested.
 
 The proofs cover calls that return. Where the compiler couldn't show that an index or a sum is safe,
 it's checked at run time.

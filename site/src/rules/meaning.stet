@@ -1,6 +1,6 @@
 // What each line of a sketch tells a family, as facts about the diary's pages. sketch.stet is
-// proved against this. It must not share that file's helpers or numbers, or one slip would change
-// both.
+// proved against this. It must not call that file's helpers, or one slip would change both. It
+// takes only the traits and their `needs` from there, and a test pins those numbers.
 import ./cats { Cat, Move }
 import ./diary { Diary }
 import ./meeting { Meeting }
