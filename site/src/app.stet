@@ -10,6 +10,9 @@ import ./views/notebook { Notebook }
 import ./views/planner { Planner }
 import ./views/playroom { Playroom }
 
+// There's one way to save, so no control can write over days that the carer hasn't seen.
+claim never uses Storage.set except [game.save_over]
+
 view Page() {
   <div class="page light">
     <Masthead/>

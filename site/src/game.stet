@@ -75,12 +75,24 @@ pub fn toggle(cat: Cat) { set_playing(cat, not @plan.playmates.has(cat)) }
 
 pub fn set_toy(spot: Spot, toy: Toy) { @plan.toys.put(spot, toy) }
 
-pub fn start_day() {
-  (chosen, expected, at) = (@plan, @season, @whole_diary.meetings.size)
+// A choice is about the season that the carer saw, so it's dropped if another tab has moved on.
+fn save_over(seen: Season, next: Season) -> Bool {
+  is_saved = @saved.change(it => {
+    if it != seen { return false }
+    it = next
+    true
+  })
 
-  // If another tab has moved the season on, this plan was made for a day that's gone.
-  is_added = @saved.change(it => it == expected and it.add_day(chosen))
   start_afresh()
+  is_saved
+}
+
+pub fn start_day() {
+  var next = copy @season
+  if not next.add_day(@plan) { return }
+
+  at = @whole_diary.meetings.size
+  is_added = save_over(@season, next)
   end = @whole_diary.meetings.size
   if is_added and at < end { watch(Playback { at, end }) }
 }
