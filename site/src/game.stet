@@ -1,6 +1,7 @@
 // The season that's being played, the carer's plan for its next day, and what's being shown.
 import storage
 import widgets/dialog
+import widgets/toasts
 import ./rules/cats { Cat, Spot, Toy }
 import ./rules/meeting { Meeting }
 import ./rules/season { Plan, Season, Toys }
@@ -103,8 +104,9 @@ pub fn replay(at: Int) {
 
 // Starts a season with this litter, once the carer has agreed to lose the present one.
 pub fn ask_to_take_in(litter_number: Int) {
-  is_retry = litter_number == @season.litter_number
-  is_sure = @season.plans.is_empty()
+  seen = @season
+  is_retry = litter_number == seen.litter_number
+  is_sure = seen.plans.is_empty()
     or await dialog.confirm(
       if is_retry { "Try this litter again?" } else { "Take in a new litter?" },
       detail: "The diary will be wiped, and you'll start from day 1.",
@@ -113,8 +115,10 @@ pub fn ask_to_take_in(litter_number: Int) {
     )
   if not is_sure { return }
 
-  @saved.set(Season(litter_number))
-  start_afresh()
+  if not save_over(seen, Season(litter_number)) {
+    toasts.show("Another tab has moved the season on, so nothing was wiped.")
+  }
+
   Window.scroll_into_view("playroom")
 }
 

@@ -2,7 +2,7 @@
 import json
 import test_tabs { BrowserTab, wait }
 import ./rules/carers { foster, haphazard }
-import ./visits { open_page, open_season }
+import ./visits { open_page, open_season, start_a_rough_day }
 
 with test_tabs
 
@@ -27,6 +27,7 @@ test "a question that was left open doesn't wipe the litter that another tab has
   wait(1s)
   expect saved_season(first)?.plans.size == 2
   expect first.is_visible("Day 3 of 10") and second.is_visible("Day 3 of 10")
+  expect first.is_visible("Another tab has moved the season on, so nothing was wiped.")
 }
 
 test "a tab that still shows day 1 doesn't wipe a season unasked" {
@@ -36,4 +37,22 @@ test "a tab that still shows day 1 doesn't wipe a season unasked" {
   tab.click("New litter")
   expect saved_season(tab) == finished
   expect tab.is_visible("Adoption day")
+}
+
+test "a litter can still be taken in when the browser won't save" {
+  tab = start_a_rough_day()
+  tab.click("Skip")
+  tab.set_storage_full(true)
+  tab.click("Start day 2")
+  tab.click("New litter")
+  tab.click("Start from day 1")
+  expect tab.is_enabled("Dumpling") and tab.is_enabled("Start day 1")
+}
+
+test "a litter can still be taken in when the save has been damaged meanwhile" {
+  tab = open_season(foster(0, haphazard))
+  tab.store(:local, "season", "junk", is_heard: each(true, false))
+  tab.click("New litter")
+  tab.click("Start from day 1")
+  expect saved_season(tab) == Season(1)
 }
