@@ -13,6 +13,7 @@ const duchess_asleep = xy(184, 200)
 const brutus_waiting = xy(268, 330)
 const open_floor = xy(640, 440)
 const empty_sofa = xy(500, 180)
+const sofa_cushion = xy(430, 250)
 const box_front = xy(480, 440)
 
 fn on_screen(tab: BrowserTab, point: Point) -> Point {
@@ -62,6 +63,14 @@ test "a carried cat plays if it's put on the floor, and naps if it's put on the 
   expect is_playing(tab, "Brutus")
   carry(tab, brutus_waiting, empty_sofa)
   expect not is_playing(tab, "Brutus")
+}
+
+test "a kitten that's put on one of the sofa's cushions naps" {
+  tab = open_page()
+  carry(tab, brutus_waiting, sofa_cushion)
+  expect not is_playing(tab, "Brutus")
+  carry(tab, pip_asleep, sofa_cushion)
+  expect not is_playing(tab, "Pip")
 }
 
 test "tapping a toy swaps it, in the plan and in the picture" {
