@@ -37,7 +37,7 @@ pub fn release(event: PointerEvent) {
   @grip = none
   if not game.can_plan { return }
   match held.target {
-    :cat(cat) if held.has_moved => put(cat, is_playing: paws_at(cat, held.now).y > layout.floor_top)
+    :cat(cat) if held.has_moved => put(cat, is_playing: lands_on_floor(cat, held.now))
     :cat(cat) => put(cat, is_playing: not game.room.playmates.has(cat))
     :spot(spot) => if not held.has_moved { game.set_toy(spot, next_toy(game.room.toys.at(spot))) }
   }
@@ -58,6 +58,9 @@ fn put(cat: Cat, is_playing: Bool = true) {
 }
 
 fn next_toy(toy: Toy) -> Toy { Toy.all[(Int(toy) + 1) % Toy.all.size] }
+
+// Whether a cat that's let go with the hand at this point has been put down to play.
+fn lands_on_floor(cat: Cat, point: Point) -> Bool { paws_at(cat, point).y > layout.floor_top }
 
 // Where the paws of a cat that's held at this point are.
 fn paws_at(cat: Cat, point: Point) -> Point {
