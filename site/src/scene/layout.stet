@@ -19,6 +19,9 @@ pub fn spot_at(point: Point) -> Spot? {
   Spot.all.first_where(spot => (point - toy_place(spot) + xy(0.0, 25.0)).length() < 75.0)
 }
 
+// The sofa, from arm to arm, and down to the front of its cushions.
+pub fn is_over_sofa(point: Point) -> Bool { 344.0 <= point.x <= 780.0 and point.y <= 270.0 }
+
 // Kittens that aren't playing nap on the sofa, and the old cat keeps to the windowsill.
 pub table bed(cat: Cat) -> Point {
   :bully   => xy(424.0, 246.0)

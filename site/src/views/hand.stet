@@ -59,8 +59,11 @@ fn put(cat: Cat, is_playing: Bool = true) {
 
 fn next_toy(toy: Toy) -> Toy { Toy.all[(Int(toy) + 1) % Toy.all.size] }
 
-// Whether a cat that's let go with the hand at this point has been put down to play.
-fn lands_on_floor(cat: Cat, point: Point) -> Bool { paws_at(cat, point).y > layout.floor_top }
+// Whether a cat that's let go with the hand at this point has been put down to play. Over the
+// sofa's cushions its paws hang as low as the floor, but the carer means the sofa.
+fn lands_on_floor(cat: Cat, point: Point) -> Bool {
+  paws_at(cat, point).y > layout.floor_top and not layout.is_over_sofa(point)
+}
 
 // Where the paws of a cat that's held at this point are.
 fn paws_at(cat: Cat, point: Point) -> Point {
