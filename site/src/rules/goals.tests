@@ -1,6 +1,7 @@
 import ./carers { foster, plan_of, thoughtful }
 import ./samples { by_host, play, sample_litter }
 import ./season { Plan, Season }
+import ./trust { accepts }
 
 test "progress counts gentle moves, the runt's own friends and gentle kittens" {
   var diary = Diary(sample_litter)
@@ -23,6 +24,20 @@ test "the runt's rosette takes a friendship with every littermate, and one draw 
   }
 
   expect Goal.brave_runt.progress(diary).is_met()
+}
+
+test "the runt hasn't joined in with littermates that it has driven off" {
+  var diary = Diary(sample_litter)
+  for cat in Cat.runt.littermates() {
+    for _ in 0..3 { play(edit diary, :runt, cat, [by_host(:pin)], toy: :box) }
+    expect not accepts(diary.meetings, cat, :runt)
+  }
+
+  expect Goal.brave_runt.progress(diary) == Progress { done: 0, needed: 4 }
+
+  // The string brings Clover round, and Pip is still fond of her.
+  play(edit diary, :runt, :dreamer, [], toy: :string)
+  expect Goal.brave_runt.progress(diary) == Progress { done: 1, needed: 4 }
 }
 
 // How many of twenty litters meet all three goals.

@@ -21,6 +21,18 @@ test "the news covers one day only" {
   expect told(news(diary, 4)) == "Nobody would ask anybody to play."
 }
 
+test "the runt makes a friend only once that friend will play with it" {
+  var diary = Diary(sample_litter)
+  for _ in 0..3 {
+    play(edit diary, :runt, :dreamer, [by_host(:pin)], toy: :box)
+  }
+
+  expect told(news(diary, 1)) == "Clover now says no to Pip."
+
+  play(edit diary, :runt, :dreamer, [], toy: :string, day: 2)
+  expect told(news(diary, 2)) == "Clover will play again with Pip. Pip made friends with Clover."
+}
+
 test "the outlook says who is too rough, and who will refuse" {
   var diary = Diary(sample_litter)
   for _ in 0..2 { play(edit diary, :bully, :runt, [by_host(:bite)]) }
