@@ -1,7 +1,7 @@
 // What the carer hopes for by adoption day.
 import ./cats { Cat, contact_moves, gentle, kittens }
 import ./diary { Diary }
-import ./trust { trust }
+import ./trust { accepts, trust }
 
 // A kitten counts a partner as a friend once its memories of it add up to this.
 pub const friendship = 2
@@ -17,6 +17,13 @@ pub data Progress { done: Int, needed: Int }
 pub fn Progress.is_met(self) -> Bool { @done >= @needed }
 
 pub fn Goal.progress(self, diary: Diary) -> Progress {
+  // The runt hasn't joined in while it and some littermate won't play together.
+  claim if self == :brave_runt and result.is_met() {
+    every cat in Cat.runt.littermates() {
+      accepts(diary.meetings, :runt, cat) and accepts(diary.meetings, cat, :runt)
+    }
+  }
+
   match self {
     :soft_bully => share(contact_moves, move => diary.force(:bully, move) <= gentle)
     :brave_runt =>

@@ -1,5 +1,7 @@
-import ../rules/carers { plan_of }
+import ../rules/carers { foster, haphazard, plan_of }
 import ../rules/samples { by_guest, by_host, play, sample_litter }
+import ../rules/season { Season }
+import ./guide { attitude_of }
 
 fn told(notes: [Note]) -> Text { notes.map(note => note.text).join(" ") }
 
@@ -31,6 +33,34 @@ test "the runt makes a friend only once that friend will play with it" {
 
   play(edit diary, :runt, :dreamer, [], toy: :string, day: 2)
   expect told(news(diary, 2)) == "Clover will play again with Pip. Pip made friends with Clover."
+}
+
+// The runt meets each littermate in turn where it's likely to win, and can make up at the string.
+fn at_boxes(season: Season) -> Plan {
+  plan_of([:runt, Cat.runt.littermates()[season.plans.size % 4]], :box, :box, :string)
+}
+
+test "the news tells of each friend that the runt gains, and each of them will play with it" {
+  for number in 0..40 {
+    season = foster(number, if number % 2 == 0 { haphazard } else { at_boxes })
+    whole = season.diary()
+    var before = whole.first(0)
+    for day in 1..=season.plans.size {
+      after = whole.first(before.meetings.size + whole.positions_on(day).size)
+      said = news(after, day).first_where(note => note.text.contains("made friends"))?.text else ""
+      for cat in Cat.runt.littermates() {
+        is_named = said.contains(whole.litter.name(cat))
+        expect not is_named or accepts(after.meetings, cat, :runt)
+        expect is_named == (is_shown_as_friend(after, cat) and not is_shown_as_friend(before, cat))
+      }
+
+      before = after
+    }
+  }
+}
+
+fn is_shown_as_friend(diary: Diary, cat: Cat) -> Bool {
+  attitude_of(diary.meetings, :runt, cat) == :friend
 }
 
 test "the outlook says who is too rough, and who will refuse" {

@@ -28,6 +28,8 @@ pub table Attitude | label: Str {
 }
 
 pub fn attitude_of(history: [Meeting], cat: Cat, partner: Cat) -> Attitude {
+  claim if result == :friend { accepts(history, cat, partner) and accepts(history, partner, cat) }
+
   if not accepts(history, cat, partner) { return :refusing }
 
   total = trust(history, cat, partner)
