@@ -1,10 +1,16 @@
 // What the carer hopes for by adoption day.
 import ./cats { Cat, contact_moves, gentle, kittens }
 import ./diary { Diary }
+import ./meeting { Meeting }
 import ./trust { accepts, trust }
 
-// A kitten counts a partner as a friend once its memories of it add up to this.
 pub const friendship = 2
+
+// A kitten has a friend once its memories of that partner add up to `friendship`. Wins alone can do
+// that while driving the loser off, so the partner has to be willing too.
+pub fn is_friend(history: [Meeting], cat: Cat, partner: Cat) -> Bool {
+  trust(history, cat, partner) >= friendship and accepts(history, partner, cat)
+}
 
 pub table Goal | title: Str          | unit: Str {
   soft_bully   | "The bully softens" | "moves gentle"
@@ -26,8 +32,7 @@ pub fn Goal.progress(self, diary: Diary) -> Progress {
 
   match self {
     :soft_bully => share(contact_moves, move => diary.force(:bully, move) <= gentle)
-    :brave_runt =>
-      share(Cat.runt.littermates(), cat => trust(diary.meetings, :runt, cat) >= friendship)
+    :brave_runt => share(Cat.runt.littermates(), cat => is_friend(diary.meetings, :runt, cat))
     :good_manners => share(kittens, cat => diary.is_gentle(cat))
   }
 }

@@ -1,13 +1,13 @@
 // An adoption sketch is a handful of traits, each with the diary's meetings that show it.
 import ./cats { Cat, Move, contact_moves, gentle }
 import ./diary { Diary, moves_never_harden }
-import ./goals { friendship }
+import ./goals { is_friend }
 import ./meaning {
   examples, had_given_up, holds_today, is_about_the_litter, is_borne_out, is_example,
   is_known_to_be_rough, topic_of,
 }
 import ./meeting { Meeting }
-import ./trust { Memory, accepts, memory_of, trust }
+import ./trust { Memory, accepts, memory_of }
 
 // `needs` is how many meetings it takes before a sketch may say so.
 pub table Trait | needs: Int {
@@ -94,7 +94,7 @@ fn is_still_true(diary: Diary, cat: Cat, about: Trait) -> Bool {
     :champion | :ringleader =>
       cat.littermates().all(other => tally(history, other, about) <= tally(history, cat, about))
     :good_sport => cat.littermates().all(other => accepts(history, cat, other))
-    :friend(other) => trust(history, cat, other) >= friendship and accepts(history, other, cat)
+    :friend(other) => is_friend(history, cat, other)
     :avoids(other) => not accepts(history, cat, other)
     :forgave(other) => accepts(history, cat, other)
     else => true

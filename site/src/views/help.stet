@@ -24,7 +24,8 @@ pub view Help(on.close) {
     <h3>"Bringing in the runt"</h3>
     <p>
       "A kitten adds up its last {memory_span} memories of each partner. It says no at "
-      "{signed(breaking_point)}, and has a friend at {signed(friendship)}."
+      "{signed(breaking_point)}, and has a friend at {signed(friendship)}, unless that partner "
+      "says no to it."
     </p>
     <ul>
       for memory in Memory.all { <li>"{memory.label} " <b>{signed(memory.feeling)}</b></li> }

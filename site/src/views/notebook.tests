@@ -31,7 +31,10 @@ test "each square shows how its row's kitten feels about its column's" {
   expect squares[8..12] == ["0", "+3", "0", "+2"]
   expect squares[16..] == ["−4", "0", "−3", "0"]
   expect tab.texts(css(".feeling small"))[16..] == ["no", "yes", "no", "yes"]
-  expect tab.count(css(".is-friend")) == 2 and tab.count(css(".is-refusing")) == 2
+
+  // Ziggy's win over Pip is worth +2, but Pip says no to Ziggy, so they aren't friends.
+  expect tab.texts(css(".feeling small"))[8..12] == ["yes", "friend", "yes", "yes"]
+  expect tab.count(css(".is-friend")) == 1 and tab.count(css(".is-refusing")) == 2
 
   tab.click(css("[title='Pip about Ziggy']"))
   expect tab.is_visible("What Pip remembers of Ziggy")

@@ -1,9 +1,9 @@
 // What changed on the last day, and what to expect from the plan for the next.
 import ../rules/cats { Cat, Spot, contact_moves, kittens }
 import ../rules/diary { Diary }
-import ../rules/goals { friendship }
+import ../rules/goals { is_friend }
 import ../rules/season { Plan, has_elder_left }
-import ../rules/trust { accepts, trust }
+import ../rules/trust { accepts }
 import ./phrases { listed }
 
 pub type Tone = plain | good | bad
@@ -42,7 +42,7 @@ fn changes_of_heart(before: Diary, after: Diary, cat: Cat) -> List<Note> {
   soured = others.filter(other => accepts(then, cat, other) and not accepts(now, cat, other))
   forgiven = others.filter(other => accepts(now, cat, other) and not accepts(then, cat, other))
   befriended =
-    others.filter(other => trust(then, cat, other) < friendship <= trust(now, cat, other))
+    others.filter(other => is_friend(now, cat, other) and not is_friend(then, cat, other))
 
   var notes = about(after, cat, "now says no to", soured, :bad)
   notes += about(after, cat, "will play again with", forgiven, :good)

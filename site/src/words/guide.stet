@@ -1,6 +1,6 @@
 // What the page tells the carer about the cats and the toys.
 import ../rules/cats { Cat, Toy }
-import ../rules/goals { friendship }
+import ../rules/goals { is_friend }
 import ../rules/meeting { Meeting }
 import ../rules/trust { accepts, trust }
 
@@ -28,12 +28,14 @@ pub table Attitude | label: Str {
 }
 
 pub fn attitude_of(history: [Meeting], cat: Cat, partner: Cat) -> Attitude {
-  claim if result == :friend { accepts(history, cat, partner) and accepts(history, partner, cat) }
+  claim if result == :friend {
+    accepts(history, cat, partner) and accepts(history, partner, cat)
+  }
 
   if not accepts(history, cat, partner) { return :refusing }
+  if is_friend(history, cat, partner) { return :friend }
 
-  total = trust(history, cat, partner)
-  if total >= friendship { :friend } else if total >= 0 { :willing } else { :wary }
+  if trust(history, cat, partner) >= 0 { :willing } else { :wary }
 }
 
 pub fn signed(number: Int) -> Text {
