@@ -186,7 +186,8 @@ pub fn sketch(diary: Diary, cat: Cat) -> List<Line> {
     }
   }
 
-  // It's warned of a move that's still too hard, if and only if one has been seen.
+  // It's warned of a move that's still too hard, if and only if one has been seen. Where several
+  // have been, it's warned of just one.
   claim is_known_to_be_rough(diary, cat) == any line in result { line.about is :rough(_) }
 
   claim leaves_no_topic_out(diary, cat, result)

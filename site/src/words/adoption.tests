@@ -73,6 +73,26 @@ test "the warning stops at what the diary has seen" {
     == ("The wallflower", "a quiet reader with a warm lap")
 }
 
+const everyone = plan_of(kittens, :string, :box, :tunnel)
+
+test "even the bully's hardest move goes unmentioned if it was never made" {
+  diary = foster(11, _ => everyone).diary()
+  bully = adverts(diary)[0]
+  expect diary.force(:bully, :pin) == 5
+  expect (bully.nickname, bully.home) == ("The mystery", "someone who likes a surprise")
+}
+
+test "of several hard moves, a sketch names the one seen most, though another may be harder" {
+  diary = foster(1, _ => everyone).diary()
+  expect (diary.force(:bully, :pin), diary.force(:bully, :kick)) == (4, 3)
+  expect diary.meetings.any(meeting => meeting.ending == :too_hard(:bully, :pin))
+
+  bully = adverts(diary)[0]
+  warnings = bully.lines.filter(it => it.about is :rough(_)).map(it => sentence(diary.litter, it))
+  expect warnings == ["Still kicks too hard, as seen in 9 bouts."]
+  expect bully.home == "an old hand with thick sleeves"
+}
+
 test "a well fostered litter has five different nicknames" {
   expect Set.of(adverts(foster(0, thoughtful).diary()).map(it => it.nickname)).size == 5
 }
