@@ -14,7 +14,19 @@ Each day, carry kittens down from the sofa or press their names, set out up to t
 the day. Three sardines will lure down Duchess, the old cat, for a day each. The notebook shows how
 hard each kitten plays, how it feels about the others, and a diary in which any meeting can be
 watched again. After the tenth day each kitten gets an adoption sketch, and every line of it opens
-onto the meetings that it counts. The season is saved in the browser.
+onto the meetings that it counts. The season is saved in the browser as each day starts, and all
+tabs share it. A plan that hasn't been started isn't saved.
+
+## Open questions for the owner
+
+- **Should a home allow for a hard move that nobody saw?** A sketch speaks only from the diary, so it
+  can't warn of a move that the kitten never made. A bully whose pin is still 5, but which never
+  pinned anyone, may be offered to "someone who likes a surprise", and other such kittens to a quiet
+  reader or a home with a younger kitten. The notebook shows the number. The alternative is to offer
+  every kitten that isn't gentle to an old hand, though no counted event would back that.
+- **Should a sketch name every hard move and every grudge?** It has one line on each topic. So it may
+  warn of a kick of 3 that was seen often, and leave out a pin of 4 that hurt someone. It may also
+  tell of a grudge that was mended, and leave out one that stands. The alternative is a line for each.
 
 ## Where the brief was silent
 
@@ -24,17 +36,16 @@ onto the meetings that it counts. The season is saved in the browser.
   sharing the string brings it round. Duchess isn't a kitten, and never refuses.
 - **Ending a bout.** A move "ends a bout" when it makes the playmate quit. A fair pin finishes a bout
   too, but softens nothing.
-- **A hard move that nobody saw.** A sketch speaks only from the diary, so it can't warn of a move
-  that the kitten never made. A kitten whose pin is still 4, but which never pinned anyone, may be
-  offered to "a quiet reader with a warm lap". It's never called reformed or soft-pawed, and the
-  notebook shows the 4. Whether its home should allow for that is an open question for the owner.
+- **Friends.** A kitten has a friend once those memories add up to +2, unless that partner says no to
+  it. The runt has joined in when all four littermates are its friends. A win that Duchess gives
+  away counts like any other, in a sketch too.
 - **Luck.** The same litter and the same plans always give the same days. A day counts as soon as it
   starts, so reloading only skips the show. Only the plans are saved, so a change to the rules would
   retell a saved season.
 
 ## The rules, and what's proved
 
-The claims are in site/src/rules, apart from those on `adverts` in words/adoption.stet.
+The claims are in site/src/rules, apart from a few in words/ and the one on saving in app.stet.
 
 **Each kitten accepts or declines from its own history with that partner** (trust.stet, diary.stet).
 It's proved that:
@@ -66,23 +77,31 @@ written out in meaning.stet, apart from the code that writes a sketch. It's prov
 - it cites every meeting that's an example of its trait, once each, and no other;
 - what it says besides its count is true too, such as that no littermate started more, or that the
   kitten would play with that partner today;
-- a kitten is never called reformed or soft-pawed while any of its moves is above gentle, and a move
-  is never called learned while it would hurt some cat;
+- no line says that a kitten plays gently, or never hurt anyone, while any of its moves is above
+  gentle, and a move is never called learned while it would hurt some cat;
 - a sketch has exactly one line on each of its six topics that the diary bears out. A friendship or
   a grudge with Duchess needn't be mentioned;
-- a sketch warns of a hard move, and offers the kitten to "an old hand with thick sleeves", just
-  when the diary has it making a move that's still above gentle. **That promise stops at what was
-  seen,** as "A hard move that nobody saw" says.
+- a sketch has a warning, and offers the kitten to "an old hand with thick sleeves", just when the
+  diary has it making a move that's still above gentle. **The warning names only one such move, and
+  never one that wasn't seen,** as the open questions say.
 
 The proofs end at a line's trait and meetings. Its wording is only tested, word for word, for every
 trait, littermate and move. So are the nicknames and the other homes, how many meetings each trait
 needs, which trait wins its topic, and that each trait is said in some real season.
 
+**The runt joins in** (goals.stet). It's proved that this rosette is never given while the runt and
+some littermate won't play together, and that the notebook never calls such a pair friends. That the
+rosette can be won, the count of friends on the way, and the day's news, are only tested.
+
 **A season** (season.stet). It's proved that it never has more days than its limit, or more days with
 Duchess than there are sardines. A saved season is checked for both as it's read. It's also proved
 that every meeting is between cats, and at a toy, from that day's plan. The numbers themselves (ten
-days, three sardines and six meetings a day), the rosettes, Duchess's patience, and that an old save
-still tells the same story, are only tested.
+days, three sardines and six meetings a day), the other rosettes, Duchess's patience, and that an old
+save still tells the same story, are only tested.
+
+**Saving** (game.stet). The compiler checks that every save goes through one function. It's tested
+that this leaves the season alone if another tab has changed it since the carer saw it. A save that
+can't be read starts the first litter afresh, without a message.
 
 The proofs cover calls that return. Where the compiler couldn't show that an index or a sum is safe,
 it's checked at run time.
