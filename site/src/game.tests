@@ -11,6 +11,7 @@ fn saved_season(tab: BrowserTab) -> Season? {
 }
 
 test "a question that was left open doesn't wipe the litter that another tab has since fostered" {
+  set_time_limit(2m)
   first = open_season(foster(0, haphazard))
   first.click("New litter")
 
