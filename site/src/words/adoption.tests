@@ -1,6 +1,7 @@
 import ../rules/carers { foster, haphazard, plan_of, thoughtful }
-import ../rules/cats { Move }
+import ../rules/cats { Move, Toy }
 import ../rules/samples { by_host, play, sample_litter }
+import ../rules/season { Plan }
 
 fn line(about: Trait, count: Size) -> Line {
   Line { about, evidence: List.filled_by(count, i => i) }
@@ -163,4 +164,30 @@ test "a nickname and a home are earned by the kitten's own sentences" {
   for word in manners.map(it => it.0) + callings.map(it => it.0) {
     expect nicknames.any(nickname => nickname.contains(word))
   }
+}
+
+const old_hand = "an old hand with thick sleeves"
+
+fn at_three(toy: Toy, take playmates: List<Cat>) -> Plan { plan_of(playmates, toy, toy, toy) }
+
+// A kitten's advert after ten days of the same plan.
+fn advert_after(litter_number: Int, plan: Plan, cat: Cat) -> Advert {
+  adverts(foster(litter_number, _ => plan).diary())[Int(cat)]
+}
+
+test "a kitten goes to an old hand for a hard move that it never made" {
+  tunnels = at_three(:tunnel, kittens)
+  expect kittens.filter(cat => advert_after(0, tunnels, cat).home == old_hand)
+    == [:bully, :bruiser, :scamp, :dreamer]
+  expect advert_after(0, tunnels, :bully).nickname == "The sprinter"
+
+  waffle = advert_after(1, at_three(:box, [:bruiser, :dreamer]), :bruiser)
+  expect (waffle.nickname, waffle.home) == ("The mystery", old_hand)
+}
+
+test "the home goes by the notebook, even for a kitten that never came down" {
+  strings = at_three(:string, [:bruiser, :scamp, :dreamer])
+  expect advert_after(1, strings, :bully).home == old_hand
+  expect advert_after(1, strings, :dreamer).home == old_hand
+  expect advert_after(1, strings, :runt).home == "someone who likes a surprise"
 }
