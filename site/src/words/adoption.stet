@@ -1,9 +1,8 @@
 // A sketch in words. Each sentence gives the count of the meetings behind it, and the nickname and
 // the home are drawn from those same lines.
-import ../rules/cats { Cat, kittens }
+import ../rules/cats { Cat, Move, kittens }
 import ../rules/diary { Diary }
 import ../rules/litter { Litter }
-import ../rules/meaning { is_known_to_be_rough }
 import ../rules/sketch { Line, Trait, is_backed, leaves_no_topic_out, sketch }
 import ./narration { verb }
 
@@ -63,8 +62,9 @@ pub data Advert { key cat: Cat, lines: List<Line>, nickname: Text, home: Text }
 spec fn is_honest(diary: Diary, it: Advert) -> Bool {
   (every line in it.lines { is_backed(diary, it.cat, line) })
     and leaves_no_topic_out(diary, it.cat, it.lines)
-    // A kitten that's known to be rough is offered to this home alone, and no other kitten is.
-    and (it.home == "an old hand with thick sleeves") == is_known_to_be_rough(diary, it.cat)
+    // A kitten with a hard move, seen or not, is offered to this home alone, and no other is.
+    and (it.home == "an old hand with thick sleeves")
+      == any move: Move { diary.force(it.cat, move) > 2 }
 }
 
 pub fn adverts(diary: Diary) -> List<Advert> {
