@@ -19,11 +19,6 @@ tabs share it. A plan that hasn't been started isn't saved.
 
 ## Open questions for the owner
 
-- **Should a home allow for a hard move that nobody saw?** A sketch speaks only from the diary, so it
-  can't warn of a move that the kitten never made. A bully whose pin is still 5, but which never
-  pinned anyone, may be offered to "someone who likes a surprise", and other such kittens to a quiet
-  reader or a home with a younger kitten. The notebook shows the number. The alternative is to offer
-  every kitten that isn't gentle to an old hand, though no counted event would back that.
 - **Should a sketch name every hard move and every grudge?** It has one line on each topic. So it may
   warn of a kick of 3 that was seen often, and leave out a pin of 4 that hurt someone. It may also
   tell of a grudge that was mended, and leave out one that stands. The alternative is a line for each.
@@ -39,6 +34,9 @@ tabs share it. A plan that hasn't been started isn't saved.
 - **Friends.** A kitten has a friend once those memories add up to +2, unless that partner says no to
   it. The runt has joined in when all four littermates are its friends. A win that Duchess gives
   away counts like any other, in a sketch too.
+- **Homes.** A move is hard if the notebook shows it above 2 on adoption day. A kitten is offered to
+  "an old hand with thick sleeves" just when it has one, seen or not, and even if it never came down.
+  The home is advice, and goes by the notebook. Only a hard move that was seen makes a kitten "rowdy".
 - **Luck.** The same litter and the same plans always give the same days. A day counts as soon as it
   starts, so reloading only skips the show. Only the plans are saved, so a change to the rules would
   retell a saved season.
@@ -81,9 +79,9 @@ written out in meaning.stet, apart from the code that writes a sketch. It's prov
   gentle, and a move is never called learned while it would hurt some cat;
 - a sketch has exactly one line on each of its six topics that the diary bears out. A friendship or
   a grudge with Duchess needn't be mentioned;
-- a sketch has a warning, and offers the kitten to "an old hand with thick sleeves", just when the
-  diary has it making a move that's still above gentle. **The warning names only one such move, and
-  never one that wasn't seen,** as the open questions say.
+- a kitten with a hard move is offered to "an old hand with thick sleeves", and no other kitten is;
+- a sketch has a warning just when the diary has the kitten making a move that's still hard. **The
+  warning names only one such move, and never one that wasn't seen.**
 
 The proofs end at a line's trait and meetings. Its wording is only tested, word for word, for every
 trait, littermate and move. So are the nicknames and the other homes, how many meetings each trait

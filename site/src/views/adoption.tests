@@ -32,10 +32,12 @@ test "a sketch's counts match the meetings listed under it, which can be watched
     "Won't play with Brutus, after being pinned or hurt twice.",
     "Would suit a quiet reader with a warm lap.",
   ]
+
+  // Ziggy never came down, and still has the hard move that he was born with.
   expect sketch_of(tab, "scamp") == [
     "The mystery",
     "Hasn't played enough for the diary to say.",
-    "Would suit someone who likes a surprise.",
+    "Would suit an old hand with thick sleeves.",
   ]
 
   tab.click(css("summary", text: "Can't be hurried, and turned down 58 invitations."))

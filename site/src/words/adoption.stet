@@ -1,5 +1,5 @@
-// A sketch in words. Each sentence gives the count of the meetings behind it, and the nickname and
-// the home are drawn from those same lines.
+// A sketch in words. Each sentence gives the count of the meetings behind it, and the nickname is
+// drawn from those same lines. So is the home, unless the notebook shows a hard move.
 import ../rules/cats { Cat, Move, kittens }
 import ../rules/diary { Diary }
 import ../rules/litter { Litter }
@@ -79,22 +79,21 @@ pub fn adverts(diary: Diary) -> List<Advert> {
     traits = lines.map(line => line.about).filter(about => calling(about) is not none)
     named_for = traits.min_by(about => taken.count(other => other == about))
     if named_for is some(about) { taken.push(about) }
-    written.push(advert(cat, lines, named_for))
+    written.push(advert(diary, cat, lines, named_for))
   }
 
   written
 }
 
-fn advert(cat: Cat, take lines: List<Line>, named_for: Trait?) -> Advert {
+fn advert(diary: Diary, cat: Cat, take lines: List<Line>, named_for: Trait?) -> Advert {
   manner = lines.filter_map(line => adjective(line.about)).first()
   (noun, suited) = (if named_for is some(about) { calling(about) } else { none })
     else ("mystery", "someone who likes a surprise")
-  is_rough = lines.any(line => line.about is :rough(_))
   Advert {
     cat,
     lines,
     nickname: if manner is some(word) { "The {word} {noun}" } else { "The {noun}" },
-    home: if is_rough { "an old hand with thick sleeves" } else { suited },
+    home: if diary.is_gentle(cat) { suited } else { "an old hand with thick sleeves" },
   }
 }
 

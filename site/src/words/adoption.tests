@@ -53,15 +53,15 @@ expect sentence(sample_litter, line(:avoids(:bully), 2))
 
 expect sentence(sample_litter, line(:rough(:kick), 1)) == "Still kicks too hard, as seen in 1 bout."
 
-test "a warning outranks the home that a kitten's nickname would suggest" {
-  written = advert(:bully, [line(:rough(:bite), 3), line(:shy, 2)], Trait.shy)
+test "a hard move outranks the home that a kitten's nickname would suggest" {
+  written = advert(Diary(sample_litter), :bully, [line(:rough(:bite), 3), line(:shy, 2)], Trait.shy)
   expect (written.nickname, written.home)
     == ("The rowdy wallflower", "an old hand with thick sleeves")
 }
 
 // Jupiter hurts Comet twice, and Comet never plays again. Comet's pin is too hard, but it never
 // gets to use it.
-test "the warning stops at what the diary has seen" {
+test "only a hard move that was seen makes a kitten rowdy, but any sends it to an old hand" {
   diary = foster(11, _ => plan_of([:bully, :scamp], :bare, :bare, :bare)).diary()
   written = adverts(diary)
   expect written[0].home == "an old hand with thick sleeves"
@@ -71,16 +71,16 @@ test "the warning stops at what the diary has seen" {
     meeting => meeting.beats.any(it => it.by == :scamp and it.move == :pin)
   )
   expect (written[2].nickname, written[2].home)
-    == ("The wallflower", "a quiet reader with a warm lap")
+    == ("The wallflower", "an old hand with thick sleeves")
 }
 
 const everyone = plan_of(kittens, :string, :box, :tunnel)
 
-test "even the bully's hardest move goes unmentioned if it was never made" {
+test "a bully that never made its hardest move is a mystery, but isn't offered as a surprise" {
   diary = foster(11, _ => everyone).diary()
   bully = adverts(diary)[0]
   expect diary.force(:bully, :pin) == 5
-  expect (bully.nickname, bully.home) == ("The mystery", "someone who likes a surprise")
+  expect (bully.nickname, bully.home) == ("The mystery", "an old hand with thick sleeves")
 }
 
 test "of several hard moves, a sketch names the one seen most, though another may be harder" {
@@ -129,8 +129,8 @@ const callings: List<(Text, Text, Text)> = [
   ("apprentice", "Was taken in hand", "a home with a wise old cat"),
 ]
 
-// The nicknames and homes that a reader of these sentences would find fair.
-fn fair_headings(sentences: [Text]) -> List<(Text, Text)> {
+// The nicknames and homes that a reader of these sentences, and of the notebook, would find fair.
+fn fair_headings(sentences: [Text], has_a_hard_move: Bool) -> List<(Text, Text)> {
   manner = manners
       .first_where(it => sentences.any(said => said.starts_with(it.1)))
       .map(it => "{it.0} ")
@@ -145,18 +145,19 @@ fn fair_headings(sentences: [Text]) -> List<(Text, Text)> {
   choices.map(
     ((noun, _, home)) => (
       "The {manner}{noun}",
-      if manner == "rowdy " { "an old hand with thick sleeves" } else { home },
+      if has_a_hard_move { "an old hand with thick sleeves" } else { home },
     )
   )
 }
 
-test "a nickname and a home are earned by the kitten's own sentences" {
+test "a nickname and a home are earned by the kitten's own sentences and moves" {
   var nicknames = List<Text>()
   for number in 0..200 {
     diary = foster(number, haphazard).diary()
     for it in adverts(diary) {
       sentences = it.lines.map(said => sentence(diary.litter, said))
-      expect fair_headings(sentences).has((it.nickname, it.home))
+      has_a_hard_move = Move.all.any(move => diary.force(it.cat, move) > 2)
+      expect fair_headings(sentences, has_a_hard_move).has((it.nickname, it.home))
       nicknames.push(it.nickname)
     }
   }
