@@ -192,3 +192,17 @@ test "the home goes by the notebook, even for a kitten that never came down" {
   expect advert_after(1, strings, :dreamer).home == old_hand
   expect advert_after(1, strings, :runt).home == "someone who likes a surprise"
 }
+
+fn sentences_after(litter_number: Int, plan: Plan, cat: Cat) -> List<Text> {
+  advert_after(litter_number, plan, cat).lines.map(it => sentence(Litter(litter_number), it))
+}
+
+test "each hard move that was made has a warning, and the hardest opens the sketch" {
+  expect sentences_after(1, everyone, :bully)[..2]
+    == ["Still pins too hard, as seen in 2 bouts.", "Still kicks too hard, as seen in 9 bouts."]
+}
+
+test "moves that are equally hard are warned of in the notebook's order" {
+  expect sentences_after(0, everyone, :bully)[..2]
+    == ["Still pins too hard, as seen in 3 bouts.", "Still kicks too hard, as seen in 7 bouts."]
+}
