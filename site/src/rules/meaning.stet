@@ -98,9 +98,10 @@ pub spec fn is_borne_out(diary: Diary, cat: Cat, about: Trait) -> Bool {
   examples(diary.meetings, cat, about).size >= about.needs and holds_today(diary, cat, about)
 }
 
-// Whether the diary has this kitten making a move that's still too hard for some cat.
-pub spec fn is_known_to_be_rough(diary: Diary, cat: Cat) -> Bool {
-  any meeting in diary.meetings {
-    any beat in meeting.beats { beat.by == cat and diary.force(cat, beat.move) > 2 }
+pub spec fn is_hard(diary: Diary, cat: Cat, move: Move) -> Bool { diary.force(cat, move) > 2 }
+
+pub spec fn was_made(history: [Meeting], cat: Cat, move: Move) -> Bool {
+  any meeting in history {
+    any beat in meeting.beats { beat.by == cat and beat.move == move }
   }
 }

@@ -3,8 +3,8 @@ import ./cats { Cat, Move, contact_moves, gentle }
 import ./diary { Diary, moves_never_harden }
 import ./goals { is_friend }
 import ./meaning {
-  examples, had_given_up, holds_today, is_about_the_litter, is_borne_out, is_example,
-  is_known_to_be_rough, topic_of,
+  examples, had_given_up, holds_today, is_about_the_litter, is_borne_out, is_example, is_hard,
+  topic_of, was_made,
 }
 import ./meeting { Meeting }
 import ./trust { Memory, accepts, memory_of }
@@ -186,9 +186,11 @@ pub fn sketch(diary: Diary, cat: Cat) -> List<Line> {
     }
   }
 
-  // It's warned of a move that's still too hard, if and only if one has been seen. Where several
-  // have been, it's warned of just one.
-  claim is_known_to_be_rough(diary, cat) == any line in result { line.about is :rough(_) }
+  // It's warned once of each hard move that the kitten has made, and of no other as seen.
+  claim every move: Move {
+    was_seen = is_hard(diary, cat, move) and was_made(diary.meetings, cat, move)
+    result.count(line => line.about == :rough(move)) == (if was_seen { 1 } else { 0 })
+  }
 
   claim leaves_no_topic_out(diary, cat, result)
   claim repeats_no_topic(result)
@@ -208,26 +210,7 @@ pub fn sketch(diary: Diary, cat: Cat) -> List<Line> {
     if best_line(diary, cat, traits) is some(line) { lines.push(line) }
   }
 
-  proof warns_of_what_was_seen(diary, cat, lines)
   lines
-}
-
-proof fn warns_of_what_was_seen(diary: Diary, cat: Cat, lines: [Line]) {
-  require every line in lines { is_backed(diary, cat, line) }
-  require leaves_no_topic_out(diary, cat, lines)
-  claim is_known_to_be_rough(diary, cat) == any line in lines { line.about is :rough(_) }
-
-  prove every at, meeting in diary.meetings {
-    every beat in meeting.beats {
-      if beat.by == cat and diary.force(cat, beat.move) > 2 {
-        any line in lines { line.about is :rough(_) }
-      }
-    }
-  } by {
-    moves_never_harden(diary, at)
-    prove is_example(diary.meetings, at, cat, :rough(beat.move))
-    prove is_borne_out(diary, cat, :rough(beat.move))
-  }
 }
 
 // Of the traits that the diary bears out, picks the first that most exceeds what it needs.
