@@ -74,15 +74,43 @@ pub spec fn holds_today(diary: Diary, cat: Cat, about: Trait) -> Bool {
   }
 }
 
-pub type Topic = manners | lessons | style | temper | friend | grudge
+// A sketch has at most one line on a topic, so each warning has a topic to itself.
+pub type Topic = hard_move(Move) | manners | lessons | style | temper | friend | grudge
 
 pub table topic_of(about: Trait) -> Topic {
-  :rough(_) or :reformed or :soft_pawed     => :manners
+  :rough(move)                              => :hard_move(move)
+  :reformed or :soft_pawed                  => :manners
   :learned(_)                               => :lessons
   :champion or :underdog or :ambusher or :sprinter or :string_lover or :ringleader => :style
   :teacher or :good_sport or :shy or :pupil => :temper
   :friend(_)                                => :friend
   :avoids(_) or :forgave(_)                 => :grudge
+}
+
+// The order of a sketch's lines.
+pub spec fn comes_before(diary: Diary, cat: Cat, one: Trait, other: Trait) -> Bool {
+  match (topic_of(one), topic_of(other)) {
+    (:hard_move(a), :hard_move(b)) => is_named_before(diary, cat, a, b)
+    (a, b) => place_of(a) < place_of(b)
+  }
+}
+
+spec fn place_of(topic: Topic) -> Int {
+  match topic {
+    :hard_move(_) => 0
+    :manners => 1
+    :lessons => 2
+    :style => 3
+    :temper => 4
+    :friend => 5
+    :grudge => 6
+  }
+}
+
+// The hardest move comes first, and ties go in the notebook's order.
+pub spec fn is_named_before(diary: Diary, cat: Cat, one: Move, other: Move) -> Bool {
+  diary.force(cat, one) > diary.force(cat, other)
+    or (diary.force(cat, one) == diary.force(cat, other) and Int(one) < Int(other))
 }
 
 // A sketch only names a kitten's littermates as its friends or foes, and only its contact moves.

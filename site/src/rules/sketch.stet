@@ -3,8 +3,8 @@ import ./cats { Cat, Move, contact_moves, gentle }
 import ./diary { Diary, moves_never_harden }
 import ./goals { is_friend }
 import ./meaning {
-  examples, had_given_up, holds_today, is_about_the_litter, is_borne_out, is_example, is_hard,
-  topic_of, was_made,
+  comes_before, is_named_before, examples, had_given_up, holds_today, is_about_the_litter,
+  is_borne_out, is_example, is_hard, topic_of, was_made,
 }
 import ./meeting { Meeting }
 import ./trust { Memory, accepts, memory_of }
@@ -114,20 +114,41 @@ fn tally(history: [Meeting], cat: Cat, about: Trait) -> Int {
 
 fn overdid(meeting: Meeting, cat: Cat) -> Bool { memory_of(meeting, cat) == Memory.overdid }
 
+fn hardest_first(diary: Diary, cat: Cat) -> List<Move> {
+  claim every move: Move { result.has(move) == (move is not (:stalk | :chase)) }
+  claim every later in 0..result.size {
+    every earlier in 0..later { is_named_before(diary, cat, result[earlier], result[later]) }
+  }
+
+  contact_moves.sorted_by(move => -diary.force(cat, move))
+}
+
 // A sketch says at most one thing on each of these topics, in this order.
-fn topics(cat: Cat) -> List<List<Trait>> {
-  claim result.size == 6
-  claim every i, traits in result {
-    every about in traits { Int(topic_of(about)) == i }
+fn topics(diary: Diary, cat: Cat) -> List<List<Trait>> {
+  claim every traits in result {
+    every one in traits {
+      every other in traits { topic_of(one) == topic_of(other) }
+    }
+  }
+
+  claim every later in 0..result.size {
+    every earlier in 0..later {
+      every one in result[earlier] {
+        every other in result[later] { comes_before(diary, cat, one, other) }
+      }
+    }
   }
 
   claim every about: Trait {
-    if is_about_the_litter(cat, about) { result[Int(topic_of(about))].has(about) }
+    if is_about_the_litter(cat, about) {
+      any traits in result { traits.has(about) }
+    }
   }
 
   others = cat.littermates()
-  [
-    contact_moves.map(move => Trait.rough(move)) + [Trait.reformed, Trait.soft_pawed],
+  hard_moves: List<List<Trait>> = hardest_first(diary, cat).map(move => [Trait.rough(move)])
+  character: List<List<Trait>> = [
+    [:reformed, :soft_pawed],
     contact_moves.map(move => Trait.learned(move)),
     // Every ambush is an upset too, so the ambusher has to come first, and win their tie.
     [:ambusher, :underdog, :champion, :sprinter, :string_lover, :ringleader],
@@ -135,6 +156,7 @@ fn topics(cat: Cat) -> List<List<Trait>> {
     others.map(other => Trait.friend(other)),
     others.map(other => Trait.avoids(other)) + others.map(other => Trait.forgave(other)),
   ]
+  hard_moves + character
 }
 
 // A line cites every meeting that shows its trait, once each, and no other.
@@ -167,6 +189,14 @@ spec fn repeats_no_topic(lines: [Line]) -> Bool {
   }
 }
 
+spec fn is_in_order(diary: Diary, cat: Cat, lines: [Line]) -> Bool {
+  every later in 0..lines.size {
+    every earlier in 0..later {
+      comes_before(diary, cat, lines[earlier].about, lines[later].about)
+    }
+  }
+}
+
 pub fn sketch(diary: Diary, cat: Cat) -> List<Line> {
   claim every line in result { is_backed(diary, cat, line) }
 
@@ -194,23 +224,9 @@ pub fn sketch(diary: Diary, cat: Cat) -> List<Line> {
 
   claim leaves_no_topic_out(diary, cat, result)
   claim repeats_no_topic(result)
+  claim is_in_order(diary, cat, result)
 
-  var lines = List<Line>()
-  for i, traits in topics(cat) {
-    invariant repeats_no_topic(lines) and every line in lines { Int(topic_of(line.about)) < i }
-
-    invariant every about: Trait {
-      if Int(topic_of(about)) < i
-          and is_about_the_litter(cat, about)
-          and is_borne_out(diary, cat, about) {
-        any line in lines { topic_of(line.about) == topic_of(about) }
-      }
-    }
-
-    if best_line(diary, cat, traits) is some(line) { lines.push(line) }
-  }
-
-  lines
+  topics(diary, cat).filter_map(traits => best_line(diary, cat, traits))
 }
 
 // Of the traits that the diary bears out, picks the first that most exceeds what it needs.

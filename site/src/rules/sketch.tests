@@ -183,7 +183,7 @@ test "a well fostered kitten has plenty said about it" {
 
 // A trait can be true and yet never be said, if another on its topic always beats it.
 test "every trait is said of some kitten in a real season" {
-  var unsaid = topics(:runt).flat_map(traits => traits)
+  var unsaid = topics(Diary(sample_litter), :runt).flat_map(traits => traits)
   for number in 0..400 {
     diary = foster(number, haphazard).diary()
     for line in kittens.flat_map(cat => sketch(diary, cat)) {

@@ -83,17 +83,6 @@ test "a bully that never made its hardest move is a mystery, but isn't offered a
   expect (bully.nickname, bully.home) == ("The mystery", "an old hand with thick sleeves")
 }
 
-test "of several hard moves, a sketch names the one seen most, though another may be harder" {
-  diary = foster(1, _ => everyone).diary()
-  expect (diary.force(:bully, :pin), diary.force(:bully, :kick)) == (4, 3)
-  expect diary.meetings.any(meeting => meeting.ending == :too_hard(:bully, :pin))
-
-  bully = adverts(diary)[0]
-  warnings = bully.lines.filter(it => it.about is :rough(_)).map(it => sentence(diary.litter, it))
-  expect warnings == ["Still kicks too hard, as seen in 9 bouts."]
-  expect bully.home == "an old hand with thick sleeves"
-}
-
 test "a well fostered litter has five different nicknames" {
   expect Set.of(adverts(foster(0, thoughtful).diary()).map(it => it.nickname)).size == 5
 }
@@ -198,6 +187,10 @@ fn sentences_after(litter_number: Int, plan: Plan, cat: Cat) -> List<Text> {
 }
 
 test "each hard move that was made has a warning, and the hardest opens the sketch" {
+  diary = foster(1, _ => everyone).diary()
+  expect (diary.force(:bully, :pin), diary.force(:bully, :kick)) == (4, 3)
+  expect diary.meetings.any(meeting => meeting.ending == :too_hard(:bully, :pin))
+  expect advert_after(1, everyone, :bully).home == old_hand
   expect sentences_after(1, everyone, :bully)[..2]
     == ["Still pins too hard, as seen in 2 bouts.", "Still kicks too hard, as seen in 9 bouts."]
 }
