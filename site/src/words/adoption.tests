@@ -199,3 +199,27 @@ test "moves that are equally hard are warned of in the notebook's order" {
   expect sentences_after(0, everyone, :bully)[..2]
     == ["Still pins too hard, as seen in 3 bouts.", "Still kicks too hard, as seen in 7 bouts."]
 }
+
+test "the hard moves that a kitten never made share a line, which counts all of its bouts" {
+  tunnels = at_three(:tunnel, kittens)
+  expect sentences_after(0, tunnels, :bully)[0]
+    == "Has yet to learn a gentle pin, kick and bite, and made none in 27 bouts."
+  expect sentences_after(0, tunnels, :dreamer)[0]
+    == "Has yet to learn a gentle kick, and made none in 19 bouts."
+  expect sentences_after(1, at_three(:string, [:bruiser, :scamp, :dreamer]), :dreamer)[0]
+    == "Has yet to learn a gentle pin, and made none in 23 bouts."
+}
+
+test "a kitten that has had seven bouts has something said of it" {
+  expect sentences_after(1, at_three(:box, [:bruiser, :dreamer]), :bruiser)
+    == ["Has yet to learn a gentle pounce, and made none in 7 bouts."]
+}
+
+test "a move that was never made comes after those that were, though it's harder" {
+  expect sentences_after(0, at_three(:box, [:bully, :bruiser]), :bully)[..4] == [
+    "Still pins too hard, as seen in 1 bout.",
+    "Still kicks too hard, as seen in 8 bouts.",
+    "Still bites too hard, as seen in 5 bouts.",
+    "Has yet to learn a gentle pounce, and made none in 9 bouts.",
+  ]
+}
