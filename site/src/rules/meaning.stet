@@ -133,3 +133,10 @@ pub spec fn was_made(history: [Meeting], cat: Cat, move: Move) -> Bool {
     any beat in meeting.beats { beat.by == cat and beat.move == move }
   }
 }
+
+pub spec fn bouts_had(history: [Meeting], cat: Cat) -> Int {
+  history.count(meeting => meeting.is_bout() and meeting.occasion.includes(cat))
+}
+
+// Whether a line about this trait tells a family that the move is too hard.
+pub spec fn warns_of(about: Trait, move: Move) -> Bool { about == :rough(move) }

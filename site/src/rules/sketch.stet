@@ -3,8 +3,8 @@ import ./cats { Cat, Move, contact_moves, gentle }
 import ./diary { Diary, moves_never_harden }
 import ./goals { is_friend }
 import ./meaning {
-  comes_before, is_named_before, examples, had_given_up, holds_today, is_about_the_litter,
-  is_borne_out, is_example, is_hard, topic_of, was_made,
+  bouts_had, warns_of, comes_before, is_named_before, examples, had_given_up, holds_today,
+  is_about_the_litter, is_borne_out, is_example, is_hard, topic_of, was_made,
 }
 import ./meeting { Meeting }
 import ./trust { Memory, accepts, memory_of }
@@ -221,6 +221,17 @@ pub fn sketch(diary: Diary, cat: Cat) -> List<Line> {
     was_seen = is_hard(diary, cat, move) and was_made(diary.meetings, cat, move)
     result.count(line => line.about == :rough(move)) == (if was_seen { 1 } else { 0 })
   }
+
+  // Once the kitten has had a bout, no hard move is left out, and no gentle one is warned of.
+  claim if bouts_had(diary.meetings, cat) >= 1 {
+    every move: Move {
+      result.count(line => warns_of(line.about, move))
+        == (if is_hard(diary, cat, move) { 1 } else { 0 })
+    }
+  }
+
+  // The page says "Hasn't played enough" of an empty sketch.
+  claim if bouts_had(diary.meetings, cat) >= 3 { not result.is_empty() }
 
   claim leaves_no_topic_out(diary, cat, result)
   claim repeats_no_topic(result)
