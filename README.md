@@ -38,7 +38,10 @@ tabs share it. A plan that hasn't been started isn't saved.
   "an old hand with thick sleeves" just when it has one, seen or not, and even if it never came down.
   The home is advice, and goes by the notebook. Only a hard move that was seen makes a kitten "rowdy".
 - **Warnings.** Each hard move that a kitten has made gets its own "Still … too hard" line, and these
-  open the sketch. The hardest comes first, and ties go pounce, pin, kick, bite.
+  open the sketch. Those that it never made share the next line, "Has yet to learn a gentle …", which
+  counts all of its bouts. In both, the hardest comes first, and ties go pounce, pin, kick, bite. A
+  kitten with no bouts has nothing to count, and "Hasn't played enough". That's never said of one
+  with three.
 - **Luck.** The same litter and the same plans always give the same days. A day counts as soon as it
   starts, so reloading only skips the show. Only the plans are saved, so a change to the rules would
   retell a saved season.

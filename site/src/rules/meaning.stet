@@ -22,7 +22,7 @@ pub spec fn is_example(history: [Meeting], at: Int, cat: Cat, about: Trait) -> B
   match about {
     :rough(move) => any beat in beats { beat.by == cat and beat.move == move and beat.force > 2 }
     :reformed => was_walked_out_on(history[at], cat)
-    :soft_pawed => is_bout
+    :unmade(_) | :soft_pawed => is_bout
     :learned(move) => ending == :too_hard(cat, move)
     :champion => won
     :underdog => won and cat.size < partner.size
@@ -56,7 +56,12 @@ pub spec fn examples(history: [Meeting], cat: Cat, about: Trait) -> List<Int> {
 pub spec fn holds_today(diary: Diary, cat: Cat, about: Trait) -> Bool {
   history = diary.meetings
   match about {
-    :rough(move) => diary.force(cat, move) > 2
+    :rough(move) => is_hard(diary, cat, move)
+    :unmade(moves) => not moves.is_empty()
+      and is_hardest_first(diary, cat, moves)
+      and every move: Move {
+        moves.has(move) == (is_hard(diary, cat, move) and not was_made(history, cat, move))
+      }
     :reformed => every move: Move { diary.force(cat, move) <= 2 }
     :soft_pawed => (every move: Move { diary.force(cat, move) <= 2 })
       and every meeting in history { not was_walked_out_on(meeting, cat) }
@@ -75,10 +80,11 @@ pub spec fn holds_today(diary: Diary, cat: Cat, about: Trait) -> Bool {
 }
 
 // A sketch has at most one line on a topic, so each warning has a topic to itself.
-pub type Topic = hard_move(Move) | manners | lessons | style | temper | friend | grudge
+pub type Topic = hard_move(Move) | unmade | manners | lessons | style | temper | friend | grudge
 
 pub table topic_of(about: Trait) -> Topic {
   :rough(move)                              => :hard_move(move)
+  :unmade(_) => :unmade
   :reformed or :soft_pawed                  => :manners
   :learned(_)                               => :lessons
   :champion or :underdog or :ambusher or :sprinter or :string_lover or :ringleader => :style
@@ -98,19 +104,26 @@ pub spec fn comes_before(diary: Diary, cat: Cat, one: Trait, other: Trait) -> Bo
 spec fn place_of(topic: Topic) -> Int {
   match topic {
     :hard_move(_) => 0
-    :manners => 1
-    :lessons => 2
-    :style => 3
-    :temper => 4
-    :friend => 5
-    :grudge => 6
+    :unmade => 1
+    :manners => 2
+    :lessons => 3
+    :style => 4
+    :temper => 5
+    :friend => 6
+    :grudge => 7
   }
 }
 
 // The hardest move comes first, and ties go in the notebook's order.
-pub spec fn is_named_before(diary: Diary, cat: Cat, one: Move, other: Move) -> Bool {
+spec fn is_named_before(diary: Diary, cat: Cat, one: Move, other: Move) -> Bool {
   diary.force(cat, one) > diary.force(cat, other)
     or (diary.force(cat, one) == diary.force(cat, other) and Int(one) < Int(other))
+}
+
+pub spec fn is_hardest_first(diary: Diary, cat: Cat, moves: [Move]) -> Bool {
+  every later in 0..moves.size {
+    every earlier in 0..later { is_named_before(diary, cat, moves[earlier], moves[later]) }
+  }
 }
 
 // A sketch only names a kitten's littermates as its friends or foes, and only its contact moves.
@@ -139,4 +152,10 @@ pub spec fn bouts_had(history: [Meeting], cat: Cat) -> Int {
 }
 
 // Whether a line about this trait tells a family that the move is too hard.
-pub spec fn warns_of(about: Trait, move: Move) -> Bool { about == :rough(move) }
+pub spec fn warns_of(about: Trait, move: Move) -> Bool {
+  match about {
+    :rough(named) => named == move
+    :unmade(named) => named.has(move)
+    else => false
+  }
+}

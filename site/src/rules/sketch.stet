@@ -3,31 +3,33 @@ import ./cats { Cat, Move, contact_moves, gentle }
 import ./diary { Diary, moves_never_harden }
 import ./goals { is_friend }
 import ./meaning {
-  bouts_had, warns_of, comes_before, is_named_before, examples, had_given_up, holds_today,
+  bouts_had, warns_of, comes_before, is_hardest_first, examples, had_given_up, holds_today,
   is_about_the_litter, is_borne_out, is_example, is_hard, topic_of, was_made,
 }
 import ./meeting { Meeting }
 import ./trust { Memory, accepts, memory_of }
 
-// `needs` is how many meetings it takes before a sketch may say so.
-pub table Trait | needs: Int {
-  rough(Move)   | 1
-  reformed      | 1
-  soft_pawed    | 3
-  learned(Move) | 2
-  champion      | 5
-  underdog      | 2
-  ambusher      | 2
-  sprinter      | 5
-  string_lover  | 6
-  ringleader    | 8
-  teacher       | 2
-  good_sport    | 4
-  shy           | 2
-  pupil         | 2
-  friend(Cat)   | 2
-  avoids(Cat)   | 1
-  forgave(Cat)  | 1
+// `needs` is how many meetings it takes before a sketch may say so. A hard move is `rough` if the
+// kitten has made it, and those that it never made are `unmade` together.
+pub table Trait      | needs: Int {
+  rough(Move)        | 1
+  unmade(List<Move>) | 1
+  reformed           | 1
+  soft_pawed         | 3
+  learned(Move)      | 2
+  champion           | 5
+  underdog           | 2
+  ambusher           | 2
+  sprinter           | 5
+  string_lover       | 6
+  ringleader         | 8
+  teacher            | 2
+  good_sport         | 4
+  shy                | 2
+  pupil              | 2
+  friend(Cat)        | 2
+  avoids(Cat)        | 1
+  forgave(Cat)       | 1
 }
 
 // The evidence is a list of positions in the diary.
@@ -46,7 +48,7 @@ pub fn shows(history: [Meeting], at: Int, cat: Cat, about: Trait) -> Bool {
   match about {
     :rough(move) => meeting.beats.any(it => it.by == cat and it.move == move and it.force > gentle)
     :reformed => memory == Memory.overdid
-    :soft_pawed => meeting.is_bout()
+    :unmade(_) | :soft_pawed => meeting.is_bout()
     :learned(move) => meeting.ending == :too_hard(cat, move)
     :champion => memory == Memory.won
     :underdog => meeting.is_upset_by(cat)
@@ -88,6 +90,7 @@ fn is_still_true(diary: Diary, cat: Cat, about: Trait) -> Bool {
   history = diary.meetings
   match about {
     :rough(move) => diary.force(cat, move) > gentle
+    :unmade(moves) => not moves.is_empty() and moves == unmade_hard_moves(diary, cat)
     :reformed => diary.is_gentle(cat)
     :soft_pawed => diary.is_gentle(cat) and not history.any(meeting => overdid(meeting, cat))
     :learned(move) => diary.force(cat, move) <= gentle
@@ -116,11 +119,20 @@ fn overdid(meeting: Meeting, cat: Cat) -> Bool { memory_of(meeting, cat) == Memo
 
 fn hardest_first(diary: Diary, cat: Cat) -> List<Move> {
   claim every move: Move { result.has(move) == (move is not (:stalk | :chase)) }
-  claim every later in 0..result.size {
-    every earlier in 0..later { is_named_before(diary, cat, result[earlier], result[later]) }
-  }
+  claim is_hardest_first(diary, cat, result)
 
   contact_moves.sorted_by(move => -diary.force(cat, move))
+}
+
+fn unmade_hard_moves(diary: Diary, cat: Cat) -> List<Move> {
+  claim is_hardest_first(diary, cat, result)
+  claim every move: Move {
+    result.has(move) == (is_hard(diary, cat, move) and not was_made(diary.meetings, cat, move))
+  }
+
+  hardest_first(diary, cat).filter(
+    move => diary.force(cat, move) > gentle and tally(diary.meetings, cat, :rough(move)) == 0
+  )
 }
 
 // A sketch says at most one thing on each of these topics, in this order.
@@ -140,14 +152,15 @@ fn topics(diary: Diary, cat: Cat) -> List<List<Trait>> {
   }
 
   claim every about: Trait {
-    if is_about_the_litter(cat, about) {
+    if is_about_the_litter(cat, about) and holds_today(diary, cat, about) {
       any traits in result { traits.has(about) }
     }
   }
 
   others = cat.littermates()
   hard_moves: List<List<Trait>> = hardest_first(diary, cat).map(move => [Trait.rough(move)])
-  character: List<List<Trait>> = [
+  the_rest: List<List<Trait>> = [
+    [:unmade(unmade_hard_moves(diary, cat))],
     [:reformed, :soft_pawed],
     contact_moves.map(move => Trait.learned(move)),
     // Every ambush is an upset too, so the ambusher has to come first, and win their tie.
@@ -156,7 +169,7 @@ fn topics(diary: Diary, cat: Cat) -> List<List<Trait>> {
     others.map(other => Trait.friend(other)),
     others.map(other => Trait.avoids(other)) + others.map(other => Trait.forgave(other)),
   ]
-  hard_moves + character
+  hard_moves + the_rest
 }
 
 // A line cites every meeting that shows its trait, once each, and no other.

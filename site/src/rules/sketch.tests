@@ -13,7 +13,7 @@ test "a kitten that never played has an empty sketch" {
 
 test "each trait takes so many meetings" (move: Move, cat: Cat) {
   thresholds: List<(Int, List<Trait>)> = [
-    (1, [:rough(move), :reformed, :avoids(cat), :forgave(cat)]),
+    (1, [:rough(move), :unmade([move]), :reformed, :avoids(cat), :forgave(cat)]),
     (2, [:learned(move), :underdog, :ambusher, :teacher, :shy, :pupil, :friend(cat)]),
     (3, [:soft_pawed]),
     (4, [:good_sport]),
@@ -34,6 +34,20 @@ test "a bully is called rough until its last hard move has softened" {
   play(edit diary, :bully, :scamp, [by_guest(:bite)])
   play(edit diary, :bully, :runt, [by_host(:pounce)])
   expect said(diary, :bully)[0] == (:reformed, [1, 2, 3, 5])
+}
+
+test "a hard move is unmade until this kitten makes it, and a refusal isn't one of its bouts" {
+  var diary = Diary(sample_litter)
+  for _ in 0..4 {
+    play(edit diary, :scamp, :bully, [by_host(:pounce), by_host(:pin)])
+  }
+
+  expect diary.meetings[3].ending == :declined
+  expect said(diary, :bully)[0] == (:unmade([:bite, :pounce]), [0, 1, 2])
+
+  play(edit diary, :bully, :bruiser, [by_host(:pounce)])
+  expect said(diary, :bully)[..2] == [(:rough(:pounce), [4]), (:unmade([:bite]), [0, 1, 2, 4])]
+  expect said(diary, :bruiser) == [(:unmade([:kick]), [4])]
 }
 
 test "a kitten avoids a partner that hurt it, until it plays with that partner again" {
@@ -183,7 +197,10 @@ test "a well fostered kitten has plenty said about it" {
 
 // A trait can be true and yet never be said, if another on its topic always beats it.
 test "every trait is said of some kitten in a real season" {
-  var unsaid = topics(Diary(sample_litter), :runt).flat_map(traits => traits)
+  // The runt has no hard moves to leave unmade, so a littermate's pin stands in.
+  var unsaid = topics(Diary(sample_litter), :runt)
+    .flat_map(traits => traits)
+    .map(about => if about is :unmade(_) { Trait.unmade([:pin]) } else { about })
   for number in 0..400 {
     diary = foster(number, haphazard).diary()
     for line in kittens.flat_map(cat => sketch(diary, cat)) {

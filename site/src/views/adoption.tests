@@ -1,5 +1,6 @@
 import test_tabs { BrowserTab, css, wait }
 import ../rules/carers { foster, haphazard, plan_of, thoughtful }
+import ../rules/cats { kittens }
 import ../rules/season { Season }
 import ../visits { open_season }
 import ../words/narration { outcome }
@@ -48,6 +49,28 @@ test "a sketch's counts match the meetings listed under it, which can be watched
   expect tab.texts(css(".caption")) == ["Pip turns Brutus down."]
   wait(3s)
   expect tab.count(css(".caption")) == 0 and tab.count(css("details[open]")) == 1
+}
+
+test "the hard moves that were never made open onto all of the kitten's bouts" {
+  tab = open_season(foster(0, _ => plan_of(kittens, :tunnel, :tunnel, :tunnel)))
+  warning = "Has yet to learn a gentle pin, kick and bite, and made none in 27 bouts."
+  expect sketch_of(tab, "bully")[..2] == ["The sprinter", warning]
+  expect sketch_of(tab, "bully").last() == "Would suit an old hand with thick sleeves."
+
+  tab.click(css("summary", text: warning))
+  entries = tab.texts(css("details[open] li"))
+  expect entries.size == 27 and entries.all(entry => entry.contains("Brutus"))
+}
+
+test "only a kitten that has hardly played is said not to have played enough" {
+  blank = "Hasn't played enough for the diary to say."
+  old_hand = "Would suit an old hand with thick sleeves."
+  tab = open_season(foster(1, _ => plan_of([:bruiser, :dreamer], :box, :box, :box)))
+  expect sketch_of(tab, "bruiser")
+    == ["The mystery", "Has yet to learn a gentle pounce, and made none in 7 bouts.", old_hand]
+  expect sketch_of(tab, "bully") == ["The mystery", blank, old_hand]
+  expect sketch_of(tab, "runt")
+    == ["The mystery", blank, "Would suit someone who likes a surprise."]
 }
 
 test "every line of every sketch opens onto the very meetings that it counts" {

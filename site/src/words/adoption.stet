@@ -5,6 +5,7 @@ import ../rules/diary { Diary }
 import ../rules/litter { Litter }
 import ../rules/sketch { Line, Trait, is_backed, leaves_no_topic_out, sketch }
 import ./narration { verb }
+import ./phrases { listed }
 
 pub fn sentence(litter: Litter, line: Line) -> Text {
   count = line.evidence.size
@@ -12,6 +13,10 @@ pub fn sentence(litter: Litter, line: Line) -> Text {
   times = how_often(count)
   match line.about {
     :rough(move) => "Still {verb(move)} too hard, as seen in {bouts}."
+    :unmade(moves) => {
+      names = listed(moves.map(move => move.name))
+      "Has yet to learn a gentle {names}, and made none in {bouts}."
+    }
     :reformed => "Plays gently now, after a playmate walked out {times}."
     :soft_pawed => "Played {bouts}, and never hurt anyone."
     :learned(move) => "Learned a gentle {move.name}, after a hard one ended {bouts}."
@@ -77,7 +82,7 @@ pub fn adverts(diary: Diary) -> List<Advert> {
 
     // Where it can, a kitten is named for something that no littermate has been named for.
     traits = lines.map(line => line.about).filter(about => calling(about) is not none)
-    named_for = traits.min_by(about => taken.count(other => other == about))
+    named_for = copy traits.min_by(about => taken.count(other => other == about))
     if named_for is some(about) { taken.push(about) }
     written.push(advert(diary, cat, lines, named_for))
   }

@@ -44,6 +44,8 @@ test "a sentence names the move that its line is about" {
   names: List<(Move, Text)> = [(:pounce, "pounce"), (:pin, "pin"), (:kick, "kick"), (:bite, "bite")]
   for (move, name) in names {
     expect worded(:rough(move), 4) == "Still {name}s too hard, as seen in 4 bouts."
+    expect worded(:unmade([move]), 1)
+      == "Has yet to learn a gentle {name}, and made none in 1 bout."
     expect worded(:learned(move), 2) == "Learned a gentle {name}, after a hard one ended 2 bouts."
   }
 }
@@ -208,6 +210,16 @@ test "the hard moves that a kitten never made share a line, which counts all of 
     == "Has yet to learn a gentle kick, and made none in 19 bouts."
   expect sentences_after(1, at_three(:string, [:bruiser, :scamp, :dreamer]), :dreamer)[0]
     == "Has yet to learn a gentle pin, and made none in 23 bouts."
+}
+
+test "a gentle kitten has no warning, and goes to the home that its nickname suggests" {
+  tunnels = at_three(:tunnel, kittens)
+  expect advert_after(0, tunnels, :runt).home == "a house with a long hallway"
+  expect sentences_after(0, tunnels, :runt) == [
+    "Played 20 bouts, and never hurt anyone.",
+    "Loves a run, and tore through the tunnel in 20 chases.",
+    "Is fond of Mabel, after 6 happy meetings.",
+  ]
 }
 
 test "a kitten that has had seven bouts has something said of it" {
