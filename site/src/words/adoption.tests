@@ -235,3 +235,24 @@ test "a move that was never made comes after those that were, though it's harder
     "Has yet to learn a gentle pounce, and made none in 9 bouts.",
   ]
 }
+
+fn grudges_after(litter_number: Int, plan: Plan, cat: Cat) -> List<Text> {
+  sentences = sentences_after(litter_number, plan, cat)
+  first = sentences.find_where(it => it.starts_with("Won't play") or it.starts_with("Gave up"))
+  sentences[(first else sentences.size)..]
+}
+
+test "a sketch closes with each littermate that the kitten says no to, biggest first" {
+  expect grudges_after(0, everyone, :runt) == [
+    "Won't play with Brutus, after being pinned or hurt 3 times.",
+    "Won't play with Mabel, after being pinned or hurt 3 times.",
+    "Won't play with Ziggy, after being pinned or hurt twice.",
+  ]
+}
+
+test "a mended grudge is told only of a kitten that says no to nobody" {
+  expect grudges_after(0, everyone, :scamp)
+    == ["Gave up on Brutus for a while, but came back for 7 bouts."]
+  expect grudges_after(1, at_three(:string, [:bruiser, :scamp, :dreamer]), :dreamer)
+    == ["Won't play with Waffle, after being pinned or hurt 9 times."]
+}
