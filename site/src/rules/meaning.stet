@@ -84,7 +84,7 @@ pub type Topic = hard_move(Move) | unmade | manners | lessons | style | temper |
 
 pub table topic_of(about: Trait) -> Topic {
   :rough(move)                              => :hard_move(move)
-  :unmade(_) => :unmade
+  :unmade(_)                                => :unmade
   :reformed or :soft_pawed                  => :manners
   :learned(_)                               => :lessons
   :champion or :underdog or :ambusher or :sprinter or :string_lover or :ringleader => :style

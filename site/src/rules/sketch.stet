@@ -243,6 +243,19 @@ pub fn sketch(diary: Diary, cat: Cat) -> List<Line> {
     }
   }
 
+  // Each littermate that the kitten says no to is named once, and no other is.
+  claim every other in cat.littermates() {
+    result.count(line => line.about == :avoids(other))
+      == (if accepts(diary.meetings, cat, other) { 0 } else { 1 })
+  }
+
+  // A family never hears of a mended grudge while another stands.
+  claim every line in result {
+    if line.about is :forgave(_) {
+      every other in cat.littermates() { accepts(diary.meetings, cat, other) }
+    }
+  }
+
   // The page says "Hasn't played enough" of an empty sketch.
   claim if bouts_had(diary.meetings, cat) >= 3 { not result.is_empty() }
 
