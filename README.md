@@ -17,12 +17,6 @@ watched again. After the tenth day each kitten gets an adoption sketch, and ever
 onto the meetings that it counts. The season is saved in the browser as each day starts, and all
 tabs share it. A plan that hasn't been started isn't saved.
 
-## Open questions for the owner
-
-- **Should a sketch name every hard move and every grudge?** It has one line on each topic. So it may
-  warn of a kick of 3 that was seen often, and leave out a pin of 4 that hurt someone. It may also
-  tell of a grudge that was mended, and leave out one that stands. The alternative is a line for each.
-
 ## Where the brief was silent
 
 - **Saying no.** A kitten adds up its last five memories of a partner: a win is +2, a draw or a shared
@@ -42,6 +36,9 @@ tabs share it. A plan that hasn't been started isn't saved.
   counts all of its bouts. In both, the hardest comes first, and ties go pounce, pin, kick, bite. A
   kitten with no bouts has nothing to count, and "Hasn't played enough". That's never said of one
   with three.
+- **Grudges.** Each littermate that a kitten says no to on adoption day gets its own "Won't play with"
+  line. These close the sketch, biggest littermate first. Only a kitten that says no to nobody gets a
+  "Gave up on" line.
 - **Luck.** The same litter and the same plans always give the same days. A day counts as soon as it
   starts, so reloading only skips the show. Only the plans are saved, so a change to the rules would
   retell a saved season.

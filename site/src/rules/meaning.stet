@@ -69,18 +69,29 @@ pub spec fn holds_today(diary: Diary, cat: Cat, about: Trait) -> Bool {
     :champion | :ringleader => every other: Cat {
       other == :elder or examples(history, other, about).size <= examples(history, cat, about).size
     }
-    :good_sport => every other: Cat {
-      other == :elder or other == cat or accepts(history, cat, other)
-    }
+    :good_sport => says_no_to_nobody(history, cat)
     :friend(other) => trust(history, cat, other) >= 2 and accepts(history, other, cat)
     :avoids(other) => not accepts(history, cat, other)
-    :forgave(other) => accepts(history, cat, other)
+    :forgave(other) => accepts(history, cat, other) and says_no_to_nobody(history, cat)
     :underdog | :ambusher | :sprinter | :string_lover | :teacher | :shy | :pupil => true
   }
 }
 
+spec fn says_no_to_nobody(history: [Meeting], cat: Cat) -> Bool {
+  every other: Cat { other == :elder or other == cat or accepts(history, cat, other) }
+}
+
 // A sketch has at most one line on a topic, so each warning has a topic to itself.
-pub type Topic = hard_move(Move) | unmade | manners | lessons | style | temper | friend | grudge
+pub type Topic =
+  | hard_move(Move)
+  | unmade
+  | manners
+  | lessons
+  | style
+  | temper
+  | friend
+  | mended
+  | grudge(Cat)
 
 pub table topic_of(about: Trait) -> Topic {
   :rough(move)                              => :hard_move(move)
@@ -90,13 +101,15 @@ pub table topic_of(about: Trait) -> Topic {
   :champion or :underdog or :ambusher or :sprinter or :string_lover or :ringleader => :style
   :teacher or :good_sport or :shy or :pupil => :temper
   :friend(_)                                => :friend
-  :avoids(_) or :forgave(_)                 => :grudge
+  :forgave(_) => :mended
+  :avoids(other) => :grudge(other)
 }
 
 // The order of a sketch's lines.
 pub spec fn comes_before(diary: Diary, cat: Cat, one: Trait, other: Trait) -> Bool {
   match (topic_of(one), topic_of(other)) {
     (:hard_move(a), :hard_move(b)) => is_named_before(diary, cat, a, b)
+    (:grudge(a), :grudge(b)) => a.size > b.size
     (a, b) => place_of(a) < place_of(b)
   }
 }
@@ -110,7 +123,8 @@ spec fn place_of(topic: Topic) -> Int {
     :style => 4
     :temper => 5
     :friend => 6
-    :grudge => 7
+    :mended => 7
+    :grudge(_) => 8
   }
 }
 

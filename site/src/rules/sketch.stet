@@ -96,12 +96,16 @@ fn is_still_true(diary: Diary, cat: Cat, about: Trait) -> Bool {
     :learned(move) => diary.force(cat, move) <= gentle
     :champion | :ringleader =>
       cat.littermates().all(other => tally(history, other, about) <= tally(history, cat, about))
-    :good_sport => cat.littermates().all(other => accepts(history, cat, other))
+    :good_sport => accepts_every_littermate(history, cat)
     :friend(other) => is_friend(history, cat, other)
     :avoids(other) => not accepts(history, cat, other)
-    :forgave(other) => accepts(history, cat, other)
+    :forgave(other) => accepts(history, cat, other) and accepts_every_littermate(history, cat)
     else => true
   }
+}
+
+fn accepts_every_littermate(history: [Meeting], cat: Cat) -> Bool {
+  cat.littermates().all(other => accepts(history, cat, other))
 }
 
 fn tally(history: [Meeting], cat: Cat, about: Trait) -> Int {
@@ -158,18 +162,19 @@ fn topics(diary: Diary, cat: Cat) -> List<List<Trait>> {
   }
 
   others = cat.littermates()
-  hard_moves: List<List<Trait>> = hardest_first(diary, cat).map(move => [Trait.rough(move)])
-  the_rest: List<List<Trait>> = [
-    [:unmade(unmade_hard_moves(diary, cat))],
+  var hard_moves: List<List<Trait>> = hardest_first(diary, cat).map(move => [Trait.rough(move)])
+  hard_moves.push([:unmade(unmade_hard_moves(diary, cat))])
+  grudges: List<List<Trait>> = others.map(other => [Trait.avoids(other)])
+  character: List<List<Trait>> = [
     [:reformed, :soft_pawed],
     contact_moves.map(move => Trait.learned(move)),
     // Every ambush is an upset too, so the ambusher has to come first, and win their tie.
     [:ambusher, :underdog, :champion, :sprinter, :string_lover, :ringleader],
     [:teacher, :pupil, :good_sport, :shy],
     others.map(other => Trait.friend(other)),
-    others.map(other => Trait.avoids(other)) + others.map(other => Trait.forgave(other)),
+    others.map(other => Trait.forgave(other)),
   ]
-  hard_moves + the_rest
+  hard_moves + character + grudges
 }
 
 // A line cites every meeting that shows its trait, once each, and no other.
