@@ -57,11 +57,7 @@ pub spec fn holds_today(diary: Diary, cat: Cat, about: Trait) -> Bool {
   history = diary.meetings
   match about {
     :rough(move) => is_hard(diary, cat, move)
-    :unmade(moves) => not moves.is_empty()
-      and is_hardest_first(diary, cat, moves)
-      and every move: Move {
-        moves.has(move) == (is_hard(diary, cat, move) and not was_made(history, cat, move))
-      }
+    :unmade(moves) => not moves.is_empty() and are_the_unmade(diary, cat, moves)
     :reformed => every move: Move { diary.force(cat, move) <= 2 }
     :soft_pawed => (every move: Move { diary.force(cat, move) <= 2 })
       and every meeting in history { not was_walked_out_on(meeting, cat) }
@@ -78,7 +74,9 @@ pub spec fn holds_today(diary: Diary, cat: Cat, about: Trait) -> Bool {
 }
 
 spec fn says_no_to_nobody(history: [Meeting], cat: Cat) -> Bool {
-  every other: Cat { other == :elder or other == cat or accepts(history, cat, other) }
+  every other: Cat {
+    other == :elder or other == cat or accepts(history, cat, other)
+  }
 }
 
 // A sketch has at most one line on a topic, so each warning has a topic to itself.
@@ -101,8 +99,8 @@ pub table topic_of(about: Trait) -> Topic {
   :champion or :underdog or :ambusher or :sprinter or :string_lover or :ringleader => :style
   :teacher or :good_sport or :shy or :pupil => :temper
   :friend(_)                                => :friend
-  :forgave(_) => :mended
-  :avoids(other) => :grudge(other)
+  :forgave(_)                               => :mended
+  :avoids(other)                            => :grudge(other)
 }
 
 // The order of a sketch's lines.
@@ -129,7 +127,7 @@ spec fn place_of(topic: Topic) -> Int {
 }
 
 // The hardest move comes first, and ties go in the notebook's order.
-spec fn is_named_before(diary: Diary, cat: Cat, one: Move, other: Move) -> Bool {
+pub spec fn is_named_before(diary: Diary, cat: Cat, one: Move, other: Move) -> Bool {
   diary.force(cat, one) > diary.force(cat, other)
     or (diary.force(cat, one) == diary.force(cat, other) and Int(one) < Int(other))
 }
@@ -158,6 +156,13 @@ pub spec fn is_hard(diary: Diary, cat: Cat, move: Move) -> Bool { diary.force(ca
 pub spec fn was_made(history: [Meeting], cat: Cat, move: Move) -> Bool {
   any meeting in history {
     any beat in meeting.beats { beat.by == cat and beat.move == move }
+  }
+}
+
+// Whether these are all of the hard moves that the kitten never made, in the order to name them.
+pub spec fn are_the_unmade(diary: Diary, cat: Cat, moves: [Move]) -> Bool {
+  is_hardest_first(diary, cat, moves) and every move: Move {
+    moves.has(move) == (is_hard(diary, cat, move) and not was_made(diary.meetings, cat, move))
   }
 }
 

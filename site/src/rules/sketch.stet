@@ -1,13 +1,14 @@
 // An adoption sketch is a handful of traits, each with the diary's meetings that show it.
 import ./cats { Cat, Move, contact_moves, gentle }
-import ./diary { Diary, moves_never_harden }
+import ./diary { Diary }
 import ./goals { is_friend }
 import ./meaning {
-  bouts_had, warns_of, comes_before, is_hardest_first, examples, had_given_up, holds_today,
-  is_about_the_litter, is_borne_out, is_example, is_hard, topic_of, was_made,
+  are_the_unmade, bouts_had, comes_before, examples, had_given_up, holds_today, is_about_the_litter,
+  is_borne_out, is_example, is_hard, is_hardest_first, topic_of, warns_of, was_made,
 }
 import ./meeting { Meeting }
 import ./trust { Memory, accepts, memory_of }
+import ./warnings
 
 // `needs` is how many meetings it takes before a sketch may say so. A hard move is `rough` if the
 // kitten has made it, and those that it never made are `unmade` together.
@@ -90,7 +91,11 @@ fn is_still_true(diary: Diary, cat: Cat, about: Trait) -> Bool {
   history = diary.meetings
   match about {
     :rough(move) => diary.force(cat, move) > gentle
-    :unmade(moves) => not moves.is_empty() and moves == unmade_hard_moves(diary, cat)
+    :unmade(moves) => {
+      unmade = unmade_hard_moves(diary, cat)
+      proof warnings.the_unmade_have_one_order(diary, cat, moves, unmade)
+      not moves.is_empty() and moves == unmade
+    }
     :reformed => diary.is_gentle(cat)
     :soft_pawed => diary.is_gentle(cat) and not history.any(meeting => overdid(meeting, cat))
     :learned(move) => diary.force(cat, move) <= gentle
@@ -129,9 +134,14 @@ fn hardest_first(diary: Diary, cat: Cat) -> List<Move> {
 }
 
 fn unmade_hard_moves(diary: Diary, cat: Cat) -> List<Move> {
-  claim is_hardest_first(diary, cat, result)
-  claim every move: Move {
-    result.has(move) == (is_hard(diary, cat, move) and not was_made(diary.meetings, cat, move))
+  claim are_the_unmade(diary, cat, result)
+
+  prove every move: Move {
+    if is_hard(diary, cat, move) {
+      was_made(diary.meetings, cat, move) == (examples(diary.meetings, cat, :rough(move)).size > 0)
+    }
+  } by {
+    warnings.a_hard_move_shows_if_made(diary, cat, move)
   }
 
   hardest_first(diary, cat).filter(
@@ -139,33 +149,80 @@ fn unmade_hard_moves(diary: Diary, cat: Cat) -> List<Move> {
   )
 }
 
-// A sketch says at most one thing on each of these topics, in this order.
-fn topics(diary: Diary, cat: Cat) -> List<List<Trait>> {
-  claim every traits in result {
-    every one in traits {
-      every other in traits { topic_of(one) == topic_of(other) }
+// Each list holds the traits of one topic, and the topics are in a sketch's order.
+spec fn are_topics_in_order(diary: Diary, cat: Cat, all: [List<Trait>]) -> Bool {
+  every i, traits in all {
+    every about in traits {
+      (every other in traits { topic_of(other) == topic_of(about) })
+        and every later in i + 1..all.size {
+          every other in all[later] { comes_before(diary, cat, about, other) }
+        }
     }
   }
+}
 
-  claim every later in 0..result.size {
-    every earlier in 0..later {
-      every one in result[earlier] {
-        every other in result[later] { comes_before(diary, cat, one, other) }
-      }
-    }
+spec fn offers(all: [List<Trait>], about: Trait) -> Bool {
+  any traits in all { traits.has(about) }
+}
+
+// A sketch says at most one thing on each of these topics, in this order.
+fn topics(diary: Diary, cat: Cat) -> List<List<Trait>> {
+  claim are_topics_in_order(diary, cat, result)
+  claim every about: Trait {
+    if is_about_the_litter(cat, about) and holds_today(diary, cat, about) { offers(result, about) }
+  }
+
+  seen_moves(diary, cat) + character(diary, cat) + grudges(diary, cat)
+}
+
+fn seen_moves(diary: Diary, cat: Cat) -> List<List<Trait>> {
+  claim are_topics_in_order(diary, cat, result)
+  claim every traits in result {
+    every about in traits { about is :rough(_) }
+  }
+
+  claim every move: Move {
+    if move is not (:stalk | :chase) { offers(result, :rough(move)) }
+  }
+
+  hardest_first(diary, cat).map(move => [Trait.rough(move)])
+}
+
+fn grudges(diary: Diary, cat: Cat) -> List<List<Trait>> {
+  claim are_topics_in_order(diary, cat, result)
+  claim every traits in result {
+    every about in traits { about is :avoids(_) }
+  }
+
+  claim every other: Cat {
+    if other != cat and other != :elder { offers(result, :avoids(other)) }
+  }
+
+  cat.littermates().map(other => [Trait.avoids(other)])
+}
+
+fn character(diary: Diary, cat: Cat) -> List<List<Trait>> {
+  claim are_topics_in_order(diary, cat, result)
+  claim every traits in result {
+    every about in traits { about is not (:rough(_) | :avoids(_)) }
   }
 
   claim every about: Trait {
-    if is_about_the_litter(cat, about) and holds_today(diary, cat, about) {
-      any traits in result { traits.has(about) }
+    if about is not (:rough(_) | :avoids(_))
+        and is_about_the_litter(cat, about)
+        and holds_today(diary, cat, about) {
+      offers(result, about)
     }
   }
 
   others = cat.littermates()
-  var hard_moves: List<List<Trait>> = hardest_first(diary, cat).map(move => [Trait.rough(move)])
-  hard_moves.push([:unmade(unmade_hard_moves(diary, cat))])
-  grudges: List<List<Trait>> = others.map(other => [Trait.avoids(other)])
-  character: List<List<Trait>> = [
+  unmade = unmade_hard_moves(diary, cat)
+  prove every moves: List<Move> { are_the_unmade(diary, cat, moves) == (moves == unmade) } by {
+    warnings.the_unmade_have_one_order(diary, cat, moves, unmade)
+  }
+
+  [
+    [:unmade(unmade)],
     [:reformed, :soft_pawed],
     contact_moves.map(move => Trait.learned(move)),
     // Every ambush is an upset too, so the ambusher has to come first, and win their tie.
@@ -174,7 +231,6 @@ fn topics(diary: Diary, cat: Cat) -> List<List<Trait>> {
     others.map(other => Trait.friend(other)),
     others.map(other => Trait.forgave(other)),
   ]
-  hard_moves + character + grudges
 }
 
 // A line cites every meeting that shows its trait, once each, and no other.
@@ -199,7 +255,7 @@ pub spec fn leaves_no_topic_out(diary: Diary, cat: Cat, lines: [Line]) -> Bool {
   }
 }
 
-spec fn repeats_no_topic(lines: [Line]) -> Bool {
+pub spec fn repeats_no_topic(lines: [Line]) -> Bool {
   every later in 0..lines.size {
     every earlier in 0..later {
       topic_of(lines[earlier].about) != topic_of(lines[later].about)
@@ -268,7 +324,49 @@ pub fn sketch(diary: Diary, cat: Cat) -> List<Line> {
   claim repeats_no_topic(result)
   claim is_in_order(diary, cat, result)
 
-  topics(diary, cat).filter_map(traits => best_line(diary, cat, traits))
+  lines = best_lines(diary, cat)
+  prove every move: Move {
+    was_seen = is_hard(diary, cat, move) and was_made(diary.meetings, cat, move)
+    lines.count(line => line.about == :rough(move)) == (if was_seen { 1 } else { 0 })
+  } by {
+    warnings.a_seen_move_is_named_once(diary, cat, lines, move)
+  }
+
+  proof warnings.hard_moves_are_named_once(diary, cat, lines, unmade_hard_moves(diary, cat))
+  proof warnings.grudges_are_named_once(diary, cat, lines)
+  proof warnings.three_bouts_are_enough(diary, cat, lines)
+  lines
+}
+
+fn best_lines(diary: Diary, cat: Cat) -> List<Line> {
+  claim every line in result { is_backed(diary, cat, line) }
+  claim every line in result { is_from_its_own_life(diary.meetings, cat, line) }
+  claim leaves_no_topic_out(diary, cat, result)
+  claim is_in_order(diary, cat, result)
+  claim repeats_no_topic(result)
+
+  all = topics(diary, cat)
+  var lines = List<Line>()
+  for i, traits in all {
+    invariant is_in_order(diary, cat, lines)
+    invariant every line in lines {
+      every later in i..all.size {
+        every about in all[later] { comes_before(diary, cat, line.about, about) }
+      }
+    }
+
+    invariant every earlier in 0..i {
+      every about in all[earlier] {
+        if is_borne_out(diary, cat, about) {
+          any line in lines { topic_of(line.about) == topic_of(about) }
+        }
+      }
+    }
+
+    if best_line(diary, cat, traits) is some(line) { lines.push(line) }
+  }
+
+  lines
 }
 
 // Of the traits that the diary bears out, picks the first that most exceeds what it needs.
