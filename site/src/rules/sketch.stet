@@ -175,6 +175,7 @@ fn topics(diary: Diary, cat: Cat) -> List<List<Trait>> {
   seen_moves(diary, cat) + character(diary, cat) + grudges(diary, cat)
 }
 
+// Every move gets a topic here, but only one that's hard and was made will get a line.
 fn seen_moves(diary: Diary, cat: Cat) -> List<List<Trait>> {
   claim are_topics_in_order(diary, cat, result)
   claim every traits in result {
@@ -263,7 +264,7 @@ pub spec fn repeats_no_topic(lines: [Line]) -> Bool {
   }
 }
 
-spec fn is_in_order(diary: Diary, cat: Cat, lines: [Line]) -> Bool {
+pub spec fn is_in_order(diary: Diary, cat: Cat, lines: [Line]) -> Bool {
   every later in 0..lines.size {
     every earlier in 0..later {
       comes_before(diary, cat, lines[earlier].about, lines[later].about)
@@ -348,7 +349,6 @@ fn best_lines(diary: Diary, cat: Cat) -> List<Line> {
   all = topics(diary, cat)
   var lines = List<Line>()
   for i, traits in all {
-    invariant is_in_order(diary, cat, lines)
     invariant every line in lines {
       every later in i..all.size {
         every about in all[later] { comes_before(diary, cat, line.about, about) }

@@ -134,7 +134,7 @@ pub proof fn grudges_are_named_once(diary: Diary, cat: Cat, lines: [Line]) {
   }
 }
 
-// A kitten with a hard move is warned of, and any other is either reformed or soft-pawed.
+// After three bouts, a gentle kitten is either reformed or soft-pawed. Any other has a warning.
 pub proof fn three_bouts_are_enough(diary: Diary, cat: Cat, lines: [Line]) {
   require is_complete(diary, cat, lines)
   claim if bouts_had(diary.meetings, cat) >= 3
