@@ -57,3 +57,27 @@ test "a litter can still be taken in when the save has been damaged meanwhile" {
   tab.click("Start from day 1")
   expect saved_season(tab) == Season(1)
 }
+
+const lost_season = "The saved season couldn't be read, so this is a new one."
+
+fn open_damaged(text: Str) -> BrowserTab {
+  tab = open_page()
+  tab.store(:local, "season", text)
+  tab.reload()
+  tab
+}
+
+test "the carer is told of a season that couldn't be read, until a day is started" {
+  tab = open_damaged("junk")
+  expect tab.is_visible("Day 1 of 10") and tab.is_enabled("Brutus")
+  expect tab.is_visible(lost_season)
+
+  tab.click("Start day 1")
+  expect not tab.is_visible(lost_season)
+  tab.reload()
+  expect tab.is_visible("Day 2 of 10") and not tab.is_visible(lost_season)
+}
+
+test "a first visit has no lost season to tell of" {
+  expect not open_page().is_visible(lost_season)
+}
