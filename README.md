@@ -15,7 +15,8 @@ the day. Three sardines will lure down Duchess, the old cat, for a day each. The
 hard each kitten plays, how it feels about the others, and a diary in which any meeting can be
 watched again. After the tenth day each kitten gets an adoption sketch, and every line of it opens
 onto the meetings that it counts. The season is saved in the browser as each day starts, and all
-tabs share it. A plan that hasn't been started isn't saved.
+tabs share it. A plan that hasn't been started isn't saved. If the save can't be read, the page opens
+on the first litter, and says so until a day is started or a litter is taken in.
 
 ## Where the brief was silent
 

@@ -18,6 +18,9 @@ pub live season = @saved.value
 pub live whole_diary = @season.diary()
 pub live litter = @whole_diary.litter
 
+// A damaged save loses nothing while this tab has a season of its own, which it goes on showing.
+pub live is_season_lost = @saved.is_unreadable and @saved.found is none
+
 var plan = next_plan(@season)
 
 pub var playback: Playback? = none

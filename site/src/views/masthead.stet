@@ -35,5 +35,10 @@ pub view Masthead() {
       </button>
     </div>
   </header>
+  if game.is_season_lost {
+    <p class="alert warning" role="alert">
+      "The saved season couldn't be read, so this is a new one."
+    </p>
+  }
   if @is_helping { <Help on.close={@is_helping = false}/> }
 }
