@@ -10,7 +10,7 @@ i { width: 11px; height: 11px; border-radius: 50%; background: #e0cdab }
 .tools { display: flex; margin-left: auto }
 
 /* A reload can bring the page back scrolled down, so this stays in sight. */
-.alert { position: sticky; top: 0; z-index: 1; margin: 0 0 8px }
+.alert { position: sticky; top: 0; z-index: 1; margin: 0 0 8px; border: 1px solid var(--bad) }
 
 @media (max-width: 800px) {
   .masthead { column-gap: 0 }
