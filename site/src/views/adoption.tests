@@ -96,6 +96,35 @@ test "every line of every sketch opens onto the very meetings that it counts" {
   }
 }
 
+// Eight lines were the most in some 30,000 sketches from trial seasons.
+test "a long sketch reads in order on a small phone, with nothing cut off" {
+  tab = open_season(foster(9, _ => plan_of(kittens, :bare, :box, :box)))
+  tab.resize(360, 700)
+  expect sketch_of(tab, "bully") == [
+    "The rowdy ringleader",
+    "Still pins too hard, as seen in 1 bout.",
+    "Still pounces too hard, as seen in 3 bouts.",
+    "Still kicks too hard, as seen in 9 bouts.",
+    "Learned a gentle bite, after a hard one ended 3 bouts.",
+    "Started 11 bouts, and no littermate started more.",
+    "Can't be hurried, and turned down 4 invitations.",
+    "Won't play with Banjo, after being pinned or hurt 4 times.",
+    "Won't play with Fiddle, after being pinned or hurt 3 times.",
+    "Would suit an old hand with thick sleeves.",
+  ]
+
+  card = css("[data-sketch=bully]")
+  expect not tab.overflows_horizontally(css("html")) and not tab.overflows_horizontally(card)
+  outline = tab.bounding_box(card)
+  var bottom = outline.y
+  for box in tab.bounding_boxes(css("[data-sketch=bully] :is(summary, .home)")) {
+    expect box.y >= bottom
+    bottom = box.y + box.height
+  }
+
+  expect bottom <= outline.y + outline.height and outline.height <= 700.0
+}
+
 test "a softened bully earns a rosette, and the litter can be tried again" {
   tab = open_season(foster(0, thoughtful))
   expect tab.texts(css(".goals .met strong")) == ["The bully softens"]

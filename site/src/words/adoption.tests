@@ -182,6 +182,7 @@ test "the home goes by the notebook, even for a kitten that never came down" {
   expect advert_after(1, strings, :bully).home == old_hand
   expect advert_after(1, strings, :dreamer).home == old_hand
   expect advert_after(1, strings, :runt).home == "someone who likes a surprise"
+  expect [Cat.bully, Cat.runt].all(cat => advert_after(1, strings, cat).lines.is_empty())
 }
 
 fn sentences_after(litter_number: Int, plan: Plan, cat: Cat) -> List<Text> {
