@@ -15,8 +15,8 @@ the day. Three sardines will lure down Duchess, the old cat, for a day each. The
 hard each kitten plays, how it feels about the others, and a diary in which any meeting can be
 watched again. After the tenth day each kitten gets an adoption sketch, and every line of it opens
 onto the meetings that it counts. The season is saved in the browser as each day starts, and all
-tabs share it. A plan that hasn't been started isn't saved. If the save can't be read, the page opens
-on the first litter, and says so until a day is started or a litter is taken in.
+tabs share it. A plan that hasn't been started isn't saved. If the save can't be read, the page
+opens on the first litter, and says so until a day is started or a litter is taken in.
 
 ## Where the brief was silent
 
@@ -30,16 +30,17 @@ on the first litter, and says so until a day is started or a litter is taken in.
   it. The runt has joined in when all four littermates are its friends. A win that Duchess gives
   away counts like any other, in a sketch too.
 - **Homes.** A move is hard if the notebook shows it above 2 on adoption day. A kitten is offered to
-  "an old hand with thick sleeves" just when it has one, seen or not, and even if it never came down.
-  The home is advice, and goes by the notebook. Only a hard move that was seen makes a kitten "rowdy".
-- **Warnings.** Each hard move that a kitten has made gets its own "Still … too hard" line, and these
-  open the sketch. Those that it never made share the next line, "Has yet to learn a gentle …", which
-  counts all of its bouts. In both, the hardest comes first, and ties go pounce, pin, kick, bite. A
-  kitten with no bouts has nothing to count, and "Hasn't played enough". That's never said of one
-  with three.
-- **Grudges.** Each littermate that a kitten says no to on adoption day gets its own "Won't play with"
-  line. These close the sketch, biggest littermate first. Only a kitten that says no to nobody gets a
-  "Gave up on" line.
+  "an old hand with thick sleeves" just when it has one, seen or not, and even if it never came
+  down. The home is advice, and goes by the notebook. Only a hard move that was seen makes a kitten
+  "rowdy".
+- **Warnings.** Each hard move that a kitten has made gets its own "Still … too hard" line, and
+  these open the sketch. Those that it never made share the next line, "Has yet to learn a gentle
+  …", which counts all of its bouts. In both, the hardest comes first, and ties go pounce, pin,
+  kick, bite. A kitten with no bouts has nothing to count, and "Hasn't played enough". That's never
+  said of one with three.
+- **Grudges.** Each littermate that a kitten says no to on adoption day gets its own "Won't play
+  with" line. These close the sketch, biggest littermate first. Only a kitten that says no to nobody
+  gets a "Gave up on" line.
 - **Luck.** The same litter and the same plans always give the same days. A day counts as soon as it
   starts, so reloading only skips the show. Only the plans are saved, so a change to the rules would
   retell a saved season.
@@ -72,23 +73,29 @@ that:
 The rest of what the cats try, and so who wins, is only tested. The proofs take each cat's size,
 limit and starting forces as they find them.
 
-**Every claim in a sketch is backed by counted events** (sketch.stet). What each trait means is
-written out in meaning.stet, apart from the code that writes a sketch. It's proved that:
+**Every claim in a sketch is backed by counted events** (sketch.stet, warnings.stet). What each trait
+means is written out in meaning.stet, apart from the code that writes a sketch. It's proved that:
 - each line cites at least one meeting, and only meetings that the kitten was in;
 - it cites every meeting that's an example of its trait, once each, and no other;
 - what it says besides its count is true too, such as that no littermate started more, or that the
   kitten would play with that partner today;
 - no line says that a kitten plays gently, or never hurt anyone, while any of its moves is above
   gentle, and a move is never called learned while it would hurt some cat;
-- a sketch has exactly one line on each of its six topics that the diary bears out. A friendship or
-  a grudge with Duchess needn't be mentioned;
 - a kitten with a hard move is offered to "an old hand with thick sleeves", and no other kitten is;
-- a sketch has a warning just when the diary has the kitten making a move that's still hard. **The
-  warning names only one such move, and never one that wasn't seen.**
+- once a kitten has had a bout, its sketch names each of its hard moves in just one warning, and no
+  other move. That's a "Still … too hard" line just when the kitten has made the move;
+- each littermate that it says no to is named in just one "Won't play with" line, and no other is.
+  There's no "Gave up on" line beside one;
+- a sketch has exactly one line on each other topic that the diary bears out: manners, lessons,
+  style, temper, a friend and a mended grudge. A friendship or a grudge with Duchess needn't be
+  mentioned;
+- the lines, and the moves within a line, are in the order given under "Warnings" and "Grudges";
+- a kitten with three bouts has at least one line.
 
 The proofs end at a line's trait and meetings. Its wording is only tested, word for word, for every
 trait, littermate and move. So are the nicknames and the other homes, how many meetings each trait
-needs, which trait wins its topic, and that each trait is said in some real season.
+needs, which trait wins its topic, that each trait is said in some real season, and that the page
+says "Hasn't played enough" just when a sketch has no lines.
 
 **The runt joins in** (goals.stet). It's proved that this rosette is never given while the runt and
 some littermate won't play together, and that the notebook never calls such a pair friends. That the
@@ -101,8 +108,9 @@ days, three sardines and six meetings a day), the other rosettes, Duchess's pati
 save still tells the same story, are only tested.
 
 **Saving** (game.stet). The compiler checks that every save goes through one function. It's tested
-that this leaves the season alone if another tab has changed it since the carer saw it. A save that
-can't be read starts the first litter afresh, without a message.
+that this leaves the season alone if another tab has changed it since the carer saw it. The message
+about a save that can't be read is tested too. If a save is damaged while a tab is showing its
+season, that tab plays on with no message, and its next save mends the damage.
 
 The proofs cover calls that return. Where the compiler couldn't show that an index or a sum is safe,
 it's checked at run time.
@@ -125,4 +133,6 @@ nobody has listened to it.
 
 The page uses Stet's look, icons, tabs, dialog, toasts and data table. It leaves out extra/sortable
 and extra/gestures, since a carried cat isn't a row in a list and the room isn't panned or zoomed by
-hand. It leaves out tooltips, since its few hints fit in a plain `title`.
+hand. It leaves out tooltips, since its few hints fit in a plain `title`. The message about an
+unreadable save is the look's alert and not a toast, since a toast can be dismissed early, and
+wouldn't go when play begins.
