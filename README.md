@@ -18,6 +18,36 @@ onto the meetings that it counts. The season is saved in the browser as each day
 tabs share it. A plan that hasn't been started isn't saved. If the save can't be read, the page
 opens on the first litter, and says so until a day is started or a litter is taken in.
 
+## The families
+
+Four families come for each litter. A gentle kitten has no hard move.
+
+| Family | Takes |
+|-|-|
+| The old hand | Any one kitten. A second too, if one of the two is gentle and neither says no to the other |
+| The farmhouse | Only one pair: two gentle kittens, each a friend of the other |
+| 1. The dog walker | One gentle kitten that has pinned a bigger cat twice |
+| 2. The knitter | One gentle kitten that has shared the string 6 times |
+| 3. The runner | One gentle kitten that has had 5 chases |
+| 4. The parcel collector | One gentle kitten that has won 2 bouts by springing from a box |
+| 5. The cat lover | One gentle kitten that was pinned 4 times, and says yes to every littermate |
+
+The first two always come. Litter 0 gets 1 and 2 as well, litter 1 gets 2 and 3, and so on round.
+Meetings count as they do for a sketch's matching line, even where the sketch leaves that line out.
+
+- **From day 1,** the notebook's "Families" section says whom each would take, going by the meetings
+  shown so far. A numbered family's yes is the sketch's sentence. Its no is the first that applies
+  of a hard move, too low a count, and the biggest littermate that the kitten says no to. The other
+  two list their pairs, biggest kitten first.
+- **On adoption day,** each sketch has a button for every family that has room and would take that
+  kitten, or else one to take it back. The farmhouse's pair goes and comes back together. A placed
+  kitten sits in a basket, except during a replay. The page counts the homes found, and the most
+  that could be placed at once.
+- **Each choice is saved** with the season. It's dropped, with a message, if another tab has changed
+  the season or its homes since the carer saw them. A choice doesn't interrupt a meeting that's
+  being watched, in any tab. If a save has no homes, or its homes break a rule or can't be read, it
+  opens with its diary and nobody placed. Starting over with any litter clears the homes.
+
 ## Where the brief was silent
 
 - **Saying no.** A kitten adds up its last five memories of a partner: a win is +2, a draw or a shared
