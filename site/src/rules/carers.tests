@@ -15,6 +15,11 @@ pub fn foster(litter_number: Int, choose: fn(Season) -> Plan) -> Season {
   season
 }
 
+// All five kittens play on every day, with the same toys.
+pub fn all_in(litter_number: Int, window: Toy, rug: Toy, door: Toy) -> Season {
+  foster(litter_number, _ => plan_of(kittens, window, rug, door))
+}
+
 // Starts the bully on sturdy playmates, has the old cat and the dreamer finish the job, and then
 // brings the runt in with tunnels to escape through.
 pub fn thoughtful(season: Season) -> Plan {

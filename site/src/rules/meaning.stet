@@ -73,7 +73,7 @@ pub spec fn holds_today(diary: Diary, cat: Cat, about: Trait) -> Bool {
   }
 }
 
-spec fn says_no_to_nobody(history: [Meeting], cat: Cat) -> Bool {
+pub spec fn says_no_to_nobody(history: [Meeting], cat: Cat) -> Bool {
   every other: Cat {
     other == :elder or other == cat or accepts(history, cat, other)
   }

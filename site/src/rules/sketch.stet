@@ -241,7 +241,7 @@ pub spec fn is_backed(diary: Diary, cat: Cat, line: Line) -> Bool {
 }
 
 // Nothing is said on no evidence, or on evidence from another kitten's life.
-spec fn is_from_its_own_life(history: [Meeting], cat: Cat, line: Line) -> Bool {
+pub spec fn is_from_its_own_life(history: [Meeting], cat: Cat, line: Line) -> Bool {
   not line.evidence.is_empty() and every at in line.evidence {
     0 <= at < history.size and history[at].occasion.includes(cat)
   }
@@ -387,7 +387,14 @@ fn line_for(diary: Diary, cat: Cat, about: Trait) -> Line? {
   claim (result is none) == not is_borne_out(diary, cat, about)
 
   if not is_still_true(diary, cat, about) { return none }
-  history = diary.meetings
+  line = cite(diary.meetings, cat, about)
+  if line.evidence.size < about.needs { none } else { line }
+}
+
+// Gathers the meetings that show a trait, however few they are.
+pub fn cite(history: [Meeting], cat: Cat, about: Trait) -> Line {
+  claim result.about == about and result.evidence == examples(history, cat, about)
+
   var evidence = List<Int>()
   for at in 0..history.size {
     invariant evidence == range_list(0, at).filter(i => is_example(history, i, cat, about))
@@ -395,6 +402,5 @@ fn line_for(diary: Diary, cat: Cat, about: Trait) -> Line? {
     if shows(history, at, cat, about) { evidence.push(at) }
   }
 
-  if evidence.size < about.needs { return none }
   Line { about, evidence }
 }
