@@ -68,10 +68,11 @@ test "the sound is off until it's asked for, and a bout plays through with it on
 }
 
 test "every screen fits a small phone" {
+  set_time_limit(2m)
   for season in [Season(1), foster(1, thoughtful)] {
     tab = open_season(season)
     tab.resize(360, 700)
-    for section in ["Manners", "Friendships", "Diary"] {
+    for section in ["Manners", "Friendships", "Families", "Diary"] {
       tab.click(section)
       expect not tab.overflows_horizontally(css("html"))
       expect not tab.overflows_horizontally(css("[role=tabpanel]"))

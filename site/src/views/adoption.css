@@ -16,10 +16,6 @@ article:nth-child(5n) header { background: #f6d3cc }
 h3 { margin: 0; font-family: var(--font-heading); font-size: 1.45rem }
 .nickname { margin: 0; font-style: italic }
 
-details { margin: 0 12px; padding: 0; border: 0; border-bottom: 1px solid var(--edge) }
-summary { justify-content: space-between; width: 100%; padding: 8px 0; font-size: 0.82rem; font-weight: 400; line-height: 1.35 }
-summary::after { flex: none; margin-inline: 4px 3px }
-details :global(.entries) { max-height: 220px; overflow-y: auto }
-details[open] summary { font-weight: 600 }
+article > :global(details) { margin: 0 12px; border-bottom: 1px solid var(--edge) }
 .blank { margin: 12px; font-size: 0.82rem }
 .home { margin: auto 12px 12px; padding-top: 12px; color: var(--good); font-size: 0.82rem; font-weight: 600 }

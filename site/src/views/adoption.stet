@@ -1,7 +1,7 @@
 import ../game
 import ../rules/goals { Goal }
-import ../words/adoption { Advert, adverts, sentence, verdict }
-import ./journal { Entries }
+import ../words/adoption { Advert, adverts, verdict }
+import ./evidence { Evidence }
 import ./portrait { Portrait }
 
 pub view Farewell() {
@@ -43,12 +43,7 @@ view Sketch(advert: Advert) {
     if advert.lines.is_empty() {
       <p class="blank">"Hasn't played enough for the diary to say."</p>
     }
-    for i, line in advert.lines key i {
-      <details name="evidence">
-        <summary>{sentence(game.litter, line)}</summary>
-        <Entries positions={line.evidence} shows_day/>
-      </details>
-    }
+    for i, line in advert.lines key i { <Evidence line={line}/> }
     <p class="home">"Would suit {advert.home}."</p>
   </article>
 }

@@ -3,6 +3,7 @@ import ../rules/carers { foster, haphazard, plan_of, thoughtful }
 import ../rules/cats { kittens }
 import ../rules/season { Season }
 import ../visits { open_season }
+import ../words/adoption { sentence }
 import ../words/narration { outcome }
 
 with test_tabs

@@ -1,4 +1,5 @@
 import widgets/tabs
+import ./families { Families }
 import ./friendships { Friendships }
 import ./journal { Journal }
 import ./manners { Manners }
@@ -6,6 +7,7 @@ import ./manners { Manners }
 table Section | title: Str {
   manners     | "Manners"
   friendships | "Friendships"
+  families    | "Families"
   diary       | "Diary"
 }
 
@@ -26,6 +28,7 @@ pub view Notebook() {
       match @section {
         :manners => <Manners/>
         :friendships => <Friendships/>
+        :families => <Families/>
         :diary => <Journal/>
       }
     </tabs.Panel>

@@ -1,0 +1,37 @@
+// The families, and what they say of a kitten.
+import ../rules/families { Answer, Family }
+import ../rules/litter { Litter }
+import ./adoption { sentence }
+
+// Each of these follows "the".
+pub table noun(family: Family) -> Str {
+  :old_hand         => "old hand"
+  :farmhouse        => "farmhouse"
+  :dog_walker       => "dog walker"
+  :knitter          => "knitter"
+  :runner           => "runner"
+  :parcel_collector => "parcel collector"
+  :cat_lover        => "cat lover"
+}
+
+pub fn wish(family: Family) -> Str {
+  match family {
+    :old_hand => "Takes any one kitten, and a second if at least one is gentle and neither says no to the other."
+    :farmhouse => "Takes only one pair: two gentle kittens, each a friend of the other."
+    :dog_walker => "Takes one gentle kitten that has pinned a bigger cat twice."
+    :knitter => "Takes one gentle kitten that has shared the string 6 times."
+    :runner => "Takes one gentle kitten that has had 5 chases."
+    :parcel_collector => "Takes one gentle kitten that has won 2 bouts by springing from a box."
+    :cat_lover =>
+      "Takes one gentle kitten that was pinned 4 times, and still says yes to every littermate."
+  }
+}
+
+pub fn reply(litter: Litter, answer: Answer) -> Text {
+  match answer {
+    :yes(line) => sentence(litter, line)
+    :hard_move => "Still has a hard move"
+    :too_few(count, needed) => "{count} of {needed}"
+    :says_no(cat) => "Says no to {litter.name(cat)}"
+  }
+}
