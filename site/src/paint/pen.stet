@@ -38,7 +38,7 @@ pub fn curve(pen: Pen, from: Point, bend: Point, to: Point, width: F64, color: S
   pen.stroke()
 }
 
-// These two take a path in SVG's notation.
+// These three take a path in SVG's notation.
 pub fn shape(pen: Pen, path: Str, color: Str) {
   pen.fill_style = color
   pen.fill(Path2D(path))
@@ -47,6 +47,11 @@ pub fn shape(pen: Pen, path: Str, color: Str) {
 pub fn outline(pen: Pen, path: Str, width: F64, color: Str) {
   set_stroke(pen, width, color)
   pen.stroke(Path2D(path))
+}
+
+pub fn inked(pen: Pen, path: Str, color: Str) {
+  outline(pen, path, 3.2, ink)
+  shape(pen, path, color)
 }
 
 fn set_stroke(pen: Pen, width: F64, color: Str) {

@@ -2,7 +2,7 @@
 import browser
 import ../rules/cats { Toy }
 import ../scene/point { xy }
-import ./pen { Pen, curve, dot, ink, line, outline, oval, placed, shape, slab }
+import ./pen { Pen, curve, dot, ink, inked, line, outline, oval, placed, shape, slab }
 import ./room { paint_paw_print }
 
 const shadow = "#4a332826"
@@ -28,11 +28,6 @@ pub fn paint_toy_front(pen: Pen, toy: Toy, swing: F64) {
     :string => paint_string(pen, swing)
     :bare => {}
   }
-}
-
-fn inked(pen: Pen, path: Str, color: Str) {
-  outline(pen, path, 3.2, ink)
-  shape(pen, path, color)
 }
 
 fn paint_box(pen: Pen) {

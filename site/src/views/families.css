@@ -1,6 +1,7 @@
 .family { padding: 12px 0; border-bottom: 1px solid var(--edge); font-size: 0.82rem }
 
-header { margin-bottom: 8px }
+header { --portrait: 64px; display: grid; grid-template-columns: auto 1fr; gap: 0 10px; margin-bottom: 8px }
+header > :global(.portrait) { grid-row: span 2 }
 h3 { margin: 0; font-family: var(--font-heading); font-size: 1.15rem }
 header p { margin: 0; line-height: 1.35 }
 

@@ -4,11 +4,13 @@ import ../rules/cats { kittens }
 import ../rules/families { Family, families_for, wish_of }
 import ../words/doorstep { noun, reply, wish }
 import ./evidence { Evidence }
+import ./portrait { FamilyPortrait }
 
 pub view Families() {
   for family in families_for(game.season.litter_number) {
     <section class="family" data-family={family.name} aria-label="The {noun(family)}">
       <header>
+        <FamilyPortrait family={family}/>
         <h3>"The {noun(family)}"</h3>
         <p>{wish(family)}</p>
       </header>

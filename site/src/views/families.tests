@@ -114,3 +114,19 @@ test "the cat lover gives each kind of answer" {
   expect answers(tab, :cat_lover) == [hard, "1 of 4", "Says no to Bramble", yes, yes]
   expect answers(tab, :farmhouse) == ["There's no pair that they'd take."]
 }
+
+test "each family has a picture of its own" {
+  var seen = Map<Family, Text>()
+  tab = open_families(Season(0))
+  for litter_number in 0..4 {
+    for family in families_for(litter_number) {
+      picture = css("[data-family={family.name}] canvas")
+      look = "{tab.color_at(picture, 32.0, 2.0)} {tab.color_at(picture, 32.0, 50.0)}"
+      expect seen.get_or_insert(family, look) == look
+    }
+
+    tab.click("New litter")
+  }
+
+  expect Set.of(seen.values()).size == Family.all.size
+}
