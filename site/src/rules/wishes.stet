@@ -1,9 +1,10 @@
-// Which families come, and whom they take, as the README's table has it. families.stet is proved
-// against this. It has its own numbers and must not call that file's helpers, or one slip would
+// Which families come, and whom they take, as the README has it. families.stet and homes.stet are
+// proved against this. It has its own numbers and must not call their checks, or one slip would
 // change both.
 import ./cats { Cat, Move }
 import ./diary { Diary }
 import ./families { Family }
+import ./homes { Homes, Trip }
 import ./meaning { examples, is_hard, says_no_to_nobody }
 import ./sketch { Trait }
 import ./trust { accepts, trust }
@@ -56,5 +57,38 @@ pub spec fn takes_together(diary: Diary, family: Family, one: Cat, other: Cat) -
       and trust(history, one, other) >= 2
       and trust(history, other, one) >= 2
     else => false
+  }
+}
+
+// Each placed kitten is with a family that came, and that takes it alone or with just one other.
+pub spec fn are_allowed(came: [Family], diary: Diary, homes: Homes) -> Bool {
+  every cat: Cat {
+    if homes.of(cat) is some(family) {
+      came.has(family) and is_welcome(diary, homes, family, cat)
+    }
+  }
+}
+
+// Whether the family takes this kitten beside any others that are going there.
+spec fn is_welcome(diary: Diary, homes: Homes, family: Family, cat: Cat) -> Bool {
+  is_alone = every other: Cat { homes.of(other) != family or other == cat }
+  if is_alone { return takes_alone(diary, family, cat) }
+
+  any mate: Cat {
+    homes.of(mate) == family
+      and takes_together(diary, family, cat, mate)
+      and every other: Cat { homes.of(other) != family or other == cat or other == mate }
+  }
+}
+
+// Only a kitten with no home can be sent, and only to a family that has room and would take it.
+pub spec fn can_go(came: [Family], diary: Diary, homes: Homes, trip: Trip) -> Bool {
+  Trip { cat, family, companion } = trip
+  came.has(family) and homes.of(cat) is none and match companion {
+    none => is_welcome(diary, homes, family, cat)
+    some(friend) => family == :farmhouse
+      and homes.of(friend) is none
+      and takes_together(diary, family, cat, friend)
+      and every other: Cat { homes.of(other) != family }
   }
 }

@@ -1,0 +1,134 @@
+// Where each kitten is going, and the choices that the carer has on adoption day.
+import ./cats { Cat, kittens }
+import ./diary { Diary }
+import ./families { Family, families_for }
+import ./season { Season }
+import ./wishes { are_allowed, can_go, comes_for }
+
+// A kitten has one field, so it can't have two homes.
+pub data Homes {
+  bully: Family? = none,
+  bruiser: Family? = none,
+  scamp: Family? = none,
+  dreamer: Family? = none,
+  runt: Family? = none,
+}
+
+pub fn Homes.of(self, cat: Cat) -> Family? {
+  match cat {
+    :bully => @bully
+    :bruiser => @bruiser
+    :scamp => @scamp
+    :dreamer => @dreamer
+    :runt => @runt
+    :elder => none
+  }
+}
+
+fn Homes.put(edit self, cat: Cat, home: Family?) {
+  match cat {
+    :bully => @bully = home
+    :bruiser => @bruiser = home
+    :scamp => @scamp = home
+    :dreamer => @dreamer = home
+    :runt => @runt = home
+    :elder => panic("the old cat lives here")
+  }
+}
+
+pub fn Homes.found(self) -> Int { kittens.count(cat => @of(cat) is not none) }
+
+pub fn Homes.going_to(self, family: Family) -> List<Cat> {
+  kittens.filter(cat => @of(cat) == family)
+}
+
+// The farmhouse's pair comes back together.
+pub fn Homes.without(self, cat: Cat) -> Homes {
+  require cat != :elder
+  claim every other: Cat {
+    is_back = other == cat or (@of(cat) == Family.farmhouse and @of(other) == Family.farmhouse)
+    result.of(other) == (if is_back { none } else { @of(other) })
+  }
+
+  var left = self
+  for other in kittens {
+    if other == cat or (@of(cat) == Family.farmhouse and @of(other) == Family.farmhouse) {
+      left.put(other, none)
+    }
+  }
+
+  left
+}
+
+// One kitten's journey to a family. It has a companion only on the way to the farmhouse.
+pub data Trip { cat: Cat, family: Family, companion: Cat? = none }
+
+// The families at the door, and the homes that they've agreed to.
+pub type Adoptions {
+  pub readonly families: List<Family>,
+  pub readonly diary: Diary,
+  pub readonly homes: Homes,
+}
+  claim are_allowed(@families, @diary, @homes)
+
+// `wanted` may come from any save. If it breaks a rule, nobody is placed.
+pub fn Adoptions.new(season: Season, wanted: Homes) -> Adoptions {
+  claim result.diary == season.diary()
+  claim every family: Family {
+    result.families.has(family) == (season.is_over() and comes_for(season.litter_number, family))
+  }
+
+  claim result.homes
+    == if are_allowed(result.families, result.diary, wanted) { wanted } else { Homes {} }
+
+  families = if season.is_over() { families_for(season.litter_number) } else { [] }
+  empty = Adoptions { families, diary: season.diary(), homes: Homes {} }
+  if empty.allows(wanted) { Adoptions { ..empty, homes: wanted } } else { empty }
+}
+
+fn Adoptions.allows(self, homes: Homes) -> Bool {
+  claim result == are_allowed(@families, @diary, homes)
+
+  kittens.all(cat => {
+    family = homes.of(cat) else return true
+    @families.has(family) and match homes.going_to(family) {
+      [only] => family.takes_one(@diary, only)
+      [one, other] => family.takes_two(@diary, one, other)
+      else => false
+    }
+  })
+}
+
+// The homes as they'd be after this trip, or none if it can't be made.
+pub fn Adoptions.after(self, trip: Trip) -> Homes? {
+  claim (result is not none) == can_go(@families, @diary, @homes, trip)
+  claim if result is some(homes) { are_allowed(@families, @diary, homes) }
+  claim if result is some(homes) {
+    every cat: Cat {
+      is_going = cat == trip.cat or cat == trip.companion
+      homes.of(cat) == (if is_going { some(trip.family) } else { @homes.of(cat) })
+    }
+  }
+
+  var homes = @homes
+  if trip.cat == :elder or homes.of(trip.cat) is not none { return none }
+  homes.put(trip.cat, trip.family)
+  if trip.companion is some(friend) {
+    if trip.family != :farmhouse or friend == :elder or homes.of(friend) is not none { return none }
+    homes.put(friend, trip.family)
+  }
+
+  if @allows(homes) { homes } else { none }
+}
+
+// Every trip that this kitten could make now.
+pub fn Adoptions.trips(self, cat: Cat) -> List<Trip> {
+  claim every trip: Trip {
+    result.has(trip) == (trip.cat == cat and can_go(@families, @diary, @homes, trip))
+  }
+
+  companions: List<Cat?> = [none] + kittens.map(other => some(other))
+  @families
+    .flat_map(family => companions.map(companion => Trip { cat, family, companion }))
+    .filter(trip => @after(trip) is not none)
+}
