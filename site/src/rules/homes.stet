@@ -25,13 +25,13 @@ pub fn Homes.of(self, cat: Cat) -> Family? {
   }
 }
 
-fn Homes.put(edit self, cat: Cat, home: Family?) {
+fn Homes.giving(self, cat: Cat, home: Family?) -> Homes {
   match cat {
-    :bully => @bully = home
-    :bruiser => @bruiser = home
-    :scamp => @scamp = home
-    :dreamer => @dreamer = home
-    :runt => @runt = home
+    :bully => Homes { ..self, bully: home }
+    :bruiser => Homes { ..self, bruiser: home }
+    :scamp => Homes { ..self, scamp: home }
+    :dreamer => Homes { ..self, dreamer: home }
+    :runt => Homes { ..self, runt: home }
     :elder => panic("the old cat lives here")
   }
 }
@@ -53,7 +53,7 @@ pub fn Homes.without(self, cat: Cat) -> Homes {
   var left = self
   for other in kittens {
     if other == cat or (@of(cat) == Family.farmhouse and @of(other) == Family.farmhouse) {
-      left.put(other, none)
+      left = left.giving(other, none)
     }
   }
 
@@ -112,10 +112,10 @@ pub fn Adoptions.after(self, trip: Trip) -> Homes? {
 
   var homes = @homes
   if trip.cat == :elder or homes.of(trip.cat) is not none { return none }
-  homes.put(trip.cat, trip.family)
+  homes = homes.giving(trip.cat, trip.family)
   if trip.companion is some(friend) {
     if trip.family != :farmhouse or friend == :elder or homes.of(friend) is not none { return none }
-    homes.put(friend, trip.family)
+    homes = homes.giving(friend, trip.family)
   }
 
   if @allows(homes) { homes } else { none }
@@ -131,4 +131,42 @@ pub fn Adoptions.trips(self, cat: Cat) -> List<Trip> {
   @families
     .flat_map(family => companions.map(companion => Trip { cat, family, companion }))
     .filter(trip => @after(trip) is not none)
+}
+
+// The most kittens that could be placed at once, whatever has been chosen so far.
+pub fn Adoptions.most(self) -> Int {
+  claim any homes: Homes {
+    are_allowed(@families, @diary, homes) and homes.found() == result
+  }
+
+  claim every homes: Homes {
+    if are_allowed(@families, @diary, homes) { homes.found() <= result }
+  }
+
+  var best = Homes {}
+  for homes in every_way_among(@families) {
+    if homes.found() > best.found() and @allows(homes) { best = homes }
+  }
+
+  best.found()
+}
+
+spec fn are_among(families: [Family], homes: Homes) -> Bool {
+  every cat: Cat {
+    if homes.of(cat) is some(family) { families.has(family) }
+  }
+}
+
+// Four families give only 3,125 ways, so all of them can be tried.
+fn every_way_among(families: [Family]) -> List<Homes> {
+  claim every homes: Homes {
+    if are_among(families, homes) { result.has(homes) }
+  }
+
+  var ways: List<Homes> = [Homes {}]
+  for cat in kittens {
+    ways += ways.flat_map(homes => families.map(family => homes.giving(cat, family)))
+  }
+
+  ways
 }

@@ -1,4 +1,5 @@
-import ./carers { all_in, plan_of }
+import ./carers { all_in, foster, haphazard, plan_of, thoughtful }
+import ./cats { Toy }
 
 // Makes each trip in turn.
 fn send(season: Season, trips: [Trip]) -> Adoptions {
@@ -66,4 +67,80 @@ test "nobody goes home before the last day" {
   for _ in 0..9 { _ = season.add_day(plan_of(kittens, :string, :string, :box)) }
   adoptions = Adoptions(season, Homes { bully: Family.old_hand })
   expect adoptions.homes == Homes {} and adoptions.trips(:bully).is_empty()
+}
+
+fn most_for(litter_number: Int, rug: Toy, door: Toy) -> Int {
+  Adoptions(all_in(litter_number, :string, rug, door), Homes {}).most()
+}
+
+test most_for {
+  0, :string, :box => 5
+  0, :box, :tunnel => 4
+  1, :box, :tunnel => 4
+  2, :box, :tunnel => 4
+  4, :box, :tunnel => 4
+}
+
+test "the old hand still takes two when hardly anyone has played" {
+  season = foster(0, _ => plan_of([:bully, :bruiser], :bare, :bare, :bare))
+  expect Adoptions(season, Homes {}).most() == 2
+}
+
+// Every set of homes that the carer can get to, by sending kittens and taking them back.
+fn reachable(season: Season) -> List<Homes> {
+  var reached: List<Homes> = [Homes {}], at = 0
+  while at < reached.size {
+    adoptions = Adoptions(season, reached[at])
+    expect adoptions.homes == reached[at]
+    for cat in kittens {
+      sent = adoptions.trips(cat).filter_map(trip => adoptions.after(trip))
+      for homes in sent + [adoptions.homes.without(cat)] {
+        if not reached.has(homes) { reached.push(homes) }
+      }
+    }
+
+    at += 1
+  }
+
+  reached
+}
+
+// The same by another road: each family in turn picks from what the notebook lists for it.
+fn from_the_notebook(season: Season) -> List<Homes> {
+  if not season.is_over() { return [Homes {}] }
+
+  diary = season.diary()
+  var ways: List<Homes> = [Homes {}]
+  for family in families_for(season.litter_number) {
+    var picks: List<List<Cat>> = family.pairs(diary).map(pair => [pair.bigger, pair.smaller])
+    for cat in kittens {
+      if family == :old_hand or family.answer(diary, cat) is some(:yes(_)) { picks.push([cat]) }
+    }
+
+    for before in copy ways {
+      for pick in picks.filter(cats => cats.all(cat => before.of(cat) is none)) {
+        var homes = before
+        for cat in pick { homes = homes.giving(cat, family) }
+        ways.push(homes)
+      }
+    }
+  }
+
+  ways
+}
+
+test "the carer can get to just the homes that the notebook offers, and the best is the most" {
+  set_time_limit(2m)
+  litter_number = each(0..10)
+  for season in [
+    foster(litter_number, haphazard),
+    foster(litter_number, thoughtful),
+    all_in(litter_number, :string, :box, :tunnel),
+  ] {
+    (reached, offered) = (reachable(season), from_the_notebook(season))
+    expect reached.size == offered.size and offered.all(homes => reached.has(homes))
+    for chosen in [Homes {}, reached[reached.size / 2]] {
+      expect Adoptions(season, chosen).most() == reached.map(homes => homes.found()).max()
+    }
+  }
 }
