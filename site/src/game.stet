@@ -4,6 +4,7 @@ import widgets/dialog
 import widgets/toasts
 import ./rules/cats { Cat, Spot, Toy }
 import ./rules/meeting { Meeting }
+import ./rules/save { Save, read_save }
 import ./rules/season { Plan, Season, Toys }
 import ./scene/playback { Playback }
 
@@ -12,9 +13,10 @@ const first_plan = Plan {
   toys: Toys { window: :string, rug: :box, door: :tunnel },
 }
 
-live saved = storage.slot("season", Season(0), on.outside_change: start_afresh())
+live saved =
+  storage.slot("season", Save(Season(0)), from_text: read_save, on.outside_change: start_afresh())
 
-pub live season = @saved.value
+pub live season = @saved.value.season.value
 pub live whole_diary = @season.diary()
 pub live litter = @whole_diary.litter
 
@@ -80,7 +82,7 @@ pub fn toggle(cat: Cat) { set_playing(cat, not @plan.playmates.has(cat)) }
 pub fn set_toy(spot: Spot, toy: Toy) { @plan.toys.put(spot, toy) }
 
 // A choice is about the season that the carer saw, so it's dropped if another tab has moved on.
-fn save_over(seen: Season, next: Season) -> Bool {
+fn save_over(seen: Save, next: Save) -> Bool {
   is_saved = @saved.change(it => {
     if it != seen { return false }
     it = next
@@ -96,7 +98,7 @@ pub fn start_day() {
   if not next.add_day(@plan) { return }
 
   at = @whole_diary.meetings.size
-  is_added = save_over(@season, next)
+  is_added = save_over(@saved.value, Save(next))
   end = @whole_diary.meetings.size
   if is_added and at < end { watch(Playback { at, end }) }
 }
@@ -107,9 +109,9 @@ pub fn replay(at: Int) {
 
 // Starts a season with this litter, once the carer has agreed to lose the present one.
 pub fn ask_to_take_in(litter_number: Int) {
-  seen = @season
-  is_retry = litter_number == seen.litter_number
-  is_sure = seen.plans.is_empty()
+  seen = @saved.value
+  is_retry = litter_number == @season.litter_number
+  is_sure = @season.plans.is_empty()
     or await dialog.confirm(
       if is_retry { "Try this litter again?" } else { "Take in a new litter?" },
       detail: "The diary will be wiped, and you'll start from day 1.",
@@ -118,7 +120,7 @@ pub fn ask_to_take_in(litter_number: Int) {
     )
   if not is_sure { return }
 
-  if not save_over(seen, Season(litter_number)) {
+  if not save_over(seen, Save(Season(litter_number))) {
     toasts.show("Another tab has moved the season on, so nothing was wiped.")
   }
 

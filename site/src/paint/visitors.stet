@@ -65,6 +65,7 @@ fn paint_dog_walker(pen: Pen) {
     inked(pen, "M31 35Q31 17 50 17Q69 17 69 35Z", "#5f9a96")
     inked(pen, "M45 14A5 5 0 0 1 55 14A5 5 0 0 1 45 14Z", "#fffaf0")
   })
+
   outline(pen, "M28 80Q42 94 58 83", 2.6, "#c2413b")
   inked(pen, "M55 100Q54 74 69 74Q84 74 83 100Z", "#f3e2c4")
   inked(pen, "M55 66A14 14 0 0 1 83 66A14 14 0 0 1 55 66Z", "#f3e2c4")
@@ -78,7 +79,10 @@ fn paint_knitter(pen: Pen) {
   inked(pen, "M41 19A9 9 0 0 1 59 19A9 9 0 0 1 41 19Z", "#d9d6d2")
   paint_person(pen, "#f5d0b0", "#8d7cc4")
   inked(pen, "M31 42Q30 22 50 22Q70 22 69 42Q58 38 50 30Q42 38 31 42Z", "#d9d6d2")
-  for x in [38, 52] { outline(pen, "M{x} 44A5 5 0 0 1 {x + 10} 44A5 5 0 0 1 {x} 44", 1.4, ink) }
+  for x in [38, 52] {
+    outline(pen, "M{x} 44A5 5 0 0 1 {x + 10} 44A5 5 0 0 1 {x} 44", 1.4, ink)
+  }
+
   outline(pen, "M24 60L60 92M76 60L40 92", 2.6, ink)
   inked(pen, "M36 82A14 14 0 0 1 64 82A14 14 0 0 1 36 82Z", "#e2574f")
   outline(pen, "M40 74Q54 76 61 88M38 81Q50 83 55 93M47 70Q58 72 63 80", 1.5, "#fbd0c8")

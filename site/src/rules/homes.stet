@@ -1,4 +1,5 @@
 // Where each kitten is going, and the choices that the carer has on adoption day.
+import json { Json }
 import ./cats { Cat, kittens }
 import ./diary { Diary }
 import ./families { Family, families_for }
@@ -13,6 +14,8 @@ pub data Homes {
   dreamer: Family? = none,
   runt: Family? = none,
 }
+
+pub Homes is Json
 
 pub fn Homes.of(self, cat: Cat) -> Family? {
   match cat {

@@ -63,9 +63,7 @@ pub spec fn takes_together(diary: Diary, family: Family, one: Cat, other: Cat) -
 // Each placed kitten is with a family that came, and that takes it alone or with just one other.
 pub spec fn are_allowed(came: [Family], diary: Diary, homes: Homes) -> Bool {
   every cat: Cat {
-    if homes.of(cat) is some(family) {
-      came.has(family) and is_welcome(diary, homes, family, cat)
-    }
+    if homes.of(cat) is some(family) { came.has(family) and is_welcome(diary, homes, family, cat) }
   }
 }
 

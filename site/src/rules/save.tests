@@ -1,0 +1,32 @@
+import ./carers { all_in }
+import ./families { Family }
+
+test "a save reads back as it was written" (homes: Homes) {
+  save = Save { ..Save(all_in(3, :string, :box, :bare)), homes }
+  expect read_save(json.encode(save)) == save
+}
+
+test "a save from before there were families has its season, and no homes" {
+  season = all_in(0, :string, :string, :box)
+  expect read_save(json.encode(season)) == Save(season)
+}
+
+fn homes_read_from(text: Str) -> Homes? {
+  read_save("\{\"litter_number\":1,\"homes\":{text}}")?.homes
+}
+
+test "homes that can't be read are dropped, all together, and the season is kept" {
+  expect homes_read_from(`{"runt":"knitter"}`) == Homes { runt: Family.knitter }
+  text = each(
+    `{"runt":"knitter","runt":"old_hand"}`,
+    `{"runt":"knitter","elder":"old_hand"}`,
+    `{"runt":"knitter","bully":"zoo"}`,
+    `{"runt":["knitter","old_hand"]}`,
+    `["knitter"]`,
+    "null",
+    "7",
+  )
+  expect homes_read_from(text) == Homes {}
+}
+
+expect read_save(`{"plans":7,"homes":{}}`) is none
