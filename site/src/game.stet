@@ -3,6 +3,7 @@ import storage
 import widgets/dialog
 import widgets/toasts
 import ./rules/cats { Cat, Spot, Toy }
+import ./rules/homes { Adoptions, Homes, Trip }
 import ./rules/meeting { Meeting }
 import ./rules/save { Save, read_save }
 import ./rules/season { Plan, Season, Toys }
@@ -19,6 +20,7 @@ live saved =
 pub live season = @saved.value.season.value
 pub live whole_diary = @season.diary()
 pub live litter = @whole_diary.litter
+pub live adoptions = Adoptions(@season, @saved.value.homes)
 
 // A damaged save loses nothing while this tab has a season of its own, which it goes on showing.
 pub live is_season_lost = @saved.is_unreadable and @saved.found is none
@@ -81,7 +83,8 @@ pub fn toggle(cat: Cat) { set_playing(cat, not @plan.playmates.has(cat)) }
 
 pub fn set_toy(spot: Spot, toy: Toy) { @plan.toys.put(spot, toy) }
 
-// A choice is about the season that the carer saw, so it's dropped if another tab has moved on.
+// A choice is about the season and homes that the carer saw, so it's dropped if another tab has
+// changed either.
 fn save_over(seen: Save, next: Save) -> Bool {
   is_saved = @saved.change(it => {
     if it != seen { return false }
@@ -101,6 +104,18 @@ pub fn start_day() {
   is_added = save_over(@saved.value, Save(next))
   end = @whole_diary.meetings.size
   if is_added and at < end { watch(Playback { at, end }) }
+}
+
+pub fn send_home(trip: Trip) {
+  if @adoptions.after(trip) is some(homes) { save_homes(homes) }
+}
+
+pub fn take_back(cat: Cat) { save_homes(@adoptions.homes.without(cat)) }
+
+fn save_homes(homes: Homes) {
+  if not save_over(@saved.value, Save { ..@saved.value, homes }) {
+    toasts.show("Another tab got there first, so that choice was dropped.")
+  }
 }
 
 pub fn replay(at: Int) {

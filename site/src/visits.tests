@@ -1,6 +1,7 @@
 // Ways to open the page, for the page tests.
 import json
-import test_tabs { BrowserTab, open_blank_tab, open_tab }
+import test_tabs { BrowserTab, css, open_blank_tab, open_tab }
+import ./rules/cats { Cat }
 import ./rules/season { Season }
 
 // Every frame is really painted, so the tests ask for only a few each second.
@@ -29,4 +30,11 @@ pub fn start_a_rough_day() -> BrowserTab {
   tab.click("Pip")
   tab.click("Start day 1")
   tab
+}
+
+pub fn homes_found(tab: BrowserTab) -> Text { tab.texts(css(".tally")).join(" ") }
+
+// What the foot of a kitten's sketch says, and then its buttons.
+pub fn placement_of(tab: BrowserTab, cat: Cat) -> List<Text> {
+  tab.texts(css("[data-sketch={cat.name}] .placement > *"))
 }

@@ -3,11 +3,15 @@
 
 #sketches { grid-column: 1 / -1 }
 #sketches > h2 { margin: 0; font-family: var(--font-heading); font-size: 1.6rem }
-#sketches > p { margin: 2px 0 12px }
+#sketches > h2 + p { margin: 2px 0 12px }
 
 .cards { display: grid; grid-template-columns: repeat(auto-fit, minmax(225px, 1fr)); gap: 12px }
 
-article { --portrait: 96px; display: flex; flex-direction: column }
+article { --portrait: 96px; display: grid; grid-row: span 4; grid-template: subgrid / minmax(0, 1fr); gap: 0 }
+
+/* What has the focus mustn't be under the count of homes. */
+article :global(:is(button, summary, [tabindex])) { scroll-margin-top: 72px }
+
 header { display: grid; justify-items: center; padding: 6px 8px 10px; background: #cfdfc6; text-align: center }
 article:nth-child(5n + 2) header { background: #f6d9b8 }
 article:nth-child(5n + 3) header { background: #cde3ea }
@@ -16,6 +20,6 @@ article:nth-child(5n) header { background: #f6d3cc }
 h3 { margin: 0; font-family: var(--font-heading); font-size: 1.45rem }
 .nickname { margin: 0; font-style: italic }
 
-article > :global(details) { margin: 0 12px; border-bottom: 1px solid var(--edge) }
+.lines > :global(details) { margin: 0 12px; border-bottom: 1px solid var(--edge) }
 .blank { margin: 12px; font-size: 0.82rem }
-.home { margin: auto 12px 12px; padding-top: 12px; color: var(--good); font-size: 0.82rem; font-weight: 600 }
+.home { margin: 0 12px 12px; padding-top: 12px; color: var(--good); font-size: 0.82rem; font-weight: 600 }

@@ -1,6 +1,7 @@
 import ../game
 import ../rules/goals { Goal }
 import ../words/adoption { Advert, adverts, verdict }
+import ./doorway { Doorway, Placement }
 import ./evidence { Evidence }
 import ./portrait { Portrait }
 
@@ -22,6 +23,7 @@ pub view Sketches() {
     <p>
       "Every line is counted from the diary. Open one to see its meetings, and watch them again."
     </p>
+    <Doorway/>
     <div class="cards">
       for advert in adverts(game.diary) { <Sketch advert={advert}/> }
     </div>
@@ -40,10 +42,13 @@ view Sketch(advert: Advert) {
       <h3>{game.litter.name(cat)}</h3>
       <p class="nickname">{advert.nickname}</p>
     </header>
-    if advert.lines.is_empty() {
-      <p class="blank">"Hasn't played enough for the diary to say."</p>
-    }
-    for i, line in advert.lines key i { <Evidence line={line}/> }
+    <div class="lines">
+      if advert.lines.is_empty() {
+        <p class="blank">"Hasn't played enough for the diary to say."</p>
+      }
+      for i, line in advert.lines key i { <Evidence line={line}/> }
+    </div>
     <p class="home">"Would suit {advert.home}."</p>
+    <Placement cat={cat}/>
   </article>
 }

@@ -1,4 +1,5 @@
-// The families, and what they say of a kitten.
+// The families, what they say of a kitten, and how many have found a home.
+import ../rules/cats { Cat, kittens }
 import ../rules/families { Answer, Family }
 import ../rules/litter { Litter }
 import ./adoption { sentence }
@@ -34,4 +35,16 @@ pub fn reply(litter: Litter, answer: Answer) -> Text {
     :too_few(count, needed) => "{count} of {needed}"
     :says_no(cat) => "Says no to {litter.name(cat)}"
   }
+}
+
+// Such as "the knitter", or "the farmhouse, with Ziggy".
+pub fn destination(litter: Litter, family: Family, companion: Cat?) -> Text {
+  cat = companion else return "the {noun(family)}"
+  "the {noun(family)}, with {litter.name(cat)}"
+}
+
+pub fn tally(found: Int, most: Int) -> Text {
+  if found == kittens.size { return "Every kitten has a home." }
+
+  "Homes found: {found} of {kittens.size}. These families could take {most}."
 }

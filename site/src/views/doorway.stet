@@ -1,0 +1,82 @@
+// The families at the door on adoption day, and the controls that send a kitten home with one.
+import ../game
+import ../rules/cats { Cat }
+import ../rules/families { Family }
+import ../words/doorstep { destination, noun, tally }
+import ../words/phrases { listed }
+import ./portrait { FamilyPortrait }
+
+pub view Doorway() {
+  live homes = game.adoptions.homes
+
+  <p class="tally" role="status">{tally(@homes.found(), game.adoptions.most())}</p>
+  <ul class="callers" aria-label="Families at the door">
+    for family in game.adoptions.families {
+      names = @homes.going_to(family).map(cat => Text(game.litter.name(cat)))
+      <li class.taken={not names.is_empty()}>
+        <FamilyPortrait family={family}/>
+        <strong>"The {noun(family)}"</strong>
+        <small>
+          if names.is_empty() { "Nobody yet" } else { {listed(names)} }
+        </small>
+      </li>
+    }
+  </ul>
+}
+
+pub view Placement(cat: Cat) {
+  live home = game.adoptions.homes.of(cat)
+
+  <footer class="placement" class.taken={@home is not none}>
+    if @home is some(family) { <Placed cat={cat} family={family}/> } else { <Trips cat={cat}/> }
+  </footer>
+}
+
+fn focus_id(cat: Cat) -> HtmlName { "home-{cat.name}" }
+
+// A choice puts other buttons where its own was. The first of those gets the focus, and none of
+// them hears the rest of a double click.
+fn choose(event: PointerEvent, cat: Cat, choice: fn()) {
+  if event.click_count > 1 { return }
+
+  choice()
+  Window.focus(focus_id(cat))
+}
+
+view Placed(cat: Cat, family: Family) {
+  companion = game.adoptions.homes.going_to(family).first_where(other => other != cat)
+
+  <p class="going">
+    <FamilyPortrait family={family}/>
+    "Going home to {destination(game.litter, family, companion)}."
+  </p>
+  <button id={focus_id(cat)} on.click={choose(event, cat, () => game.take_back(cat))}>
+    if family == :farmhouse and companion is some(friend) {
+      "Take {game.litter.name(cat)} and {game.litter.name(friend)} back"
+    } else {
+      "Take {game.litter.name(cat)} back"
+    }
+  </button>
+}
+
+view Trips(cat: Cat) {
+  live trips = game.adoptions.trips(cat)
+  name = game.litter.name(cat)
+
+  if @trips.is_empty() {
+    <p id={focus_id(cat)} tabindex="-1">"No family that has room would take {name}."</p>
+    return
+  }
+  <p>"Send {name} to"</p>
+  for i, trip in @trips key (trip.family, trip.companion) {
+    place = destination(game.litter, trip.family, trip.companion)
+    <button
+      id={if i == 0 { focus_id(cat) } else { none }}
+      class="trip"
+      aria-label="Send {name} to {place}"
+      on.click={choose(event, cat, () => game.send_home(trip))}
+    >
+      <FamilyPortrait family={trip.family}/>{place}
+    </button>
+  }
+}
