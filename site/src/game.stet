@@ -15,7 +15,7 @@ const first_plan = Plan {
 }
 
 live saved =
-  storage.slot("season", Save(Season(0)), from_text: read_save, on.outside_change: start_afresh())
+  storage.slot("season", Save(Season(0)), from_text: read_save, on.outside_change: follow_season())
 
 pub live season = @saved.value.season.value
 pub live whole_diary = @season.diary()
@@ -26,6 +26,9 @@ pub live adoptions = Adoptions(@season, @saved.value.homes)
 pub live is_season_lost = @saved.is_unreadable and @saved.found is none
 
 var plan = next_plan(@season)
+
+// The season that the plan and the playback belong to.
+var followed = @season
 
 pub var playback: Playback? = none
 pub var is_paused = false
@@ -64,7 +67,11 @@ fn next_plan(season: Season) -> Plan {
   Plan { ..last, playmates: last.playmates.filter(cat => cat != :elder) }
 }
 
-fn start_afresh() {
+// A change to the homes alone interrupts nothing.
+fn follow_season() {
+  if @followed == @season { return }
+
+  @followed = @season
   @plan = next_plan(@season)
   stop_watching()
 }
@@ -92,7 +99,7 @@ fn save_over(seen: Save, next: Save) -> Bool {
     true
   })
 
-  start_afresh()
+  follow_season()
   is_saved
 }
 

@@ -1,8 +1,8 @@
 // Two tabs share one saved season, and neither may undo what was played in the other.
 import json
 import test_tabs { BrowserTab, css, wait }
-import ./rules/carers { foster, haphazard }
-import ./visits { open_page, open_season, start_a_rough_day }
+import ./rules/carers { all_in, foster, haphazard }
+import ./visits { homes_found, open_page, open_season, placement_of, start_a_rough_day }
 
 with test_tabs
 
@@ -148,4 +148,143 @@ test "word of a lost season is on the screen, wherever the page has been scrolle
   }
 
   expect tab.bounding_box(css("h1")).y < 0.0
+}
+
+// In this season, the families could take all five.
+fn happy_season(days: Int = 10) -> Season { all_in(0, :string, :string, :box, days: days) }
+
+const nobody_placed = "Homes found: 0 of 5. These families could take 5."
+const pip_placed: List<Text> = ["Going home to the knitter."]
+const dropped = "Another tab got there first, so that choice was dropped."
+
+fn goings(tab: BrowserTab) -> List<Text> { tab.texts(css(".going")) }
+
+fn with_homes(season: Season, homes: Str) -> Text {
+  text = json.encode(season)
+  "{text[..text.size - 1]},\"homes\":{homes}}"
+}
+
+test "a reload and a second tab both show a kitten's home" {
+  first = open_season(happy_season())
+  first.click("Send Pip to the knitter")
+  first.reload()
+  second = open_page()
+  for tab in [first, second] {
+    expect placement_of(tab, :runt) == ["Going home to the knitter.", "Take Pip back"]
+  }
+
+  second.click("Take Pip back")
+  wait(1s)
+  expect homes_found(first) == nobody_placed and not second.is_visible(dropped)
+}
+
+test "a choice is dropped if another tab has changed the homes, even where both could stand" {
+  set_time_limit(2m)
+  late = open_season(happy_season())
+  late.store(:local, "season", with_homes(happy_season(), `{"runt":"knitter"}`), is_heard: false)
+  other = open_page()
+  late.click(each("Send Ziggy to the knitter", "Send Brutus to the old hand"))
+  wait(1s)
+  expect late.is_visible(dropped)
+  for tab in [late, other] {
+    expect goings(tab) == pip_placed and tab.is_enabled("Take Pip back")
+    expect placement_of(tab, :scamp)[0] == "Send Ziggy to"
+  }
+}
+
+test "taking a kitten back is dropped if another tab has taken in a new litter" {
+  tab = open_season(happy_season())
+  tab.click("Send Pip to the knitter")
+  tab.store(:local, "season", json.encode(Season(1)), is_heard: false)
+  tab.click("Take Pip back")
+  expect tab.is_visible(dropped) and tab.is_visible("Day 1 of 10")
+  expect saved_season(tab) == Season(1)
+}
+
+test "a question that was left open doesn't wipe a home that another tab has since found" {
+  first = open_season(happy_season())
+  first.click("Try this litter again")
+  open_page().click("Send Pip to the knitter")
+  wait(1s)
+  first.click("Start from day 1")
+  expect goings(first) == pip_placed
+}
+
+test "starting over clears the homes, even for the same ten days" {
+  set_time_limit(2m)
+  tab = open_season(happy_season())
+  tab.click("Send Pip to the knitter")
+  tab.click("Try this litter again")
+  tab.click("Start from day 1")
+  for name in ["Clover", "Pip"] { tab.click(name) }
+  tab.type("On the rug", "String")
+  tab.type("By the door", "Box")
+  for day in 1..=10 {
+    tab.click("Start day {day}")
+    tab.click("Skip")
+  }
+
+  expect saved_season(tab) == happy_season() and homes_found(tab) == nobody_placed
+  tab.click("Send Pip to the knitter")
+  tab.click("New litter")
+  tab.click("Start from day 1")
+  expect tab.stored(:local, "season") == with_homes(Season(1), "\{}")
+}
+
+test "an older save, or one whose homes break a rule, opens with its diary and nobody placed" {
+  set_time_limit(2m)
+  tab = open_season(happy_season())
+  tab.click("Diary")
+  entries = tab.texts(css(".notebook li"))
+  expect entries.size == 60 and homes_found(tab) == nobody_placed
+  for homes in [
+    `{"bruiser":"dog_walker","bully":"knitter"}`,
+    `{"runt":"knitter","runt":"old_hand"}`,
+  ] {
+    tab.store(:local, "season", with_homes(happy_season(), homes))
+    tab.reload()
+    tab.click("Diary")
+    expect tab.texts(css(".notebook li")) == entries and not tab.is_visible(lost_season)
+    expect homes_found(tab) == nobody_placed
+
+    // The next choice stands, and brings none of those homes with it.
+    tab.click("Send Pip to the knitter")
+    expect goings(tab) == pip_placed
+  }
+}
+
+test "a home that was saved before the last day doesn't count once that day is over" {
+  tab = open_page()
+  tab.store(:local, "season", with_homes(happy_season(days: 9), `{"bully":"old_hand"}`))
+  tab.reload()
+  expect tab.is_visible("Day 10 of 10")
+  tab.click("Start day 10")
+  tab.click("Skip")
+  expect homes_found(tab) == nobody_placed
+  tab.reload()
+  expect homes_found(tab) == nobody_placed
+}
+
+test "a choice stops neither a replay, nor the last day in a tab that's still showing it" {
+  set_time_limit(2m)
+  watching = open_season(happy_season(days: 9))
+  watching.click("Start day 10")
+  choosing = open_page()
+  choosing.click("Diary")
+  choosing.click("Watch meeting 60 again")
+  choosing.click("Send Pip to the knitter")
+  wait(1s)
+  expect choosing.is_visible("Stop") and goings(choosing) == pip_placed
+  expect watching.is_visible("Skip") and goings(watching).is_empty()
+  watching.click("Skip")
+  expect goings(watching) == pip_placed
+}
+
+test "a replay still stops when another tab takes in a new litter" {
+  tab = open_season(happy_season())
+  tab.click("Diary")
+  tab.click("Watch meeting 60 again")
+  tab.store(:local, "season", json.encode(Season(1)))
+  wait(1s)
+  expect not tab.is_visible("Stop") and tab.is_enabled("Start day 1")
 }

@@ -16,8 +16,16 @@ pub fn foster(litter_number: Int, choose: fn(Season) -> Plan) -> Season {
 }
 
 // All five kittens play on every day, with the same toys.
-pub fn all_in(litter_number: Int, window: Toy, rug: Toy, door: Toy) -> Season {
-  foster(litter_number, _ => plan_of(kittens, window, rug, door))
+pub fn all_in(
+  litter_number: Int,
+  window: Toy,
+  rug: Toy,
+  door: Toy,
+  days: Int = days_in_season,
+) -> Season {
+  var season = Season(litter_number)
+  for _ in 0..days { _ = season.add_day(plan_of(kittens, window, rug, door)) }
+  season
 }
 
 // Starts the bully on sturdy playmates, has the old cat and the dreamer finish the job, and then

@@ -63,8 +63,7 @@ test "a family that didn't come takes nobody" {
 }
 
 test "nobody goes home before the last day" {
-  var season = Season(0)
-  for _ in 0..9 { _ = season.add_day(plan_of(kittens, :string, :string, :box)) }
+  season = all_in(0, :string, :string, :box, days: 9)
   adoptions = Adoptions(season, Homes { bully: Family.old_hand })
   expect adoptions.homes == Homes {} and adoptions.trips(:bully).is_empty()
 }

@@ -1,7 +1,6 @@
 import test_tabs { BrowserTab, css }
-import ../rules/carers { all_in, plan_of }
+import ../rules/carers { all_in }
 import ../rules/cats { kittens }
-import ../rules/season { Season }
 import ../visits { homes_found, open_page, open_season, placement_of }
 
 with test_tabs
@@ -10,9 +9,7 @@ test "nobody can be sent home until the last meeting has been shown" {
   set_time_limit(2m)
   expect open_page().count(css(".placement, .tally")) == 0
 
-  var season = Season(0)
-  for _ in 0..9 { _ = season.add_day(plan_of(kittens, :string, :string, :box)) }
-  tab = open_season(season)
+  tab = open_season(all_in(0, :string, :string, :box, days: 9))
   tab.click("Start day 10")
   expect tab.count(css(".placement, .tally")) == 0
   tab.click("Skip")

@@ -1,5 +1,5 @@
 import test_tabs { BrowserTab, becomes_true, css, wait }
-import ../rules/carers { all_in, plan_of }
+import ../rules/carers { all_in }
 import ../rules/season { Season }
 import ../visits { open_page, open_season }
 
@@ -46,9 +46,7 @@ test "litter 5 has the same families as litter 0" {
 
 test "an answer changes as the meeting that changes it ends, and not before" {
   set_time_limit(2m)
-  var season = Season(0)
-  for _ in 0..9 { _ = season.add_day(plan_of(kittens, :string, :string, :box)) }
-  tab = open_families(season)
+  tab = open_families(all_in(0, :string, :string, :box, days: 9))
   tab.click("Start day 10")
   tab.click("Triple speed")
   expect answers(tab, :knitter)[2] == "5 of 6"
