@@ -13,11 +13,14 @@ import ./fur { fur_of }
 import ./labels { paint_remark, paint_tag }
 import ./pen { Pen, oval, placed }
 import ./room { paint_room }
-import ./toys { paint_empty_spot, paint_sardine, paint_toy_back, paint_toy_front }
+import ./toys {
+  paint_basket_back, paint_basket_front, paint_empty_spot, paint_sardine, paint_toy_back,
+  paint_toy_front,
+}
 
-type Piece = cat(Cat) | toy_back(Spot) | toy_front(Spot)
+type Piece = cat(Cat) | toy_back(Spot) | toy_front(Spot) | basket_back(Cat) | basket_front(Cat)
 
-pub fn paint_playroom(pen: Pen, stage: Stage, litter: Litter, room: Plan) {
+pub fn paint_playroom(pen: Pen, stage: Stage, litter: Litter, room: Plan, in_baskets: [Cat]) {
   toys = room.toys
   paint_room(pen, stage.clock)
   if room.playmates.has(:elder) {
@@ -26,6 +29,7 @@ pub fn paint_playroom(pen: Pen, stage: Stage, litter: Litter, room: Plan) {
 
   pieces = Cat.all.map(cat => Piece.cat(cat))
     + Spot.all.flat_map(spot => [Piece.toy_back(spot), Piece.toy_front(spot)])
+    + in_baskets.flat_map(cat => [Piece.basket_back(cat), Piece.basket_front(cat)])
   for piece in pieces.sorted_by(piece => depth(stage, piece)) {
     match piece {
       :cat(cat) => paint_actor(pen, stage, litter, cat)
@@ -35,8 +39,17 @@ pub fn paint_playroom(pen: Pen, stage: Stage, litter: Litter, room: Plan) {
         swing = string_swing(stage, spot)
         placed(pen, layout.toy_place(spot), 1, 1, () => paint_toy_front(pen, toys.at(spot), swing))
       }
+      :basket_back(cat) => under(pen, cat, () => paint_basket_back(pen))
+      :basket_front(cat) => under(pen, cat, () => paint_basket_front(pen))
     }
   }
+}
+
+// Draws at a kitten's place in the lineup, and to its size.
+fn under(pen: Pen, cat: Cat, draw: fn()) {
+  place = layout.lineup(cat)
+  size = layout.scale(cat, place.y)
+  placed(pen, place, size, size, draw)
 }
 
 // The string dances while a cat is right beside it.
@@ -50,6 +63,8 @@ fn depth(stage: Stage, piece: Piece) -> F64 {
     :cat(cat) => stage.actor(cat).place.y
     :toy_back(spot) => layout.toy_place(spot).y - 14.0
     :toy_front(spot) => layout.toy_place(spot).y + 8.0
+    :basket_back(cat) => layout.lineup(cat).y - 14.0
+    :basket_front(cat) => layout.lineup(cat).y + 8.0
   }
 }
 

@@ -77,3 +77,19 @@ pub fn paint_sardine(pen: Pen) {
   inked(pen, "M-19 -3Q-4 -12 11 -4L19 -8V2L11 -2Q-4 5 -19 -3Z", "#9db8cc")
   dot(pen, xy(-12, -4), 1.3, ink)
 }
+
+// The basket that a kitten goes home in.
+pub fn paint_basket_back(pen: Pen) {
+  oval(pen, xy(-2, 6), 46, 7, shadow)
+  inked(pen, "M-50 -22A48 13 0 0 1 46 -22A48 13 0 0 1 -50 -22Z", "#a8763f")
+  oval(pen, xy(-2, -19), 43, 11, "#e88f86")
+}
+
+pub fn paint_basket_front(pen: Pen) {
+  inked(pen, "M-50 -22Q-2 -6 46 -22Q44 0 35 5Q-2 11 -39 5Q-48 0 -50 -22Z", "#e3b56b")
+  outline(pen, "M-46 -9Q-2 5 42 -9M-42 -1Q-2 9 38 -1", 1.3, "#a8763f")
+  for x in -38..=34 by 12 { outline(pen, "M{x} -14V5", 1.3, "#a8763f") }
+  outline(pen, "M-50 -22Q-2 -6 46 -22", 8, ink)
+  outline(pen, "M-50 -22Q-2 -6 46 -22", 5, "#f3d596")
+  inked(pen, "M24 -16L14 -22V-9ZM24 -16L34 -23V-10Z", "#c2413b")
+}

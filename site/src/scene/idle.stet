@@ -34,19 +34,17 @@ pub fn waiting(cat: Cat, clock: F64) -> Cue {
   }
 }
 
-// On adoption day the litter lines up on the rug, and the old cat looks on from the sofa.
-pub fn posing(cat: Cat, is_gentle: Bool, clock: F64) -> Cue {
+// On adoption day the litter lines up on the rug, and the old cat looks on from the sofa. A kitten
+// in a basket stays sitting, however rough it is.
+pub fn posing(cat: Cat, is_gentle: Bool, is_in_basket: Bool, clock: F64) -> Cue {
   if cat == :elder { return Cue { place: layout.bed(:scamp), face: :haughty } }
 
-  cue = Cue {
-    place: xy(195.0 + F64(Int(cat)) * 145.0, 470),
-    facing: if cat.size > 2 { 1.0 } else { -1.0 },
-  }
+  cue = Cue { place: layout.lineup(cat), facing: if cat.size > 2 { 1.0 } else { -1.0 } }
 
   is_showing_off = (clock + F64(Int(cat)) * 1.9).floor_mod(6.0) < 2.0
   if not is_showing_off { return cue }
 
-  if is_gentle {
+  if is_gentle or is_in_basket {
     Cue { ..cue, face: :happy }
   } else {
     Cue { ..cue, stance: :rear, face: :fierce, fidget: :swat }

@@ -9,3 +9,9 @@ test "playmates watch a meeting, until the old cat has had enough" {
   expect looking_on(:elder, occasion, room, times(1, scolding)).place == layout.seat(:elder)
   expect looking_on(:elder, occasion, room, times(2, scolding)) == napping(:elder)
 }
+
+test "a rough kitten rears up on adoption day, unless it's in a basket" {
+  moments = List.filled_by(12, i => F64(i) / 2.0)
+  expect moments.any(clock => posing(:bully, false, false, clock).stance == :rear)
+  expect moments.all(clock => posing(:bully, false, true, clock).stance == :sit)
+}

@@ -42,6 +42,9 @@ pub table seat(cat: Cat) -> Point {
   :elder   => xy(84.0, 376.0)
 }
 
+// Where a kitten lines up on adoption day, and where its basket goes.
+pub fn lineup(cat: Cat) -> Point { xy(195.0 + F64(Int(cat)) * 145.0, 470) }
+
 // How large a cat is drawn, given how far forward in the room it is.
 pub fn scale(cat: Cat, y: F64) -> F64 {
   (0.7 + F64(cat.size) * 0.1) * (0.88 + 0.27 * ((y - 246.0) / 246.0).clamp(0.0, 1.2))

@@ -79,7 +79,7 @@ fn draw(canvas: HTMLCanvasElement, pen: Pen) {
 
   scale = F64(pixels) / @camera.width
   pen.set_transform(scale, 0, 0, scale, -@camera.corner.x * scale, -@camera.corner.y * scale)
-  paint_playroom(pen, @stage, game.litter, game.room)
+  paint_playroom(pen, @stage, game.litter, game.room, direction.in_baskets)
   if game.can_plan { paint_empty_spots(pen, game.room.toys) }
   if direction.is_party { paint_bunting(pen, @stage.clock) }
   draw_labels(pen, max(1.0, 0.72 * @camera.width / shown_width))

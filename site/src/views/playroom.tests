@@ -1,5 +1,5 @@
 import test_tabs { BrowserTab, css, wait }
-import ../rules/carers { foster, plan_of }
+import ../rules/carers { all_in, foster, plan_of }
 import ../scene/point { Point, xy }
 import ../visits { open_page, open_season, start_a_rough_day }
 
@@ -132,4 +132,38 @@ test "a kick of 5 on a kitten that takes 2 is drawn as two green pips and three 
   }
 
   expect pips == "GGRRR"
+}
+
+// The kittens that have wicker in front of their paws.
+fn in_wicker(tab: BrowserTab) -> List<Cat> {
+  kittens.filter(cat => {
+    place = layout.lineup(cat)
+    color(tab, place + xy(-8, -6) * layout.scale(cat, place.y)) == "#e3b56b"
+  })
+}
+
+test "a placed kitten sits in a basket, except during a replay" {
+  set_time_limit(2m)
+  tab = open_season(all_in(0, :string, :string, :box))
+  tab.set_reduced_motion(true)
+  wait(500ms)
+  expect in_wicker(tab).is_empty()
+  for trip in ["Brutus to the old hand", "Ziggy to the farmhouse, with Clover"] {
+    tab.click("Send {trip}")
+  }
+
+  wait(500ms)
+  expect in_wicker(tab) == [:bully, :scamp, :dreamer]
+  for trip in ["Mabel to the dog walker", "Pip to the knitter"] { tab.click("Send {trip}") }
+  wait(500ms)
+  expect in_wicker(tab) == kittens
+
+  tab.click("Diary")
+  tab.click("Watch meeting 1 again")
+  wait(500ms)
+  expect in_wicker(tab).is_empty()
+  tab.click("Stop")
+  tab.click("Take Clover and Ziggy back")
+  wait(500ms)
+  expect in_wicker(tab) == [:bully, :bruiser, :runt]
 }
