@@ -34,6 +34,18 @@ pub view Help(on.close) {
       "Bigger cats usually win, so give a small one a box or a tunnel. Wins over bigger cats, "
       "Duchess included, slowly make it a better wrestler."
     </p>
+    <h3>"Finding each kitten a family"</h3>
+    <p>
+      "Four families come for each litter. The old hand takes any one kitten, and sometimes a second. "
+      "The farmhouse takes a pair of friends. The other two change with the litter, and each takes "
+      "one kitten that has done what they wish for. All but the old hand want gentle kittens, with "
+      "no move above {gentle}."
+    </p>
+    <p>
+      "“Families” in the notebook shows whom each would take today, so you can play toward them. On "
+      "adoption day, send each kitten home from its sketch. One choice can shut a littermate out, but "
+      "you can always take a kitten back."
+    </p>
     <button class="primary" on.click={on.close()}>"Got it"</button>
   </dialog.Dialog>
 }
