@@ -5,10 +5,11 @@ header > :global(.portrait) { grid-row: span 2 }
 h3 { margin: 0; font-family: var(--font-heading); font-size: 1.15rem }
 header p { margin: 0; line-height: 1.35 }
 
-dl { display: grid; grid-template-columns: minmax(0, 1fr); gap: 2px; margin: 0 }
-dl > div { display: grid; grid-template-columns: 4.9rem minmax(0, 1fr); gap: 0; align-items: baseline; padding: 0 8px }
+dl { --name-width: 5rem; display: grid; grid-template-columns: minmax(0, 1fr); gap: 2px; margin: 0 }
+dl > div { display: grid; grid-template-columns: var(--name-width) minmax(0, 1fr); gap: 0; align-items: baseline; padding: 0 8px }
 dt { color: inherit; font-size: inherit; font-weight: 600 }
 dd { margin: 0 }
+dd :global(.entries) { margin: 0 0 6px calc(-1 * var(--name-width)) }
 .reason { margin: 0; padding: 3px 0; color: var(--muted-foreground) }
 .yes { border-radius: 8px; background: #e6f1e6 }
 .yes > dt, .yes > strong { color: var(--good) }

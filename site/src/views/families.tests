@@ -128,3 +128,14 @@ test "each family has a picture of its own" {
 
   expect Set.of(seen.values()).size == Family.all.size
 }
+
+test "the four tabs and an open answer fit the narrowest phone" {
+  tab = open_families(all_in(1, :string, :box, :tunnel))
+  tab.resize(320, 640)
+  tab.click(css("[data-family=runner] [data-about=bruiser] summary"))
+  for part in ["html", "[role=tablist]", "[role=tabpanel]", "details[open] .entries"] {
+    expect not tab.overflows_horizontally(css(part))
+  }
+
+  expect tab.bounding_box(css("details[open] .entries")).width > 240.0
+}
