@@ -2,9 +2,10 @@
 import ./cats { Cat, kittens }
 import ./diary { Diary }
 import ./goals { is_friend }
-import ./meaning { examples }
+import ./meaning { examples, is_example }
+import ./meeting { Meeting }
 import ./sketch { Line, Trait, cite, is_backed, is_from_its_own_life }
-import ./trust { accepts }
+import ./trust { accepts, friends_have_been_happy_twice, happy_meetings }
 import ./wishes { asks_for, comes_for, has_no_hard_move, takes_alone, takes_together }
 
 pub type Family =
@@ -144,7 +145,25 @@ fn Family.pair_of(self, diary: Diary, bigger: Cat, smaller: Cat) -> Pair? {
   if bigger.size <= smaller.size or not @takes_two(diary, bigger, smaller) { return none }
   if self != :farmhouse { return Pair { bigger, smaller, fondness: none } }
 
-  history = diary.meetings
-  fondness = (cite(history, bigger, :friend(smaller)), cite(history, smaller, :friend(bigger)))
+  fondness = (fondness_of(diary, bigger, smaller), fondness_of(diary, smaller, bigger))
   Pair { bigger, smaller, fondness }
+}
+
+fn fondness_of(diary: Diary, cat: Cat, friend: Cat) -> Line {
+  proved require takes_together(diary, :farmhouse, cat, friend)
+  claim tells_of_a_friend(diary, cat, friend, result)
+
+  proof friends_have_been_happy_twice(diary.meetings, cat, friend)
+  proof every_happy_meeting_is_cited(diary.meetings, cat, friend, diary.meetings.size)
+  cite(diary.meetings, cat, :friend(friend))
+}
+
+proof fn every_happy_meeting_is_cited(history: [Meeting], cat: Cat, friend: Cat, count: Size) {
+  require count <= history.size
+  claim range_list(0, count).filter(at => is_example(history, at, cat, :friend(friend))).size
+    == happy_meetings(history[..count], cat, friend)
+
+  if count > 0 {
+    every_happy_meeting_is_cited(history, cat, friend, count - 1)
+  }
 }

@@ -1,10 +1,11 @@
 // Where each kitten is going, and the choices that the carer has on adoption day.
 import json { Json }
-import ./cats { Cat, kittens }
+import ./cats { Cat, Move, kittens }
 import ./diary { Diary }
 import ./families { Family, families_for }
 import ./season { Season }
-import ./wishes { are_allowed, can_go, comes_for }
+import ./trust { accepts }
+import ./wishes { are_allowed, can_go, comes_for, is_welcome }
 
 // A kitten has one field, so it can't have two homes.
 pub data Homes {
@@ -42,6 +43,11 @@ fn Homes.giving(self, cat: Cat, home: Family?) -> Homes {
 pub fn Homes.found(self) -> Int { kittens.count(cat => @of(cat) is not none) }
 
 pub fn Homes.going_to(self, family: Family) -> List<Cat> {
+  claim every cat: Cat { result.has(cat) == (@of(cat) == family) }
+  claim every i in 1..result.size {
+    every earlier in 0..i { result[earlier] != result[i] }
+  }
+
   kittens.filter(cat => @of(cat) == family)
 }
 
@@ -74,6 +80,24 @@ pub type Adoptions {
 }
   claim are_allowed(@families, @diary, @homes)
 
+// No kitten has to live with one that it says no to. A kitten that plays too hard goes only to the
+// old hand, and never with another that does.
+pub proof fn nobody_is_badly_homed(adoptions: Adoptions, cat: Cat, mate: Cat) {
+  spec (homes, diary) = (adoptions.homes, adoptions.diary)
+  spec is_rough = any move: Move { diary.force(cat, move) > 2 }
+  claim if is_rough { homes.of(cat) is none | some(:old_hand) }
+  claim if mate != cat and homes.of(cat) is not none and homes.of(mate) == homes.of(cat) {
+    accepts(diary.meetings, cat, mate)
+      and (not is_rough or every move: Move { diary.force(mate, move) <= 2 })
+  }
+}
+
+// Taking a kitten back never leaves homes that break a rule, which would lose them all.
+pub proof fn any_kitten_can_come_back(adoptions: Adoptions, cat: Cat) {
+  require cat != :elder
+  claim are_allowed(adoptions.families, adoptions.diary, adoptions.homes.without(cat))
+}
+
 // `wanted` may come from any save. If it breaks a rule, nobody is placed.
 pub fn Adoptions.new(season: Season, wanted: Homes) -> Adoptions {
   claim result.diary == season.diary()
@@ -94,12 +118,19 @@ fn Adoptions.allows(self, homes: Homes) -> Bool {
 
   kittens.all(cat => {
     family = homes.of(cat) else return true
-    @families.has(family) and match homes.going_to(family) {
-      [only] => family.takes_one(@diary, only)
-      [one, other] => family.takes_two(@diary, one, other)
-      else => false
-    }
+    @families.has(family) and @welcomes(homes, family, cat)
   })
+}
+
+fn Adoptions.welcomes(self, homes: Homes, family: Family, cat: Cat) -> Bool {
+  proved require homes.of(cat) == family
+  claim result == is_welcome(@diary, homes, family, cat)
+
+  match homes.going_to(family) {
+    [_] => family.takes_one(@diary, cat)
+    [one, other] => family.takes_two(@diary, one, other)
+    else => false
+  }
 }
 
 // The homes as they'd be after this trip, or none if it can't be made.
@@ -131,9 +162,17 @@ pub fn Adoptions.trips(self, cat: Cat) -> List<Trip> {
   }
 
   companions: List<Cat?> = [none] + kittens.map(other => some(other))
-  @families
-    .flat_map(family => companions.map(companion => Trip { cat, family, companion }))
-    .filter(trip => @after(trip) is not none)
+  all = @families.flat_map(family => companions.map(companion => Trip { cat, family, companion }))
+  prove every trip: Trip {
+    if trip.cat == cat and @families.has(trip.family) and trip.companion != Cat.elder {
+      all.has(trip)
+    }
+  } by {
+    prove companions.has(trip.companion)
+    prove companions.map(companion => Trip { cat, family: trip.family, companion }).has(trip)
+  }
+
+  all.filter(trip => @after(trip) is not none)
 }
 
 // The most kittens that could be placed at once, whatever has been chosen so far.
@@ -154,6 +193,28 @@ pub fn Adoptions.most(self) -> Int {
   best.found()
 }
 
+// The carer can get to any homes that the rules allow, the best included, a trip at a time: while
+// one of those kittens is still waiting, it can be sent there, with nobody who belongs elsewhere.
+pub proof fn any_allowed_homes_can_be_reached(
+  adoptions: Adoptions,
+  goal: Homes,
+  cat: Cat,
+  family: Family,
+) {
+  spec (families, diary, homes) = (adoptions.families, adoptions.diary, adoptions.homes)
+
+  require are_allowed(families, diary, goal)
+  require every other: Cat { homes.of(other) is none or homes.of(other) == goal.of(other) }
+  require homes.of(cat) is none and goal.of(cat) == family
+
+  spec friend = kittens.first_where(other => other != cat and goal.of(other) == Family.farmhouse)
+  claim can_go(families, diary, homes, Trip {
+    cat,
+    family,
+    companion: if family == :farmhouse { friend } else { none },
+  })
+}
+
 spec fn are_among(families: [Family], homes: Homes) -> Bool {
   every cat: Cat {
     if homes.of(cat) is some(family) { families.has(family) }
@@ -167,8 +228,30 @@ fn every_way_among(families: [Family]) -> List<Homes> {
   }
 
   var ways: List<Homes> = [Homes {}]
-  for cat in kittens {
-    ways += ways.flat_map(homes => families.map(family => homes.giving(cat, family)))
+  for i, cat in kittens {
+    invariant every homes: Homes {
+      if are_among(families, homes) and (every later in kittens[i..] { homes.of(later) is none }) {
+        ways.has(homes)
+      }
+    }
+
+    more = ways.flat_map(homes => families.map(family => homes.giving(cat, family)))
+    prove every homes: Homes {
+      if homes.of(cat) is some(home) and families.has(home) and ways.has(homes.giving(cat, none)) {
+        more.has(homes)
+      }
+    } by {
+      prove families.map(family => homes.giving(cat, none).giving(cat, family)).has(homes)
+    }
+
+    prove every homes: Homes {
+      if are_among(families, homes)
+          and (every later in kittens[i + 1..] { homes.of(later) is none }) {
+        ways.has(homes.giving(cat, none))
+      }
+    }
+
+    ways += more
   }
 
   ways

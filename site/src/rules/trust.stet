@@ -158,3 +158,49 @@ pub proof fn a_blameless_partner_is_welcome(history: [Meeting], cat: Cat, partne
 
   claim accepts(history, cat, partner)
 }
+
+pub spec fn happy_meetings(history: [Meeting], cat: Cat, partner: Cat) -> Int {
+  history.count(
+    meeting => meeting.is_between(cat, partner)
+      and (meeting.ending == :pinned(cat) or meeting.ending is :even | :side_by_side)
+  )
+}
+
+// One win makes a friend of the loser, but it takes two happy meetings for that to go both ways.
+pub proof fn friends_have_been_happy_twice(history: [Meeting], cat: Cat, partner: Cat) {
+  require cat != partner and trust(history, cat, partner) >= 2 and trust(history, partner, cat) >= 2
+  claim happy_meetings(history, cat, partner) >= 2
+
+  only_happy_meetings_help_both(history, cat, partner, 5)
+}
+
+spec fn sum_of_last(count: Int, numbers: [Int]) -> Int {
+  numbers[max(0, numbers.size - max(0, count))..].sum()
+}
+
+// Count a meeting's worth to the cat twice, and its worth to the partner once. A happy one comes to
+// 3, and no other comes to more than 0.
+proof fn only_happy_meetings_help_both(history: [Meeting], cat: Cat, partner: Cat, count: Size) {
+  require cat != partner
+
+  spec (mine, theirs) = (worths(history, cat, partner), worths(history, partner, cat))
+  claim 2 * sum_of_last(count, mine) + sum_of_last(count, theirs)
+    <= 3 * happy_meetings(history, cat, partner)
+
+  if history.is_empty() or count == 0 { return }
+  spec (before, last) = (history[..history.size - 1], history[history.size - 1])
+  prove history == before + [last]
+  if last.is_between(cat, partner) and last.ending != :declined {
+    only_happy_meetings_help_both(before, cat, partner, count - 1)
+    prove mine == worths(before, cat, partner) + [worth(last, cat) else 0]
+    prove theirs == worths(before, partner, cat) + [worth(last, partner) else 0]
+    prove sum_of_last(count, mine)
+      == sum_of_last(count - 1, worths(before, cat, partner)) + (worth(last, cat) else 0)
+    prove sum_of_last(count, theirs)
+      == sum_of_last(count - 1, worths(before, partner, cat)) + (worth(last, partner) else 0)
+  } else {
+    only_happy_meetings_help_both(before, cat, partner, count)
+    prove mine == worths(before, cat, partner)
+    prove theirs == worths(before, partner, cat)
+  }
+}

@@ -68,7 +68,7 @@ pub spec fn are_allowed(came: [Family], diary: Diary, homes: Homes) -> Bool {
 }
 
 // Whether the family takes this kitten beside any others that are going there.
-spec fn is_welcome(diary: Diary, homes: Homes, family: Family, cat: Cat) -> Bool {
+pub spec fn is_welcome(diary: Diary, homes: Homes, family: Family, cat: Cat) -> Bool {
   is_alone = every other: Cat { homes.of(other) != family or other == cat }
   if is_alone { return takes_alone(diary, family, cat) }
 
