@@ -40,7 +40,11 @@ fn Homes.giving(self, cat: Cat, home: Family?) -> Homes {
   }
 }
 
-pub fn Homes.found(self) -> Int { kittens.count(cat => @of(cat) is not none) }
+pub fn Homes.found(self) -> Int {
+  claim result == 5 - [@bully, @bruiser, @scamp, @dreamer, @runt].count(home => home is none)
+
+  kittens.count(cat => @of(cat) is not none)
+}
 
 pub fn Homes.going_to(self, family: Family) -> List<Cat> {
   claim every cat: Cat { result.has(cat) == (@of(cat) == family) }

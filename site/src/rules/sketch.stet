@@ -397,8 +397,6 @@ pub fn cite(history: [Meeting], cat: Cat, about: Trait) -> Line {
 
   var evidence = List<Int>()
   for at in 0..history.size {
-    invariant evidence == range_list(0, at).filter(i => is_example(history, i, cat, about))
-
     if shows(history, at, cat, about) { evidence.push(at) }
   }
 

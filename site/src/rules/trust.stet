@@ -143,7 +143,6 @@ pub proof fn the_string_mends_any_grudge(history: [Meeting], from: Size, cat: Ca
   // Three memories are worth 1 each, and the two before them are worth -2 each at worst.
   spec (all, recent) = (worths(history, cat, partner), worths(history[from..], cat, partner))
   all_but_refusals_are_remembered(history[from..], cat, partner)
-  prove recent.size >= 3
   prove every number in all { number >= -2 }
   spec five = last_five(all)
   prove five[..five.size - 3].sum() >= -4
