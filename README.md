@@ -1,8 +1,8 @@
 # Rough and Tumble
 
 Foster five kittens for ten days, and choose their playmates so that the bully softens and the runt
-joins in. It's a web page that draws on a 2D canvas, written in Stet. Stet's pages are experimental,
-and this one has been tried only in Chromium.
+joins in. Then find each of them a family. It's a web page that draws on a 2D canvas, written in
+Stet. Stet's pages are experimental, and this one has been tried only in Chromium.
 
     stet run --watch    # serves it at http://127.0.0.1:8080
     stet test           # needs Node 22.15 or later, and Chromium
@@ -12,11 +12,12 @@ and this one has been tried only in Chromium.
 
 Each day, carry kittens down from the sofa or press their names, set out up to three toys, and start
 the day. Three sardines will lure down Duchess, the old cat, for a day each. The notebook shows how
-hard each kitten plays, how it feels about the others, and a diary in which any meeting can be
-watched again. After the tenth day each kitten gets an adoption sketch, and every line of it opens
-onto the meetings that it counts. The season is saved in the browser as each day starts, and all
-tabs share it. A plan that hasn't been started isn't saved. If the save can't be read, the page
-opens on the first litter, and says so until a day is started or a litter is taken in.
+hard each kitten plays, how it feels about the others, whom each family would take, and a diary in
+which any meeting can be watched again. After the tenth day each kitten gets an adoption sketch, and
+every line of it opens onto the meetings that it counts. Send it home from there. The season is
+saved in the browser as each day starts, and all tabs share it. A plan that hasn't been started
+isn't saved. If the save can't be read, the page opens on the first litter, and says so until a day
+is started or a litter is taken in.
 
 ## The families
 
@@ -47,6 +48,8 @@ Meetings count as they do for a sketch's matching line, even where the sketch le
   the season or its homes since the carer saw them. A choice doesn't interrupt a meeting that's
   being watched, in any tab. If a save has no homes, or its homes break a rule or can't be read, it
   opens with its diary and nobody placed. Starting over with any litter clears the homes.
+- **"Would suit" is only advice.** It may name a home that didn't come, or that wouldn't take the
+  kitten, and it has no say in where a kitten can go.
 
 ## Where the brief was silent
 
@@ -127,6 +130,33 @@ trait, littermate and move. So are the nicknames and the other homes, how many m
 needs, which trait wins its topic, that each trait is said in some real season, and that the page
 says "Hasn't played enough" just when a sketch has no lines.
 
+**No kitten has two homes, or one that the rules refuse it** (homes.stet, families.stet). The table
+under "The families" is written out in wishes.stet, apart from the code. A kitten has one place to
+record a home, so it can't have two. It's proved that:
+- the right four families come, and each takes just the kittens and pairs that the table says;
+- whatever homes a save holds, they stand just when the season is over and they all keep the rules.
+  Otherwise nobody is placed;
+- a kitten can be sent just when it has no home, and the family has room and would take it. Every
+  such trip is offered, and it moves nobody else, apart from a companion to the farmhouse;
+- taking a kitten back moves only that kitten, or both of the farmhouse's, and leaves homes that
+  keep the rules;
+- no kitten shares a home with one that it says no to. One with a hard move goes only to the old
+  hand, and never with another such.
+
+**Every sentence behind a yes is backed by counted meetings** (families.stet). It's proved that:
+- a numbered family's yes, and both sentences of a farmhouse pair, are backed as a sketch's line is.
+  Each cites every meeting of its kind from that kitten's life, at least two, and no other;
+- a no gives the first reason that applies, with the true count or the biggest littermate;
+- the old hand and the farmhouse list every pair that they'd take, and no other.
+
+**The "could take" number can be reached, and never beaten** (homes.stet). It's proved that some
+homes that keep the rules place that many, that none place more, and that the carer can get to any
+such homes a trip at a time.
+
+The families' wording, the order of their pairs, and that the notebook goes only by the meetings
+shown so far, are only tested. So are reading the homes from a save's text, clearing them on starting
+over, and that the buttons wait for the last meeting.
+
 **The runt joins in** (goals.stet). It's proved that this rosette is never given while the runt and
 some littermate won't play together, and that the notebook never calls such a pair friends. That the
 rosette can be won, the count of friends on the way, and the day's news, are only tested.
@@ -138,24 +168,24 @@ days, three sardines and six meetings a day), the other rosettes, Duchess's pati
 save still tells the same story, are only tested.
 
 **Saving** (game.stet). The compiler checks that every save goes through one function. It's tested
-that this leaves the season alone if another tab has changed it since the carer saw it. The message
-about a save that can't be read is tested too. If a save is damaged while a tab is showing its
-season, that tab plays on with no message, and its next save mends the damage.
+that this leaves the season alone if another tab has changed it, or its homes, since the carer saw
+it. The message about a save that can't be read is tested too. If a save is damaged while a tab is
+showing its season, that tab plays on with no message, and its next save mends the damage.
 
 The proofs cover calls that return. Where the compiler couldn't show that an index or a sum is safe,
 it's checked at run time.
 
 Everything that the page shows is only tested: the figures, the commentary, the meetings under each
-line of a sketch, carrying and tapping, a few of the canvas's pixels, two tabs at once, and a phone's
-width. The tests also check that one thoughtful strategy wins all three rosettes for some litters,
-and that two ways of letting everyone in don't. They check that sound plays without an error, but
-nobody has listened to it.
+line of a sketch, carrying and tapping, a few of the canvas's pixels, the baskets, choosing homes by
+keyboard, two tabs at once, and a phone's width. The tests also check that one thoughtful strategy
+wins all three rosettes for some litters, and that two ways of letting everyone in don't. They check
+that sound plays without an error, but nobody has listened to it.
 
 ## The code
 
 | In site/src | |
 |-|-|
-| rules/ | The litter, the diary, trust, a season and the sketches, with no vars or views |
+| rules/ | The litter, the diary, trust, a season, the sketches and the families, with no vars or views |
 | words/ | The same, put into sentences |
 | scene/ | Poses, choreography and playback, as plain values |
 | paint/ | The strokes on the canvas |
@@ -165,4 +195,7 @@ The page uses Stet's look, icons, tabs, dialog, toasts and data table. It leaves
 and extra/gestures, since a carried cat isn't a row in a list and the room isn't panned or zoomed by
 hand. It leaves out tooltips, since its few hints fit in a plain `title`. The message about an
 unreadable save is the look's alert and not a toast, since a toast can be dismissed early, and
-wouldn't go when play begins.
+wouldn't go when play begins. A kitten's choice of families is a few plain buttons, and not a menu or
+a sortable board, so that the carer can see at a glance who can still go where. A family's answers
+are a list and not a data table, since each is one sentence that opens in place. The families'
+pictures are painted like the cats', since icons would look out of place beside them.
