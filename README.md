@@ -21,7 +21,7 @@ is started or a litter is taken in.
 
 ## The families
 
-Four families come for each litter. A gentle kitten has no hard move.
+Four families come for each litter. A gentle kitten has no hard move. Each count is a minimum.
 
 | Family | Takes |
 |-|-|
