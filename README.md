@@ -51,6 +51,24 @@ Meetings count as they do for a sketch's matching line, even where the sketch le
 - **"Would suit" is only advice.** It may name a home that didn't come, or that wouldn't take the
   kitten, and it has no say in where a kitten can go.
 
+## The extra day
+
+On adoption day, while some kitten has no home, "One more day" keeps the litter for day 11. A season
+has only one, and starting over gives a fresh one.
+
+- **It's planned as on any morning,** from the room as day 10 left it. Any kitten may come down,
+  placed or not, and so may Duchess if a sardine is left. Opening the planner stops a replay.
+- **Nothing is saved until it starts.** "Never mind" or a reload drops the planning, and so does
+  another tab's change to the season or its homes. The day is then still on offer.
+- **Once it has been shown,** it's adoption day again, and everything goes by all eleven days. The
+  first ten are just as they were.
+- **The homes already chosen stay, unless the day has made one break the families' rules.** The
+  ticket has them all stay, but no kitten may ever have a home that the rules refuse it, and that
+  comes first. The farmhouse's pair comes back if they're no longer friends, and the cat lover's
+  kitten if it now says no to a littermate. If one of the old hand's two now says no to the other,
+  just one comes back. One with a hard move stays, as nobody else would take it, and otherwise the
+  bigger does. The page says who came back, for as long as one of them has no home.
+
 ## Where the brief was silent
 
 - **Saying no.** A kitten adds up its last five memories of a partner: a win is +2, a draw or a shared
