@@ -82,20 +82,26 @@ test "a first visit has no lost season to tell of" {
   expect not open_page().is_visible(lost_season)
 }
 
+fn save_of_length(days: Size, with_duchess: Size) -> Text {
+  plans = List.filled(with_duchess, Text(`{"playmates":["runt","elder"]}`))
+    + List.filled(days - with_duchess, Text("\{}"))
+  `{"plans":[` + plans.join(",") + "]}"
+}
+
 test "every kind of unreadable save is told of, and no readable one" {
   set_time_limit(2m)
   whole = json.encode(foster(2, haphazard))
-  with_duchess = `{"playmates":["runt","elder"]}`
   unreadable: List<Text> = [
     "",
     "null",
     whole.first_bytes(whole.size - 1),
     `{"plans":[{"playmates":["dog"]}]}`,
-    `{"plans":[` + List.filled(11, Text("\{}")).join(",") + "]}",
-    `{"plans":[` + List.filled(4, Text(with_duchess)).join(",") + "]}",
+    save_of_length(12, 0),
+    save_of_length(4, 4),
+    save_of_length(11, 4),
   ]
   tab = open_page()
-  for text in unreadable + [whole, json.encode(Season(0))] {
+  for text in unreadable + [whole, json.encode(Season(0)), save_of_length(11, 3)] {
     tab.store(:local, "season", text)
     tab.reload()
     expect tab.is_visible(lost_season) == unreadable.has(text)

@@ -12,6 +12,9 @@ import ./tussle
 pub const days_in_season = 10
 pub const meetings_a_day = 6
 
+// The carer may keep the litter for one extra day.
+const most_days = days_in_season + 1
+
 // The old cat comes down only for a sardine, and goes back up once she's told off this many.
 pub const sardines = 3
 pub const elder_patience = 2
@@ -20,7 +23,7 @@ pub data Toys { window: Toy = :bare, rug: Toy = :bare, door: Toy = :bare }
 pub data Plan { playmates: List<Cat> = [], toys: Toys = Toys {} }
 
 pub type Season { pub readonly litter_number: Int = 0, pub readonly plans: List<Plan> = [] }
-  claim @plans.size <= days_in_season
+  claim @plans.size <= most_days
   claim @plans.count(plan => plan.playmates.has(:elder)) <= sardines
 
 pub Season is Json
@@ -46,14 +49,17 @@ pub fn Plan.cats(self) -> List<Cat> { Cat.all.filter(cat => @playmates.has(cat))
 
 pub fn Season.new(litter_number: Int) -> Season { Season { litter_number } }
 
-pub fn Season.is_over(self) -> Bool { @plans.size == days_in_season }
+// Whether the families have come. They come before the extra day, and again after it.
+pub fn Season.is_over(self) -> Bool { @plans.size >= days_in_season }
+
+pub fn Season.has_had_extra_day(self) -> Bool { @plans.size == most_days }
 
 pub fn Season.sardines_left(self) -> Int {
   sardines - @plans.count(plan => plan.playmates.has(:elder))
 }
 
 pub fn Season.allows(self, plan: Plan) -> Bool {
-  not @is_over()
+  not @has_had_extra_day()
     and plan.cats().size >= 2
     and (@sardines_left() > 0 or not plan.playmates.has(:elder))
 }

@@ -1,4 +1,4 @@
-import ./carers { foster, plan_of }
+import ./carers { foster, haphazard, plan_of }
 import ./cats { kittens }
 
 const everyone = plan_of(kittens, :string, :box, :tunnel)
@@ -15,7 +15,16 @@ test "the sardines and the days both run out" {
   var season = foster(0, _ => lesson)
   expect season.plans.size == 3 and season.sardines_left() == 0
   for _ in 0..7 { expect season.add_day(everyone) }
-  expect season.is_over() and not season.add_day(everyone)
+  expect season.is_over() and not season.has_had_extra_day()
+  expect not season.add_day(lesson) and season.add_day(everyone)
+  expect season.is_over() and season.has_had_extra_day() and not season.add_day(everyone)
+}
+
+test "the extra day leaves the first ten as they were" (litter_number: u8, plan: Plan) {
+  var season = foster(litter_number, haphazard)
+  before = season.diary().meetings
+  _ = season.add_day(plan)
+  expect season.diary().meetings.filter(meeting => meeting.occasion.day <= 10) == before
 }
 
 test "the old cat leaves after two scoldings, and a kitten can't play alone" {
