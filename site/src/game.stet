@@ -3,7 +3,7 @@ import storage
 import widgets/dialog
 import widgets/toasts
 import ./rules/cats { Cat, Spot, Toy }
-import ./rules/homes { Adoptions, Homes, Trip }
+import ./rules/homes { Homes, Trip }
 import ./rules/meeting { Meeting }
 import ./rules/save { Save, read_save }
 import ./rules/season { Plan, Season, Toys }
@@ -20,7 +20,7 @@ live saved =
 pub live season = @saved.value.season.value
 pub live whole_diary = @season.diary()
 pub live litter = @whole_diary.litter
-pub live adoptions = Adoptions(@season, @saved.value.homes)
+pub live adoptions = @saved.value.adoptions()
 
 // A damaged save loses nothing while this tab has a season of its own, which it goes on showing.
 pub live is_season_lost = @saved.is_unreadable and @saved.found is none
@@ -104,11 +104,9 @@ fn save_over(seen: Save, next: Save) -> Bool {
 }
 
 pub fn start_day() {
-  var next = copy @season
-  if not next.add_day(@plan) { return }
-
+  next = @saved.value.with_day(@plan) else return
   at = @whole_diary.meetings.size
-  is_added = save_over(@saved.value, Save(next))
+  is_added = save_over(@saved.value, next)
   end = @whole_diary.meetings.size
   if is_added and at < end { watch(Playback { at, end }) }
 }

@@ -5,7 +5,7 @@ import ./diary { Diary }
 import ./families { Family, families_for }
 import ./season { Season }
 import ./trust { accepts }
-import ./wishes { are_allowed, can_go, comes_for, is_welcome }
+import ./wishes { are_allowed, can_go, comes_for, has_no_hard_move, is_welcome }
 
 // A kitten has one field, so it can't have two homes.
 pub data Homes {
@@ -135,6 +135,38 @@ fn Adoptions.welcomes(self, homes: Homes, family: Family, cat: Cat) -> Bool {
     [one, other] => family.takes_two(@diary, one, other)
     else => false
   }
+}
+
+// What's left of the homes that were chosen before the extra day, which may have soured a pair.
+pub fn Adoptions.still_standing(self, chosen: Homes) -> Homes {
+  claim are_allowed(@families, @diary, result)
+  claim every cat: Cat { result.of(cat) is none or result.of(cat) == chosen.of(cat) }
+  claim every cat: Cat {
+    if chosen.of(cat) is some(family) and @families.has(family) {
+      if is_welcome(@diary, chosen, family, cat) { result.of(cat) == family }
+    }
+  }
+
+  // The old hand never loses both kittens, nor a rough one in place of a gentle one.
+  claim every cat: Cat {
+    if chosen.of(cat) == Family.old_hand and @families.has(:old_hand) {
+      any stayer: Cat {
+        result.of(stayer) == Family.old_hand
+          and (has_no_hard_move(@diary, cat) or not has_no_hard_move(@diary, stayer))
+      }
+    }
+  }
+
+  var kept = Homes {}
+  for cat in kittens {
+    family = chosen.of(cat) else continue
+    if @families.has(family) and @welcomes(chosen, family, cat) { kept = kept.giving(cat, family) }
+  }
+
+  // The old hand still takes either of two that have fallen out, and nobody else takes a rough one.
+  pair = chosen.going_to(:old_hand)
+  stayer = (pair.first_where(cat => not @diary.is_gentle(cat)) else pair.first()) else return kept
+  if @families.has(:old_hand) { kept.giving(stayer, Family.old_hand) } else { kept }
 }
 
 // The homes as they'd be after this trip, or none if it can't be made.

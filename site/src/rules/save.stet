@@ -1,14 +1,45 @@
 // What the browser keeps. A save from before there were families is one with no homes.
 import format { Flat }
 import json { Json }
-import ./homes { Homes }
-import ./season { Season }
+import ./cats { Cat }
+import ./homes { Adoptions, Homes }
+import ./season { Plan, Season }
+import ./wishes { is_welcome }
 
 // These homes are only as the text had them. Adoptions decides whether they stand.
 pub data Save { season: Flat<Season>, homes: Homes = Homes {} }
 pub Save is Json { is_saved = true }
 
 pub fn Save.new(take season: Season) -> Save { Save { season: Flat(season) } }
+
+pub fn Save.adoptions(self) -> Adoptions { Adoptions(@season.value, @homes) }
+
+// The save as it'd be with one more day in it, or none if that day can't be played.
+pub fn Save.with_day(self, plan: Plan) -> Save? {
+  claim (result is not none) == @season.value.allows(plan)
+  claim if result is some(next) {
+    next.season.value.litter_number == @season.value.litter_number
+      and next.season.value.plans == @season.value.plans + [plan]
+  }
+
+  // A day places nobody, and a kitten keeps its home if that family would still take it.
+  claim if result is some(next) {
+    (before, after) = (@adoptions().homes, next.adoptions())
+    after.homes == next.homes and every cat: Cat {
+      match before.of(cat) {
+        none => after.homes.of(cat) is none
+        some(family) => after.homes.of(cat) == family
+          or (after.homes.of(cat) is none and not is_welcome(after.diary, before, family, cat))
+      }
+    }
+  }
+
+  var season = copy @season.value
+  if not season.add_day(plan) { return none }
+
+  homes = Adoptions(season, Homes {}).still_standing(@adoptions().homes)
+  Save { season: Flat(season), homes }
+}
 
 // Homes that can't be read don't cost the carer the diary. They're read strictly, so that a kitten
 // that's named twice, or a cat that isn't a kitten, spoils them all.

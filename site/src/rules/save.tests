@@ -1,4 +1,4 @@
-import ./carers { all_in }
+import ./carers { all_in, plan_of }
 import ./families { Family }
 
 test "a save reads back as it was written" (homes: Homes) {
@@ -9,6 +9,23 @@ test "a save reads back as it was written" (homes: Homes) {
 test "a save from before there were families has its season, and no homes" {
   season = all_in(0, :string, :string, :box)
   expect read_save(json.encode(season)) == Save(season)
+}
+
+const string_for_pip = plan_of([:bruiser, :runt], :string, :string, :string)
+
+test "the extra day keeps the homes that were chosen, and there's no day after it" {
+  homes = Homes { bully: Family.old_hand, bruiser: Family.dog_walker }
+  save = Save { ..Save(all_in(0, :string, :box, :tunnel)), homes }
+  next = save.with_day(string_for_pip) else panic("there's no extra day")
+  expect next.homes == homes and next.adoptions().diary.meetings.size == 66
+  expect next.with_day(string_for_pip) is none
+}
+
+test "a saved home that broke a rule doesn't come true on the extra day" {
+  homes = Homes { runt: Family.knitter }
+  save = Save { ..Save(all_in(0, :string, :box, :tunnel)), homes }
+  next = save.with_day(string_for_pip) else panic("there's no extra day")
+  expect next.homes == Homes {} and Save { ..next, homes }.adoptions().homes == homes
 }
 
 fn homes_read_from(text: Str) -> Homes? {
