@@ -2,7 +2,7 @@
 import storage
 import widgets/dialog
 import widgets/toasts
-import ./rules/cats { Cat, Spot, Toy }
+import ./rules/cats { Cat, Spot, Toy, kittens }
 import ./rules/homes { Homes, Trip }
 import ./rules/meeting { Meeting }
 import ./rules/save { Save, read_save }
@@ -26,9 +26,10 @@ pub live adoptions = @saved.value.adoptions()
 pub live is_season_lost = @saved.is_unreadable and @saved.found is none
 
 var plan = next_plan(@season)
+pub var is_planning_extra_day = false
 
-// The season that the plan and the playback belong to.
-var followed = @season
+// The save that the plan and the playback belong to.
+var followed = @saved.value
 
 pub var playback: Playback? = none
 pub var is_paused = false
@@ -46,7 +47,10 @@ pub live meeting: Meeting? = if @playback is some(playback) {
 pub live is_day_running = @playback?.is_replay == false
 pub live day = @season.plans.size + (if @is_day_running { 0 } else { 1 })
 
-pub live is_adoption_day = @season.is_over() and not @is_day_running
+pub live is_adoption_day = @season.is_over() and not @is_day_running and not @is_planning_extra_day
+
+pub live can_have_extra_day =
+  @is_adoption_day and not @season.has_had_extra_day() and @adoptions.homes.found() < kittens.size
 
 // The diary as far as the carer has seen it.
 live meetings_told = @playback?.meetings_told(@whole_diary.meetings) else @whole_diary.meetings.size
@@ -55,28 +59,43 @@ pub live diary = @whole_diary.first(@meetings_told)
 // Who and what is in the playroom now.
 pub live room = if @meeting is some(meeting) {
   @season.plans[meeting.occasion.day - 1]
+} else if @is_adoption_day {
+  Plan {}
 } else {
   @plan
 }
 
 // The room stays as it was left, but the old cat has to be lured down afresh each day.
 fn next_plan(season: Season) -> Plan {
-  if season.is_over() { return Plan {} }
-
   last = season.plans.last() else return first_plan
   Plan { ..last, playmates: last.playmates.filter(cat => cat != :elder) }
 }
 
-// A change to the homes alone interrupts nothing.
+// A change to the homes alone interrupts nothing but the planning of the extra day.
 fn follow_season() {
-  if @followed == @season { return }
+  if @followed == @saved.value { return }
 
-  @followed = @season
+  is_same_season = @followed.season.value == @season
+  @followed = @saved.value
+  drop_extra_day()
+  if is_same_season { return }
+
   @plan = next_plan(@season)
   stop_watching()
 }
 
-pub live can_plan = @playback is none and not @season.is_over()
+pub fn plan_extra_day() {
+  if not @can_have_extra_day { return }
+
+  @is_planning_extra_day = true
+  @plan = next_plan(@season)
+  stop_watching()
+  Window.scroll_into_view("playroom")
+}
+
+pub fn drop_extra_day() { @is_planning_extra_day = false }
+
+pub live can_plan = @playback is none and not @is_adoption_day
 pub live can_start = @can_plan and @season.allows(@plan)
 
 pub fn can_join(cat: Cat) -> Bool { @can_plan and (cat != :elder or @season.sardines_left() > 0) }

@@ -1,7 +1,8 @@
 // Ways to open the page, for the page tests.
 import json
 import test_tabs { BrowserTab, css, open_blank_tab, open_tab }
-import ./rules/cats { Cat }
+import ./rules/carers { all_in }
+import ./rules/cats { Cat, Spot, Toy }
 import ./rules/season { Season }
 
 // Every frame is really painted, so the tests ask for only a few each second.
@@ -30,6 +31,34 @@ pub fn start_a_rough_day() -> BrowserTab {
   tab.click("Pip")
   tab.click("Start day 1")
   tab
+}
+
+// Opens on adoption day after ten days of string, box and tunnel, and makes these trips.
+pub fn open_adoption_day(litter_number: Int, trips: [Str]) -> BrowserTab {
+  tab = open_season(all_in(litter_number, :string, :box, :tunnel))
+  for trip in trips { tab.click("Send {trip}") }
+  tab
+}
+
+// Everyone in litter 0 gets a home but Pip, who has shared the string once too few for the knitter.
+pub fn leave_pip_waiting() -> BrowserTab {
+  open_adoption_day(0, [
+    "Brutus to the old hand",
+    "Mabel to the dog walker",
+    "Ziggy to the farmhouse, with Clover",
+  ])
+}
+
+pub fn playmates(tab: BrowserTab) -> List<Text> {
+  tab.texts(css(".playmate[aria-pressed=true] strong"))
+}
+
+// Leaves just these cats in the open planner, with the same toy at every spot.
+pub fn set_room(tab: BrowserTab, names: [Text], toy: Toy) {
+  present = playmates(tab)
+  for name in present.filter(name => not names.has(name)) { tab.click(name) }
+  for name in names.filter(name => not present.has(name)) { tab.click(name) }
+  for spot in Spot.all { tab.type(spot.label, toy.label) }
 }
 
 pub fn homes_found(tab: BrowserTab) -> Text { tab.texts(css(".tally")).join(" ") }

@@ -1,5 +1,7 @@
 /* On a phone the sketches run to several screens, so the count stays in sight. */
-.tally { position: sticky; top: 4px; z-index: 1; margin: 0; padding: 8px 14px; border-radius: 12px; background: var(--good); color: white; font-size: 0.95rem; font-weight: 600; line-height: 1.3 }
+.count { position: sticky; top: 4px; z-index: 1; display: flex; align-items: center; gap: 8px 16px; min-height: 56px; padding: 6px 6px 6px 14px; border-radius: 12px; background: var(--good); font-size: 0.95rem; font-weight: 600 }
+.tally { margin: 0; color: white; line-height: 1.3 }
+.count button { flex: none; padding-inline: 12px; color: var(--ink); font-weight: inherit; outline-color: white }
 
 .callers { display: grid; grid-template-columns: repeat(4, minmax(0, 1fr)); gap: 8px; margin: 12px 0; padding: 0; list-style: none }
 li { --portrait: 56px; display: grid; grid-template-columns: auto minmax(0, 1fr); gap: 0 8px; align-items: center; margin: 0; font-size: 0.9rem; line-height: 1.2 }
@@ -17,6 +19,7 @@ button:hover { border-color: var(--good) }
 .trip { --portrait: 32px; justify-content: start; text-align: start }
 
 @media (max-width: 800px) {
+  .count { justify-content: space-between; gap: 8px; font-size: 0.85rem }
   .callers { grid-template-columns: repeat(2, minmax(0, 1fr)) }
   li { --portrait: 44px; font-size: 0.8rem }
 }

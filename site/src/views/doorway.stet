@@ -9,7 +9,12 @@ import ./portrait { FamilyPortrait }
 pub view Doorway() {
   live homes = game.adoptions.homes
 
-  <p class="tally" role="status">{tally(@homes.found(), game.adoptions.most())}</p>
+  <div class="count">
+    <p class="tally" role="status">{tally(@homes.found(), game.adoptions.most())}</p>
+    if game.can_have_extra_day {
+      <button id="one-more-day" on.click={game.plan_extra_day()}>"One more day"</button>
+    }
+  </div>
   <ul class="callers" aria-label="Families at the door">
     for family in game.adoptions.families {
       names = @homes.going_to(family).map(cat => Text(game.litter.name(cat)))

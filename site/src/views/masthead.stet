@@ -11,8 +11,10 @@ pub view Masthead() {
     <h1>"Rough and Tumble"</h1>
     <p class="calendar">
       <span>
-        if game.day > days_in_season {
+        if game.is_adoption_day {
           "Adoption day"
+        } else if game.day > days_in_season {
+          "Extra day"
         } else {
           "Day {game.day} of {days_in_season}"
         }

@@ -1,5 +1,9 @@
 .planner { display: grid; grid-template-columns: minmax(0, 1fr) auto; gap: 10px 16px; padding: 12px 14px }
 
+.extra-day { grid-column: 1 / -1; display: flex; align-items: center; gap: 12px }
+.extra-day p { flex: 1; margin: 0; font-size: 0.85rem; line-height: 1.3; outline: none }
+.extra-day button { min-height: 44px }
+
 .playmates { grid-column: 1 / -1; display: grid; grid-template-columns: repeat(6, minmax(0, 1fr)); gap: 6px }
 
 .playmate {

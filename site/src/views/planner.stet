@@ -7,6 +7,7 @@ import ./portrait { Portrait }
 
 pub view Planner() {
   <section class="planner" aria-label="Today's plan">
+    if game.is_planning_extra_day { <ExtraDay/> }
     <div class="playmates" role="group" aria-label="Playmates">
       for cat in Cat.all { <Playmate cat={cat}/> }
     </div>
@@ -36,6 +37,23 @@ pub view Planner() {
       <Icon name={icons.play}/>"Start day {game.day}"
     </button>
   </section>
+}
+
+// The button that opened the planner has gone, so this takes the focus.
+view ExtraDay() {
+  <div class="extra-day">
+    <p tabindex="-1" autofocus>
+      "There's only one extra day. A kitten keeps its home, unless the family would no longer take it."
+    </p>
+    <button
+      on.click={
+        game.drop_extra_day()
+        Window.focus("one-more-day")
+      }
+    >
+      "Never mind"
+    </button>
+  </div>
 }
 
 view Playmate(cat: Cat) {

@@ -1,11 +1,7 @@
-import test_tabs { BrowserTab, css }
-import ../visits { open_page }
+import test_tabs
+import ../visits { open_page, playmates }
 
 with test_tabs
-
-fn playmates(tab: BrowserTab) -> List<Text> {
-  tab.texts(css(".playmate[aria-pressed=true] strong"))
-}
 
 test "a day can't start until two cats are in the playroom" {
   tab = open_page()

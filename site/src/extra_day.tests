@@ -1,0 +1,158 @@
+// The carer keeps the litter for an eleventh day.
+import test_tabs { BrowserTab, css, wait }
+import ./rules/carers { all_in, foster, plan_of }
+import ./rules/cats { Cat, Spot, Toy, kittens }
+import ./visits {
+  homes_found, leave_pip_waiting, open_adoption_day, open_page, open_season, playmates, set_room,
+}
+
+with test_tabs
+
+const four_homes: List<Text> = ["Brutus", "Ziggy and Clover", "Mabel", "Nobody yet"]
+
+fn homes(tab: BrowserTab) -> List<Text> { tab.texts(css(".callers small")) }
+
+fn calendar(tab: BrowserTab) -> Text { tab.texts(css(".calendar span")).join(" ") }
+
+// The newest day comes first.
+fn diary(tab: BrowserTab) -> List<Text> {
+  tab.click("Diary")
+  tab.texts(css(".notebook li"))
+}
+
+fn knitter_on_pip(tab: BrowserTab) -> Text {
+  tab.click("Families")
+  tab.texts(css("[data-family=knitter] [data-about=runt] :is(.reason, summary)")).join(" ")
+}
+
+fn sketch_of(tab: BrowserTab, cat: Cat) -> List<Text> {
+  tab.texts(css("[data-sketch={cat.name}] summary"))
+}
+
+fn plan_extra_day(tab: BrowserTab, names: [Text], toy: Toy) {
+  tab.click("One more day")
+  set_room(tab, names, toy)
+}
+
+fn play_extra_day(tab: BrowserTab, names: [Text], toy: Toy) {
+  plan_extra_day(tab, names, toy)
+  tab.click("Start day 11")
+  tab.click("Skip")
+}
+
+test "one more day at the string wins Pip the knitter, and the others keep their homes" {
+  set_time_limit(2m)
+  tab = leave_pip_waiting()
+  ten_days = diary(tab)
+  expect homes_found(tab) == "Homes found: 4 of 5. These families could take 4."
+  expect knitter_on_pip(tab) == "5 of 6" and tab.count(css("[data-sketch]")) == 5
+
+  tab.click("One more day")
+  expect calendar(tab) == "Extra day" and tab.count(css("[data-sketch]")) == 0
+  expect playmates(tab) == ["Brutus", "Mabel", "Ziggy", "Clover", "Pip"]
+  expect Spot.all.map(spot => tab.value(spot.label)) == ["string", "box", "tunnel"]
+
+  set_room(tab, ["Mabel", "Pip"], :string)
+  tab.click("Start day 11")
+  tab.click("Skip")
+  expect calendar(tab) == "Adoption day" and homes(tab) == four_homes
+  expect diary(tab).size == 66 and diary(tab)[6..] == ten_days
+  expect tab.texts(css(".notebook h3"))[0] == "Day 11"
+  expect knitter_on_pip(tab) == "Keeps the peace, and shared the string 7 times."
+  expect homes_found(tab) == "Homes found: 4 of 5. These families could take 5."
+  tab.click("Send Pip to the knitter")
+  expect homes_found(tab) == "Every kitten has a home."
+  tab.click("Take Pip back")
+  expect homes(tab) == four_homes and not tab.is_visible("One more day")
+}
+
+test "one more day with Duchess softens Misty, who can then join Thunder" {
+  set_time_limit(2m)
+  tab = open_adoption_day(2, [
+    "Thunder to the old hand",
+    "Gale to the runner",
+    "Flurry to the farmhouse, with Dewdrop",
+  ])
+  warning = "Still kicks too hard, as seen in 3 bouts."
+  expect tab.is_visible("No family that has room would take Misty.")
+  expect sketch_of(tab, :dreamer).has(warning) and tab.is_visible("3 of 5 kittens gentle")
+
+  play_extra_day(tab, ["Misty", "Duchess"], :bare)
+  expect not sketch_of(tab, :dreamer).has(warning) and tab.is_visible("4 of 5 kittens gentle")
+  expect sketch_of(tab, :dreamer)[0] == "Plays gently now, after a playmate walked out once."
+  tab.click("Send Misty to the old hand")
+  expect homes(tab)[0] == "Thunder and Misty"
+  expect homes_found(tab) == "Every kitten has a home."
+}
+
+test "an extra day that doesn't help is still the only one, until the carer starts over" {
+  set_time_limit(2m)
+  tab = open_adoption_day(1, [
+    "Dumpling to the old hand",
+    "Crumb to the old hand",
+    "Waffle to the farmhouse, with Pickle",
+  ])
+  play_extra_day(tab, ["Mochi", "Crumb"], :tunnel)
+  expect sketch_of(tab, :runt).has("Can't be hurried, and turned down 8 invitations.")
+  expect homes_found(tab) == "Homes found: 4 of 5. These families could take 4."
+  expect not tab.is_visible("One more day")
+
+  tab.click("Try this litter again")
+  tab.click("Start from day 1")
+  for name in ["Mochi", "Crumb"] { tab.click(name) }
+  for day in 1..=10 {
+    tab.click("Start day {day}")
+    tab.click("Skip")
+  }
+
+  expect tab.is_visible("One more day")
+}
+
+test "the day is on offer once day 10 has been shown, while some kitten has no home" {
+  set_time_limit(2m)
+  tab = open_season(all_in(0, :string, :string, :box, days: 9))
+  expect not tab.is_visible("One more day") and not tab.is_visible("Never mind")
+  tab.click("Start day 10")
+  expect calendar(tab) == "Day 10 of 10" and not tab.is_visible("One more day")
+  tab.click("Skip")
+  for trip in [
+    "Brutus to the old hand",
+    "Mabel to the dog walker",
+    "Ziggy to the farmhouse, with Clover",
+    "Pip to the knitter",
+  ] {
+    expect tab.is_visible("One more day")
+    tab.click("Send {trip}")
+  }
+
+  expect not tab.is_visible("One more day")
+  tab.click("Take Pip back")
+  expect tab.is_visible("One more day")
+}
+
+test "planning saves nothing, and is dropped by Never mind or a reload" {
+  set_time_limit(2m)
+  tab = leave_pip_waiting()
+  saved = tab.stored(:local, "season")
+  for is_reloaded in [false, true] {
+    plan_extra_day(tab, ["Mabel", "Pip"], :string)
+    if is_reloaded { tab.reload() } else { tab.click("Never mind") }
+    expect calendar(tab) == "Adoption day" and homes(tab) == four_homes and diary(tab).size == 60
+    expect tab.stored(:local, "season") == saved
+
+    tab.click("One more day")
+    expect playmates(tab).size == 5 and tab.value("On the rug") == "box"
+    tab.click("Never mind")
+  }
+}
+
+test "Duchess can come on the extra day only if a sardine is left" {
+  visits = each(2, 3)
+  tab = open_season(foster(0, season => {
+    guests: List<Cat> = if season.plans.size < visits { [:elder] } else { [] }
+    plan_of(kittens + guests, :string, :box, :tunnel)
+  }))
+
+  tab.click("One more day")
+  expect tab.is_enabled("Duchess") == (visits == 2)
+}
