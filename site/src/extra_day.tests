@@ -1,7 +1,12 @@
 // The carer keeps the litter for an eleventh day.
+import json
 import test_tabs { BrowserTab, css, wait }
 import ./rules/carers { all_in, foster, plan_of }
 import ./rules/cats { Cat, Spot, Toy, kittens }
+import ./rules/families { Family }
+import ./rules/homes { Homes }
+import ./rules/save { Save }
+import ./rules/season { Season }
 import ./visits {
   homes_found, leave_pip_waiting, open_adoption_day, open_page, open_season, playmates, set_room,
 }
@@ -10,7 +15,7 @@ with test_tabs
 
 const four_homes: List<Text> = ["Brutus", "Ziggy and Clover", "Mabel", "Nobody yet"]
 
-fn homes(tab: BrowserTab) -> List<Text> { tab.texts(css(".callers small")) }
+fn callers(tab: BrowserTab) -> List<Text> { tab.texts(css(".callers small")) }
 
 fn calendar(tab: BrowserTab) -> Text { tab.texts(css(".calendar span")).join(" ") }
 
@@ -55,7 +60,7 @@ test "one more day at the string wins Pip the knitter, and the others keep their
   set_room(tab, ["Mabel", "Pip"], :string)
   tab.click("Start day 11")
   tab.click("Skip")
-  expect calendar(tab) == "Adoption day" and homes(tab) == four_homes
+  expect calendar(tab) == "Adoption day" and callers(tab) == four_homes
   expect diary(tab).size == 66 and diary(tab)[6..] == ten_days
   expect tab.texts(css(".notebook h3"))[0] == "Day 11"
   expect knitter_on_pip(tab) == "Keeps the peace, and shared the string 7 times."
@@ -63,7 +68,7 @@ test "one more day at the string wins Pip the knitter, and the others keep their
   tab.click("Send Pip to the knitter")
   expect homes_found(tab) == "Every kitten has a home."
   tab.click("Take Pip back")
-  expect homes(tab) == four_homes and not tab.is_visible("One more day")
+  expect callers(tab) == four_homes and not tab.is_visible("One more day")
 }
 
 test "one more day with Duchess softens Misty, who can then join Thunder" {
@@ -81,7 +86,7 @@ test "one more day with Duchess softens Misty, who can then join Thunder" {
   expect not sketch_of(tab, :dreamer).has(warning) and tab.is_visible("4 of 5 kittens gentle")
   expect sketch_of(tab, :dreamer)[0] == "Plays gently now, after a playmate walked out once."
   tab.click("Send Misty to the old hand")
-  expect homes(tab)[0] == "Thunder and Misty"
+  expect callers(tab)[0] == "Thunder and Misty"
   expect homes_found(tab) == "Every kitten has a home."
 }
 
@@ -137,13 +142,96 @@ test "planning saves nothing, and is dropped by Never mind or a reload" {
   for is_reloaded in [false, true] {
     plan_extra_day(tab, ["Mabel", "Pip"], :string)
     if is_reloaded { tab.reload() } else { tab.click("Never mind") }
-    expect calendar(tab) == "Adoption day" and homes(tab) == four_homes and diary(tab).size == 60
+    expect calendar(tab) == "Adoption day" and callers(tab) == four_homes and diary(tab).size == 60
     expect tab.stored(:local, "season") == saved
 
     tab.click("One more day")
     expect playmates(tab).size == 5 and tab.value("On the rug") == "box"
     tab.click("Never mind")
   }
+}
+
+test "the planning is dropped when another tab changes the homes, and doesn't come back with them" {
+  set_time_limit(2m)
+  first = leave_pip_waiting()
+  plan_extra_day(first, ["Mabel", "Pip"], :string)
+  second = open_page()
+  expect calendar(second) == "Adoption day" and calendar(first) == "Extra day"
+  second.click("Take Brutus back")
+  wait(1s)
+  expect calendar(first) == "Adoption day" and first.is_visible("One more day")
+  expect homes_found(first) == "Homes found: 3 of 5. These families could take 4."
+
+  second.click("Send Brutus to the old hand")
+  wait(1s)
+  expect calendar(first) == "Adoption day" and callers(first) == four_homes
+}
+
+test "of two tabs that plan the extra day, only the first to start it plays it" {
+  set_time_limit(2m)
+  first = leave_pip_waiting()
+  plan_extra_day(first, ["Ziggy", "Clover"], :bare)
+  play_extra_day(open_page(), ["Mabel", "Pip"], :string)
+  wait(1s)
+  expect calendar(first) == "Adoption day" and not first.is_visible("One more day")
+  expect callers(first) == four_homes and diary(first).size == 66
+}
+
+test "the extra day doesn't start over a change that this tab hasn't heard of" {
+  set_time_limit(2m)
+  ten_days = all_in(0, :string, :box, :tunnel)
+  (newer, shown) = each(
+    (Save { ..Save(ten_days), homes: Homes { bully: Family.old_hand } }, "Adoption day"),
+    (Save(all_in(0, :string, :box, :tunnel, days: 11)), "Adoption day"),
+    (Save(Season(1)), "Day 1 of 10"),
+  )
+  tab = open_season(ten_days)
+  plan_extra_day(tab, ["Mabel", "Pip"], :string)
+  tab.store(:local, "season", json.encode(newer), is_heard: false)
+  tab.click("Start day 11")
+  expect calendar(tab) == shown and not tab.is_visible("Never mind")
+  expect tab.stored(:local, "season") == json.encode(newer)
+}
+
+test "day 11 is told a meeting at a time, and a reload or a second tab only skips the show" {
+  set_time_limit(2m)
+  tab = leave_pip_waiting()
+  plan_extra_day(tab, ["Mabel", "Pip"], :string)
+  tab.click("Start day 11")
+  wait(1s)
+  expect knitter_on_pip(tab) == "5 of 6" and calendar(tab) == "Extra day"
+  expect tab.count(css(".placement")) == 0 and not tab.is_visible("Never mind")
+  wait(1s)
+  expect knitter_on_pip(tab) == "Keeps the peace, and shared the string 6 times."
+
+  second = open_page()
+  expect tab.is_visible("Skip")
+  tab.reload()
+  for each_tab in [tab, second] {
+    expect calendar(each_tab) == "Adoption day" and not each_tab.is_visible("One more day")
+    expect callers(each_tab) == four_homes and diary(each_tab).size == 66
+  }
+}
+
+test "opening the planner stops a replay, and a replay doesn't drop the planning" {
+  set_time_limit(2m)
+  tab = open_adoption_day(0, [])
+  tab.click("Diary")
+  tab.click("Watch meeting 60 again")
+  expect calendar(tab) == "Adoption day"
+  plan_extra_day(tab, ["Mabel", "Pip"], :string)
+  tab.click("Watch meeting 60 again")
+  expect tab.is_disabled("Start day 11")
+  tab.click("Stop")
+  expect playmates(tab) == ["Mabel", "Pip"] and tab.is_enabled("Start day 11")
+}
+
+test "the extra day can be played when the browser won't save it" {
+  tab = open_adoption_day(0, ["Brutus to the old hand"])
+  tab.set_storage_full(true)
+  play_extra_day(tab, ["Mabel", "Pip"], :string)
+  expect homes_found(tab) == "Homes found: 1 of 5. These families could take 5."
+  expect not tab.is_visible("One more day")
 }
 
 test "Duchess can come on the extra day only if a sardine is left" {

@@ -1,7 +1,7 @@
 import test_tabs { BrowserTab, css, wait }
 import ../rules/carers { all_in, foster, plan_of }
 import ../scene/point { Point, xy }
-import ../visits { open_page, open_season, start_a_rough_day }
+import ../visits { open_adoption_day, open_page, open_season, start_a_rough_day }
 
 with test_tabs
 
@@ -140,6 +140,18 @@ fn in_wicker(tab: BrowserTab) -> List<Cat> {
     place = layout.lineup(cat)
     color(tab, place + xy(-8, -6) * layout.scale(cat, place.y)) == "#e3b56b"
   })
+}
+
+test "the baskets are put away while the extra day is planned" {
+  set_time_limit(2m)
+  tab = open_adoption_day(0, ["Brutus to the old hand"])
+  tab.set_reduced_motion(true)
+  tab.click("One more day")
+  wait(500ms)
+  expect in_wicker(tab).is_empty()
+  tab.click("Never mind")
+  wait(500ms)
+  expect in_wicker(tab) == [:bully]
 }
 
 test "a placed kitten sits in a basket, except during a replay" {
