@@ -234,6 +234,36 @@ test "the extra day can be played when the browser won't save it" {
   expect not tab.is_visible("One more day")
 }
 
+fn warnings(tab: BrowserTab) -> List<Text> { tab.texts(css("#sketches [role=alert]")) }
+
+test "a pair that falls out loses the farmhouse and nobody else moves, as every tab says" {
+  set_time_limit(2m)
+  tab = leave_pip_waiting()
+  play_extra_day(tab, ["Ziggy", "Clover"], :bare)
+  second = open_page()
+  for each_tab in [tab, second] {
+    expect callers(each_tab) == ["Brutus", "Nobody yet", "Mabel", "Nobody yet"]
+    expect warnings(each_tab)
+      == ["After the extra day, the farmhouse would no longer take Ziggy and Clover."]
+  }
+
+  tab.click("Send Ziggy to the old hand")
+  expect warnings(tab).size == 1 and callers(tab)[0] == "Brutus and Ziggy"
+}
+
+test "the old hand keeps one of two that fall out, and word of it goes once the other has a home" {
+  set_time_limit(2m)
+  tab = open_adoption_day(0, ["Brutus to the old hand", "Ziggy to the old hand"])
+  play_extra_day(tab, ["Brutus", "Ziggy"], :bare)
+  expect callers(tab) == ["Brutus", "Nobody yet", "Nobody yet", "Nobody yet"]
+  expect warnings(tab)
+    == ["After the extra day, the old hand would no longer take Ziggy as a second kitten."]
+
+  tab.click("Send Ziggy to the farmhouse, with Clover")
+  tab.click("Take Brutus back")
+  expect warnings(tab).is_empty()
+}
+
 test "Duchess can come on the extra day only if a sardine is left" {
   visits = each(2, 3)
   tab = open_season(foster(0, season => {

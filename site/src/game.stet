@@ -3,6 +3,7 @@ import storage
 import widgets/dialog
 import widgets/toasts
 import ./rules/cats { Cat, Spot, Toy, kittens }
+import ./rules/families { Family }
 import ./rules/homes { Homes, Trip }
 import ./rules/meeting { Meeting }
 import ./rules/save { Save, read_save }
@@ -21,6 +22,8 @@ pub live season = @saved.value.season.value
 pub live whole_diary = @season.diary()
 pub live litter = @whole_diary.litter
 pub live adoptions = @saved.value.adoptions()
+
+pub fn turned_away(family: Family) -> List<Cat> { @saved.value.turned_away(family) }
 
 // A damaged save loses nothing while this tab has a season of its own, which it goes on showing.
 pub live is_season_lost = @saved.is_unreadable and @saved.found is none

@@ -2,12 +2,19 @@
 import format { Flat }
 import json { Json }
 import ./cats { Cat }
+import ./families { Family }
 import ./homes { Adoptions, Homes }
 import ./season { Plan, Season }
 import ./wishes { is_welcome }
 
 // These homes are only as the text had them. Adoptions decides whether they stand.
-pub data Save { season: Flat<Season>, homes: Homes = Homes {} }
+pub data Save {
+  season: Flat<Season>,
+  homes: Homes = Homes {},
+  // What had been chosen when the extra day began, if that day cost a kitten its home.
+  homes_before: Homes? = none,
+}
+
 pub Save is Json { is_saved = true }
 
 pub fn Save.new(take season: Season) -> Save { Save { season: Flat(season) } }
@@ -37,14 +44,28 @@ pub fn Save.with_day(self, plan: Plan) -> Save? {
   var season = copy @season.value
   if not season.add_day(plan) { return none }
 
-  homes = Adoptions(season, Homes {}).still_standing(@adoptions().homes)
-  Save { season: Flat(season), homes }
+  chosen = @adoptions().homes
+  homes = Adoptions(season, Homes {}).still_standing(chosen)
+  Save { season: Flat(season), homes, homes_before: if homes == chosen { none } else { chosen } }
+}
+
+// The kittens that this family had agreed to, and wouldn't take after the extra day.
+pub fn Save.turned_away(self, family: Family) -> List<Cat> {
+  before = @homes_before else return []
+  if not @season.value.has_had_extra_day() { return [] }
+
+  kept = @adoptions().still_standing(before)
+  before.going_to(family).filter(cat => kept.of(cat) is none)
 }
 
 // Homes that can't be read don't cost the carer the diary. They're read strictly, so that a kitten
 // that's named twice, or a cat that isn't a kitten, spoils them all.
 pub fn read_save(text: Str) -> Save? {
   season = try json.try_decode<Season>(text)
-  homes = (json.parse(text).at("homes").decode_strict<Homes>()) catch _ { Homes {} }
-  Save { season: Flat(season), homes }
+  homes = read_homes(text, "homes") else Homes {}
+  Save { season: Flat(season), homes, homes_before: read_homes(text, "homes_before") }
+}
+
+fn read_homes(text: Str, field: Str) -> Homes? {
+  some(json.parse(text).at(field).decode_strict<Homes>()) catch _ { none }
 }

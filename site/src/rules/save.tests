@@ -1,8 +1,7 @@
 import ./carers { all_in, plan_of }
-import ./families { Family }
 
-test "a save reads back as it was written" (homes: Homes) {
-  save = Save { ..Save(all_in(3, :string, :box, :bare)), homes }
+test "a save reads back as it was written" (homes: Homes, homes_before: Homes?) {
+  save = Save { ..Save(all_in(3, :string, :box, :bare)), homes, homes_before }
   expect read_save(json.encode(save)) == save
 }
 
@@ -26,6 +25,16 @@ test "a saved home that broke a rule doesn't come true on the extra day" {
   save = Save { ..Save(all_in(0, :string, :box, :tunnel)), homes }
   next = save.with_day(string_for_pip) else panic("there's no extra day")
   expect next.homes == Homes {} and Save { ..next, homes }.adoptions().homes == homes
+}
+
+test "nobody is said to be turned away before the extra day, or by a family that would take it" {
+  homes_before = Homes { bully: Family.old_hand, bruiser: Family.knitter }
+  ten_days = Save { ..Save(all_in(0, :string, :box, :tunnel)), homes_before }
+  expect ten_days.turned_away(:knitter).is_empty()
+  expect ten_days.with_day(string_for_pip)?.turned_away(:knitter) == some([])
+
+  eleven_days = Save { ..Save(all_in(0, :string, :box, :tunnel, days: 11)), homes_before }
+  expect eleven_days.turned_away(:old_hand).is_empty()
 }
 
 fn homes_read_from(text: Str) -> Homes? {

@@ -2,7 +2,7 @@
 import ../game
 import ../rules/cats { Cat }
 import ../rules/families { Family }
-import ../words/doorstep { destination, noun, tally }
+import ../words/doorstep { change_of_mind, destination, noun, tally }
 import ../words/phrases { listed }
 import ./portrait { FamilyPortrait }
 
@@ -15,6 +15,12 @@ pub view Doorway() {
       <button id="one-more-day" on.click={game.plan_extra_day()}>"One more day"</button>
     }
   </div>
+  for family in game.adoptions.families {
+    cats = game.turned_away(family)
+    if cats.any(cat => @homes.of(cat) is none) {
+      <p class="alert warning" role="alert">{change_of_mind(game.litter, family, cats)}</p>
+    }
+  }
   <ul class="callers" aria-label="Families at the door">
     for family in game.adoptions.families {
       names = @homes.going_to(family).map(cat => Text(game.litter.name(cat)))

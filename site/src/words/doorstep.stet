@@ -3,6 +3,7 @@ import ../rules/cats { Cat, kittens }
 import ../rules/families { Answer, Family }
 import ../rules/litter { Litter }
 import ./adoption { sentence }
+import ./phrases { listed }
 
 // Each of these follows "the".
 pub table noun(family: Family) -> Str {
@@ -41,6 +42,12 @@ pub fn reply(litter: Litter, answer: Answer) -> Text {
 pub fn destination(litter: Litter, family: Family, companion: Cat?) -> Text {
   cat = companion else return "the {noun(family)}"
   "the {noun(family)}, with {litter.name(cat)}"
+}
+
+pub fn change_of_mind(litter: Litter, family: Family, turned_away: [Cat]) -> Text {
+  names = listed(turned_away.map(cat => Text(litter.name(cat))))
+  whom = if family == :old_hand { "{names} as a second kitten" } else { names }
+  "After the extra day, the {noun(family)} would no longer take {whom}."
 }
 
 pub fn tally(found: Int, most: Int) -> Text {
