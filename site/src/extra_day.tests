@@ -190,7 +190,7 @@ test "the extra day doesn't start over a change that this tab hasn't heard of" {
   tab.store(:local, "season", json.encode(newer), is_heard: false)
   tab.click("Start day 11")
   expect calendar(tab) == shown and not tab.is_visible("Never mind")
-  expect tab.stored(:local, "season") == json.encode(newer)
+  expect tab.stored(:local, "season") == json.encode(newer) and tab.is_focused(css("#start"))
 }
 
 test "day 11 is told a meeting at a time, and a reload or a second tab only skips the show" {
@@ -273,4 +273,45 @@ test "Duchess can come on the extra day only if a sardine is left" {
 
   tab.click("One more day")
   expect tab.is_enabled("Duchess") == (visits == 2)
+}
+
+test "the extra day can be planned, dropped and played by keyboard" {
+  set_time_limit(2m)
+  tab = open_adoption_day(0, [])
+  tab.press_in("Read their sketches", "tab")
+  for _ in 0..20 {
+    if not tab.is_focused("One more day") { tab.press("tab") }
+  }
+
+  tab.press("enter")
+  tab.press("tab")
+  expect tab.is_focused("Never mind")
+  tab.press("enter")
+  expect tab.is_focused("One more day")
+
+  tab.press("space")
+  for _ in 0..2 { tab.press("tab") }
+  tab.press("space")
+  expect playmates(tab) == ["Mabel", "Ziggy", "Clover", "Pip"]
+  tab.press_in("Start day 11", "enter")
+  expect tab.is_focused("Pause")
+  tab.press_in("Skip", "enter")
+  expect tab.is_focused("Read their sketches") and diary(tab).size == 66
+}
+
+test "on a small phone, the offer stays in sight, and opens on the calendar and the room" {
+  set_time_limit(2m)
+  (width, height) = each((320, 568), (360, 700))
+  tab = open_adoption_day(0, [])
+  tab.resize(width, height)
+  tab.click("Send Pip to the old hand")
+  for label in ["One more day", "Never mind"] {
+    wait(1s)
+    box = tab.bounding_box(label)
+    expect box.height >= 44.0 and box.y >= 0.0 and box.y + box.height <= F64(height)
+    expect not tab.overflows_horizontally(css("html"))
+    expect not tab.overflows_horizontally(css(".stage"))
+    if label == "Never mind" { expect tab.bounding_box(css(".calendar")).y >= 0.0 }
+    tab.click(label)
+  }
 }

@@ -93,7 +93,7 @@ pub fn plan_extra_day() {
   @is_planning_extra_day = true
   @plan = next_plan(@season)
   stop_watching()
-  Window.scroll_into_view("playroom")
+  Window.scroll_to("masthead")
 }
 
 pub fn drop_extra_day() { @is_planning_extra_day = false }

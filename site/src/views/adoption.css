@@ -10,7 +10,7 @@
 article { --portrait: 96px; display: grid; grid-row: span 4; grid-template: subgrid / minmax(0, 1fr); gap: 0 }
 
 /* What has the focus mustn't be under the count of homes. */
-article :global(:is(button, summary, [tabindex])) { scroll-margin-top: 72px }
+article :global(:is(button, summary, [tabindex])) { scroll-margin-top: 88px }
 
 header { display: grid; justify-items: center; padding: 6px 8px 10px; background: #cfdfc6; text-align: center }
 article:nth-child(5n + 2) header { background: #f6d9b8 }

@@ -7,7 +7,7 @@ import ./sound { SoundButton }
 pub view Masthead() {
   var is_helping = false
 
-  <header class="masthead">
+  <header id="masthead" class="masthead">
     <h1>"Rough and Tumble"</h1>
     <p class="calendar">
       <span>

@@ -28,15 +28,20 @@ pub view Planner() {
         </label>
       }
     </div>
-    <button
-      id="start"
-      class="primary start"
-      disabled={not game.can_start}
-      on.click={game.start_day()}
-    >
+    <button id="start" class="primary start" disabled={not game.can_start} on.click={start(event)}>
       <Icon name={icons.play}/>"Start day {game.day}"
     </button>
   </section>
+}
+
+fn start(event: PointerEvent) {
+  // The rest of a double click on "One more day" can land here, and mustn't spend the day.
+  if event.click_count > 1 and game.is_planning_extra_day { return }
+
+  game.start_day()
+
+  // If another tab got there first, this button has gone, and adoption day's takes the focus.
+  if game.is_adoption_day { Window.focus("start") }
 }
 
 // The button that opened the planner has gone, so this takes the focus.
