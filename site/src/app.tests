@@ -1,7 +1,7 @@
 import test_tabs { css, wait }
 import ./rules/carers { all_in, foster, thoughtful }
 import ./rules/season { Season }
-import ./visits { open_page, open_season, start_a_rough_day }
+import ./visits { leave_pip_waiting, open_page, open_season, start_a_rough_day }
 
 with test_tabs
 
@@ -55,7 +55,7 @@ test "the help opens and closes" {
   tab = open_page()
   tab.click("How it works")
   expect tab.texts(css("dialog li b")) == ["+2", "+1", "+1", "0", "−1", "−2"]
-  expect tab.is_visible("Finding each kitten a family")
+  expect tab.is_visible("Finding each kitten a family") and tab.is_visible("The extra day")
   tab.click("Got it")
   expect tab.count(css("dialog")) == 0
 }
@@ -95,6 +95,14 @@ test "no run of random clicks breaks adoption day" {
   set_time_limit(2m)
   tab = open_season(all_in(0, :string, :string, :box))
   tab.click("Families")
+  tab.run_random_steps(40)
+  expect tab.is_visible("Rough and Tumble")
+}
+
+test "no run of random clicks breaks the extra day" {
+  set_time_limit(2m)
+  tab = leave_pip_waiting()
+  tab.click("One more day")
   tab.run_random_steps(40)
   expect tab.is_visible("Rough and Tumble")
 }

@@ -46,6 +46,12 @@ pub view Help(on.close) {
       "adoption day, send each kitten home from its sketch. One choice can shut a littermate out, but "
       "you can always take a kitten back."
     </p>
+    <h3>"The extra day"</h3>
+    <p>
+      "While a kitten has no home, “One more day” keeps the litter for an eleventh, once in a season. "
+      "Any kitten may come down, and Duchess too if a sardine is left. The homes that you've chosen "
+      "stay, unless kittens fall out that day and a family would no longer take them."
+    </p>
     <button class="primary" on.click={on.close()}>"Got it"</button>
   </dialog.Dialog>
 }
