@@ -158,15 +158,39 @@ pub fn Adoptions.still_standing(self, chosen: Homes) -> Homes {
   }
 
   var kept = Homes {}
-  for cat in kittens {
+  for i, cat in kittens {
+    invariant every other: Cat {
+      kept.of(other) == match chosen.of(other) {
+        some(home)
+          if kittens[..i].has(other)
+            and @families.has(home)
+            and is_welcome(@diary, chosen, home, other) => some(home)
+        else => none
+      }
+    }
+
     family = chosen.of(cat) else continue
     if @families.has(family) and @welcomes(chosen, family, cat) { kept = kept.giving(cat, family) }
   }
 
+  // Kittens that share a home are welcome together or not at all.
+  prove every cat: Cat {
+    every mate: Cat {
+      if kept.of(cat) is not none and chosen.of(mate) == chosen.of(cat) {
+        kept.of(mate) == kept.of(cat)
+      }
+    }
+  }
+
+  prove are_allowed(@families, @diary, kept)
+
   // The old hand still takes either of two that have fallen out, and nobody else takes a rough one.
   pair = chosen.going_to(:old_hand)
   stayer = (pair.first_where(cat => not @diary.is_gentle(cat)) else pair.first()) else return kept
-  if @families.has(:old_hand) { kept.giving(stayer, Family.old_hand) } else { kept }
+  if not @families.has(:old_hand) or kept.of(stayer) is not none { return kept }
+
+  prove every cat: Cat { kept.of(cat) != Family.old_hand }
+  kept.giving(stayer, Family.old_hand)
 }
 
 // The homes as they'd be after this trip, or none if it can't be made.

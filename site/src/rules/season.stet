@@ -67,6 +67,7 @@ pub fn Season.allows(self, plan: Plan) -> Bool {
 pub fn Season.add_day(edit self, take plan: Plan) -> Bool {
   claim result == (old self).allows(plan)
   claim @plans == if result { old @plans + [plan] } else { old @plans }
+  claim @litter_number == old @litter_number
 
   if not @allows(plan) { return false }
   @plans.push(plan)
@@ -98,16 +99,62 @@ spec fn is_from(plans: [Plan], meeting: Meeting) -> Bool {
 
 pub fn Season.diary(self) -> Diary {
   claim every meeting in result.meetings { is_from(@plans, meeting) and is_real_play(meeting) }
+  claim identical(result, diary_after(@litter_number, @plans))
+  claim adds_the_last_day(@litter_number, @plans, result.meetings)
 
   var diary = Diary(Litter(@litter_number))
   for i, plan in @plans {
     invariant every meeting in diary.meetings { is_from(@plans, meeting) and is_real_play(meeting) }
+    invariant identical(diary, diary_after(@litter_number, @plans[..i]))
+    invariant adds_the_last_day(@litter_number, @plans[..i], diary.meetings)
 
-    var rng = random.stream(@litter_number, i)
-    play_day(edit diary, edit rng, i + 1, plan)
+    diary = after_day(diary, @litter_number, i + 1, plan)
   }
 
   diary
+}
+
+// A day goes by the litter, its own plan and the days before it, and not by any that follow.
+spec fn diary_after(litter_number: Int, plans: [Plan]) -> Diary {
+  last = plans.last() else return Diary(Litter(litter_number))
+  after_day(diary_after(litter_number, plans[..plans.size - 1]), litter_number, plans.size, last)
+}
+
+spec fn adds_the_last_day(litter_number: Int, plans: [Plan], history: [Meeting]) -> Bool {
+  if plans.is_empty() { return true }
+
+  earlier = diary_after(litter_number, plans[..plans.size - 1]).meetings
+  earlier.size <= history.size
+    and history[..earlier.size] == earlier
+    and every meeting in history[earlier.size..] { meeting.occasion.day == plans.size }
+}
+
+fn after_day(take diary: Diary, litter_number: Int, day: Int, plan: Plan) -> Diary {
+  spec earlier = old diary.meetings
+  claim earlier.size <= result.meetings.size and result.meetings[..earlier.size] == earlier
+  claim every meeting in result.meetings[earlier.size..] {
+    meeting.occasion.day == day and follows(plan, meeting.occasion) and is_real_play(meeting)
+  }
+
+  var rng = random.stream(litter_number, day - 1)
+  play_day(edit diary, edit rng, day, plan)
+  diary
+}
+
+// One more day, such as the extra one, only adds meetings of its own to the end of the diary.
+pub proof fn a_day_never_changes_an_earlier_one(before: Season, after: Season, plan: Plan) {
+  require after.litter_number == before.litter_number and after.plans == before.plans + [plan]
+
+  spec (earlier, all) = (before.diary().meetings, after.diary().meetings)
+  claim earlier.size <= all.size and all[..earlier.size] == earlier
+  claim every meeting in all[earlier.size..] { meeting.occasion.day == after.plans.size }
+
+  prove identical(after.plans[..before.plans.size], before.plans)
+}
+
+// These numbers are written out, so that a slip in the constants can't move them.
+pub proof fn no_season_outstays_its_welcome(season: Season) {
+  claim season.plans.size <= 11 and season.plans.count(plan => plan.playmates.has(:elder)) <= 3
 }
 
 fn play_day(edit diary: Diary, edit rng: Rng, day: Int, plan: Plan) {
