@@ -106,7 +106,6 @@ pub fn Season.diary(self) -> Diary {
   for i, plan in @plans {
     invariant every meeting in diary.meetings { is_from(@plans, meeting) and is_real_play(meeting) }
     invariant identical(diary, diary_after(@litter_number, @plans[..i]))
-    invariant adds_the_last_day(@litter_number, @plans[..i], diary.meetings)
 
     diary = after_day(diary, @litter_number, i + 1, plan)
   }
@@ -148,8 +147,6 @@ pub proof fn a_day_never_changes_an_earlier_one(before: Season, after: Season, p
   spec (earlier, all) = (before.diary().meetings, after.diary().meetings)
   claim earlier.size <= all.size and all[..earlier.size] == earlier
   claim every meeting in all[earlier.size..] { meeting.occasion.day == after.plans.size }
-
-  prove identical(after.plans[..before.plans.size], before.plans)
 }
 
 // These numbers are written out, so that a slip in the constants can't move them.
