@@ -152,8 +152,8 @@ says "Hasn't played enough" just when a sketch has no lines.
 under "The families" is written out in wishes.stet, apart from the code. A kitten has one place to
 record a home, so it can't have two. It's proved that:
 - the right four families come, and each takes just the kittens and pairs that the table says;
-- whatever homes a save holds, they stand just when the season is over and they all keep the rules.
-  Otherwise nobody is placed;
+- whatever homes a save holds, they stand just when day 10 has been played and they all keep the
+  rules. Otherwise nobody is placed;
 - a kitten can be sent just when it has no home, and the family has room and would take it. Every
   such trip is offered, and it moves nobody else, apart from a companion to the farmhouse;
 - taking a kitten back moves only that kitten, or both of the farmhouse's, and leaves homes that
@@ -175,15 +175,28 @@ The families' wording, the order of their pairs, and that the notebook goes only
 shown so far, are only tested. So are reading the homes from a save's text, clearing them on starting
 over, and that the buttons wait for the last meeting.
 
+**The extra day never changes a meeting of the first ten** (season.stet, save.stet, homes.stet).
+It's proved that:
+- starting a day adds that plan to the same litter's season. The earlier meetings stay just as they
+  were, and every new one belongs to the new day;
+- the homes that are saved with it keep the rules by the new diary, and nobody has gained a home or
+  moved to another. A kitten loses its home only if the family wouldn't now take it, together with
+  any other that was going there;
+- in picking the homes that still stand, the old hand always keeps a kitten, and keeps one with a
+  hard move if it had one.
+
+That it otherwise keeps the bigger, the word on who came back, when the day is on offer, and that
+planning it saves nothing and is dropped when it should be, are only tested.
+
 **The runt joins in** (goals.stet). It's proved that this rosette is never given while the runt and
 some littermate won't play together, and that the notebook never calls such a pair friends. That the
 rosette can be won, the count of friends on the way, and the day's news, are only tested.
 
-**A season** (season.stet). It's proved that it never has more days than its limit, or more days with
-Duchess than there are sardines. A saved season is checked for both as it's read. It's also proved
-that every meeting is between cats, and at a toy, from that day's plan. The numbers themselves (ten
-days, three sardines and six meetings a day), the other rosettes, Duchess's patience, and that an old
-save still tells the same story, are only tested.
+**A season** (season.stet). It's proved that it never has more than eleven days, or more than three
+with Duchess. A saved season is checked for both as it's read. It's also proved that every meeting is
+between cats, and at a toy, from that day's plan. That the families come after ten days, that all
+eleven days and three sardines can be used, the six meetings a day, the other rosettes, Duchess's
+patience, and that an old save still tells the same story, are only tested.
 
 **Saving** (game.stet). The compiler checks that every save goes through one function. It's tested
 that this leaves the season alone if another tab has changed it, or its homes, since the carer saw
@@ -194,10 +207,10 @@ The proofs cover calls that return. Where the compiler couldn't show that an ind
 it's checked at run time.
 
 Everything that the page shows is only tested: the figures, the commentary, the meetings under each
-line of a sketch, carrying and tapping, a few of the canvas's pixels, the baskets, choosing homes by
-keyboard, two tabs at once, and a phone's width. The tests also check that one thoughtful strategy
-wins all three rosettes for some litters, and that two ways of letting everyone in don't. They check
-that sound plays without an error, but nobody has listened to it.
+line of a sketch, carrying and tapping, a few of the canvas's pixels, the baskets, choosing homes and
+playing the extra day by keyboard, two tabs at once, and a phone's width. The tests also check that
+one thoughtful strategy wins all three rosettes for some litters, and that two ways of letting
+everyone in don't. They check that sound plays without an error, but nobody has listened to it.
 
 ## The code
 
