@@ -1,7 +1,7 @@
 /* On a phone the sketches run to several screens, so the count stays in sight. */
-.count { position: sticky; top: 4px; z-index: 1; display: flex; align-items: center; gap: 8px 16px; min-height: 56px; padding: 6px 6px 6px 14px; border-radius: 12px; background: var(--good); font-size: 0.95rem; font-weight: 600 }
+.count { position: sticky; top: 4px; z-index: 1; display: flex; align-items: center; gap: 8px 16px; min-height: 56px; padding: 6px 14px; border-radius: 12px; background: var(--good); font-size: 0.95rem; font-weight: 600 }
 .tally { margin: 0; color: white; line-height: 1.3 }
-.count button { flex: none; padding-inline: 12px; color: var(--ink); font-weight: inherit; outline-color: white }
+.count button { flex: none; margin-inline-end: -8px; padding-inline: 12px; color: var(--ink); font-weight: inherit; outline-color: white }
 .alert { margin: 8px 0 0; border: 1px solid var(--bad) }
 
 .callers { display: grid; grid-template-columns: repeat(4, minmax(0, 1fr)); gap: 8px; margin: 12px 0; padding: 0; list-style: none }
