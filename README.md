@@ -99,6 +99,11 @@ has only one, and starting over gives a fresh one.
 ## The rules, and what's proved
 
 The claims are in site/src/rules, apart from a few in words/ and the one on saving in app.stet.
+Two limits apply to all of them:
+- The proofs are about the rules, and not the page. That the page gives the rules the right season,
+  and then words, shows and saves their answers rightly, is only tested.
+- They cover calls that return. Where the compiler couldn't show that an index or a sum is safe,
+  it's checked at run time.
 
 **Each kitten accepts or declines from its own history with that partner** (trust.stet, diary.stet).
 It's proved that:
@@ -121,8 +126,8 @@ that:
 - every bout of a season opens with a stalk and a pounce. At a box it's the smaller cat that
   pounces, and a chase only happens at a tunnel.
 
-The rest of what the cats try, and so who wins, is only tested. The proofs take each cat's size,
-limit and starting forces as they find them.
+The rest of what the cats try, and so who wins, is only tested. Nothing is proved about how big
+each cat is, how hard it starts out, or how much it can take beyond a gentle move.
 
 **Every claim in a sketch is backed by counted events** (sketch.stet, warnings.stet). What each trait
 means is written out in meaning.stet, apart from the code that writes a sketch. It's proved that:
@@ -143,23 +148,25 @@ means is written out in meaning.stet, apart from the code that writes a sketch. 
 - the lines, and the moves within a line, are in the order given under "Warnings" and "Grudges";
 - a kitten with three bouts has at least one line.
 
-The proofs end at a line's trait and meetings. Its wording is only tested, word for word, for every
-trait, littermate and move. So are the nicknames and the other homes, how many meetings each trait
-needs, which trait wins its topic, that each trait is said in some real season, and that the page
-says "Hasn't played enough" just when a sketch has no lines.
+The nicknames and the other "Would suit" homes are only tested. So are how many meetings each trait
+needs, which trait is picked when several fit a topic, that each is said in some real season, and
+that "Hasn't played enough" is said just when a sketch has no lines.
 
 **No kitten has two homes, or one that the rules refuse it** (homes.stet, families.stet). The table
 under "The families" is written out in wishes.stet, apart from the code. A kitten has one place to
 record a home, so it can't have two. It's proved that:
 - the right four families come, and each takes just the kittens and pairs that the table says;
-- whatever homes a save holds, they stand just when day 10 has been played and they all keep the
+- whatever homes a save holds, they stand just when the families have come and every home keeps the
   rules. Otherwise nobody is placed;
 - a kitten can be sent just when it has no home, and the family has room and would take it. Every
   such trip is offered, and it moves nobody else, apart from a companion to the farmhouse;
 - taking a kitten back moves only that kitten, or both of the farmhouse's, and leaves homes that
   keep the rules;
 - no kitten shares a home with one that it says no to. One with a hard move goes only to the old
-  hand, and never with another such.
+  hand, and never with another that has one.
+
+That the families come after day 10 is only tested. So are reading the homes from a save's text,
+clearing them on starting over, and that nobody can be sent until the last meeting has been shown.
 
 **Every sentence behind a yes is backed by counted meetings** (families.stet). It's proved that:
 - a numbered family's yes, and both sentences of a farmhouse pair, are backed as a sketch's line is.
@@ -167,26 +174,24 @@ record a home, so it can't have two. It's proved that:
 - a no gives the first reason that applies, with the true count or the biggest littermate;
 - the old hand and the farmhouse list every pair that they'd take, and no other.
 
+The order of the pairs, and that the notebook goes only by the meetings shown so far, are only
+tested.
+
 **The "could take" number can be reached, and never beaten** (homes.stet). It's proved that some
 homes that keep the rules place that many, that none place more, and that the carer can get to any
 such homes a trip at a time.
 
-The families' wording, the order of their pairs, and that the notebook goes only by the meetings
-shown so far, are only tested. So are reading the homes from a save's text, clearing them on starting
-over, and that the buttons wait for the last meeting.
-
 **The extra day never changes a meeting of the first ten** (season.stet, save.stet, homes.stet).
 It's proved that:
-- starting a day adds that plan to the same litter's season. The earlier meetings stay just as they
-  were, and every new one belongs to the new day;
-- the homes that are saved with it keep the rules by the new diary, and nobody has gained a home or
-  moved to another. A kitten loses its home only if the family wouldn't now take it, together with
-  any other that was going there;
-- in picking the homes that still stand, the old hand always keeps a kitten, and keeps one with a
-  hard move if it had one.
+- a new day leaves the earlier meetings just as they were, and only adds its own after them;
+- after it, every home still keeps the rules, and no kitten has gained a home or moved to another;
+- a kitten keeps its home if the family would still take it. Where two share a home, both keep it if
+  the family would still take the two together.
 
-That it otherwise keeps the bigger, the word on who came back, when the day is on offer, and that
-planning it saves nothing and is dropped when it should be, are only tested.
+If the old hand's two fall out, it's proved that one is picked to stay, and that it's the one with a
+hard move if there is one. That the day then saves this pick, and that it's otherwise the bigger, are
+only tested. So are the message about who came back, when the day is on offer, and that planning it
+saves nothing and is dropped when it should be.
 
 **The runt joins in** (goals.stet). It's proved that this rosette is never given while the runt and
 some littermate won't play together, and that the notebook never calls such a pair friends. That the
@@ -194,22 +199,19 @@ rosette can be won, the count of friends on the way, and the day's news, are onl
 
 **A season** (season.stet). It's proved that it never has more than eleven days, or more than three
 with Duchess. A saved season is checked for both as it's read. It's also proved that every meeting is
-between cats, and at a toy, from that day's plan. That the families come after ten days, that all
-eleven days and three sardines can be used, the six meetings a day, the other rosettes, Duchess's
-patience, and that an old save still tells the same story, are only tested.
+between cats, and at a toy, from that day's plan. That all eleven days and three sardines can be
+used, the six meetings a day, the other rosettes, Duchess's patience, and that an old save still
+tells the same story, are only tested.
 
 **Saving** (game.stet). The compiler checks that every save goes through one function. It's tested
 that this leaves the season alone if another tab has changed it, or its homes, since the carer saw
 it. The message about a save that can't be read is tested too. If a save is damaged while a tab is
 showing its season, that tab plays on with no message, and its next save mends the damage.
 
-The proofs cover calls that return. Where the compiler couldn't show that an index or a sum is safe,
-it's checked at run time.
-
-Everything that the page shows is only tested: the figures, the commentary, the meetings under each
-line of a sketch, carrying and tapping, a few of the canvas's pixels, the baskets, choosing homes and
-playing the extra day by keyboard, two tabs at once, and a phone's width. The tests also check that
-one thoughtful strategy wins all three rosettes for some litters, and that two ways of letting
+**The page's tests** cover each sentence of a sketch word for word, the meetings under it, the
+figures, the commentary, carrying and tapping, a few of the canvas's pixels, the baskets, choosing
+homes and playing the extra day by keyboard, two tabs at once, and a phone's width. They also check
+that one thoughtful strategy wins all three rosettes for some litters, and that two ways of letting
 everyone in don't. They check that sound plays without an error, but nobody has listened to it.
 
 ## The code
