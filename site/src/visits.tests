@@ -1,6 +1,6 @@
 // Ways to open the page, for the page tests.
 import json
-import test_tabs { BrowserTab, css, open_blank_tab, open_tab }
+import test_tabs { BrowserTab, becomes_true, css, open_blank_tab, open_tab }
 import ./rules/carers { all_in }
 import ./rules/cats { Cat, Spot, Toy }
 import ./rules/season { Season }
@@ -8,6 +8,15 @@ import ./rules/season { Season }
 // Every frame is really painted, so the tests ask for only a few each second.
 pub fn open_page() -> BrowserTab {
   tab = open_tab("/")
+  tab.set_frame_rate(4)
+  tab
+}
+
+pub fn open_on_phone(width: Int, height: Int) -> BrowserTab {
+  tab = open_blank_tab()
+  tab.add_touch_screen()
+  tab.resize(width, height)
+  tab.visit("/")
   tab.set_frame_rate(4)
   tab
 }
@@ -47,6 +56,11 @@ pub fn leave_pip_waiting() -> BrowserTab {
     "Mabel to the dog walker",
     "Ziggy to the farmhouse, with Clover",
   ])
+}
+
+pub fn watch_to_the_end(tab: BrowserTab) {
+  if tab.attribute("Triple speed", "aria-pressed") == "false" { tab.click("Triple speed") }
+  expect becomes_true(30s, () => tab.count(css(".bout")) == 0)
 }
 
 pub fn playmates(tab: BrowserTab) -> List<Text> {

@@ -1,7 +1,10 @@
 import test_tabs { BrowserTab, css, wait }
 import ../rules/carers { all_in, foster, plan_of }
 import ../scene/point { Point, xy }
-import ../visits { open_adoption_day, open_page, open_season, start_a_rough_day }
+import ../visits {
+  open_adoption_day, open_on_phone, open_page, open_season, playmates, start_a_rough_day,
+  watch_to_the_end,
+}
 
 with test_tabs
 
@@ -15,6 +18,7 @@ const open_floor = xy(640, 440)
 const empty_sofa = xy(500, 180)
 const sofa_cushion = xy(430, 250)
 const box_front = xy(480, 440)
+const tunnel_front = xy(775, 440)
 
 fn on_screen(tab: BrowserTab, point: Point) -> Point {
   point * (tab.bounding_box(css(canvas)).width / layout.width)
@@ -93,6 +97,36 @@ test "a carry that's interrupted changes nothing, and the next one works" {
   expect not is_playing(tab, "Pip")
   carry(tab, pip_asleep, open_floor)
   expect is_playing(tab, "Pip")
+}
+
+// Returns how far down the page the finger has scrolled it.
+fn swipe(tab: BrowserTab, from: Point, to: Point) -> F64 {
+  (start, end) = (on_screen(tab, from), on_screen(tab, to))
+  tab.finger_down(css(canvas), start.x, start.y)
+  top = tab.bounding_box(css(canvas)).y
+  if to != from { tab.finger_move(css(canvas), end.x, end.y) }
+  tab.finger_up()
+  top - tab.bounding_box(css(canvas)).y
+}
+
+fn toys(tab: BrowserTab) -> List<Text> { Spot.all.map(spot => tab.value(spot.label)) }
+
+test "a finger scrolls the page from the floor or a toy, but still taps a toy and carries a cat" {
+  set_time_limit(2m)
+  (width, height) = each((844, 390), (667, 331), (390, 800))
+  tab = open_on_phone(width, height)
+  tab.click("Start day 1")
+  watch_to_the_end(tab)
+  wait(3s)
+  for point in [open_floor, tunnel_front] {
+    expect swipe(tab, point, point - xy(0, 150)) > 20.0
+    expect playmates(tab) == ["Brutus", "Mabel", "Ziggy"]
+    expect toys(tab) == ["string", "box", "tunnel"]
+  }
+
+  expect swipe(tab, box_front, box_front) == 0.0 and toys(tab) == ["string", "tunnel", "tunnel"]
+  expect swipe(tab, pip_asleep, open_floor) == 0.0
+  expect playmates(tab) == ["Brutus", "Mabel", "Ziggy", "Pip"]
 }
 
 test "a cat that's still held when the day starts is left out of the next plan" {
