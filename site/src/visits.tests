@@ -58,6 +58,32 @@ pub fn leave_pip_waiting() -> BrowserTab {
   ])
 }
 
+// Every time at which the page shows a day or a replay, and what the carer comes back to.
+pub table Show          | days_played: Int | is_replay: Bool | leads_to_planner: Bool {
+  first_day             | 0                | false           | true
+  ninth_day             | 8                | false           | true
+  last_day              | 9                | false           | false
+  extra_day             | 10               | false           | false
+  morning_replay        | 1                | true            | true
+  adoption_replay       | 10               | true            | false
+  extra_morning_replay  | 10               | true            | true
+}
+
+pub fn begin(tab: BrowserTab, show: Show) {
+  season = all_in(0, :string, :box, :tunnel, days: show.days_played)
+  tab.store(:local, "season", json.encode(season))
+  tab.reload()
+  if show is :extra_day | :extra_morning_replay { tab.click("One more day") }
+  if show.is_replay {
+    tab.click("Diary")
+    tab.click("Watch meeting {show.days_played * 6} again")
+  } else {
+    tab.click("Start day {show.days_played + 1}")
+  }
+}
+
+pub fn way_out(show: Show) -> Str { if show.is_replay { "Stop" } else { "Skip" } }
+
 pub fn watch_to_the_end(tab: BrowserTab) {
   if tab.attribute("Triple speed", "aria-pressed") == "false" { tab.click("Triple speed") }
   expect becomes_true(30s, () => tab.count(css(".bout")) == 0)

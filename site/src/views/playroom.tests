@@ -129,6 +129,36 @@ test "a finger scrolls the page from the floor or a toy, but still taps a toy an
   expect playmates(tab) == ["Brutus", "Mabel", "Ziggy", "Pip"]
 }
 
+fn all_over_the_room() -> List<Point> {
+  var points = List<Point>()
+  for x in 30..960 by 150 {
+    for y in 100..540 by 110 { points.push(xy(F64(x), F64(y))) }
+  }
+
+  points
+}
+
+test "a swipe that begins away from the cats scrolls, and one that scrolls never changes the plan" {
+  set_time_limit(2m)
+  (width, height) = each((844, 390), (390, 800), (1180, 600))
+  tab = open_on_phone(width, height)
+  places = Cat.all.flat_map(cat => [layout.bed(cat), layout.seat(cat)])
+  for point in all_over_the_room() {
+    plan = playmates(tab) + toys(tab)
+    is_scrolled = swipe(tab, point, point - xy(0, 90)) > 0.0
+    expect is_scrolled or places.any(place => (point - place + xy(0, 30)).length() < 80.0)
+    if is_scrolled { expect playmates(tab) + toys(tab) == plan }
+    tab.scroll_by(css(canvas), 0, -1000)
+  }
+}
+
+test "a swipe that begins on a cat scrolls while there's no plan to change" {
+  tab = open_on_phone(844, 390)
+  tab.set_reduced_motion(true)
+  tab.click("Start day 1")
+  expect swipe(tab, pip_asleep, pip_asleep - xy(0, 150)) > 20.0
+}
+
 test "a cat that's still held when the day starts is left out of the next plan" {
   tab = open_page()
   point_at(tab, pip_asleep)
