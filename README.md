@@ -19,6 +19,13 @@ saved in the browser as each day starts, and all tabs share it. A plan that hasn
 isn't saved. If the save can't be read, the page opens on the first litter, and says so until a day
 is started or a litter is taken in.
 
+- **On a touch screen,** a finger that lands on a cat carries it, or moves it with a tap, and the page
+  stays still. A swipe from anywhere else in the room scrolls the page and leaves the plan alone, and
+  so does a touch that catches the page while it's gliding.
+- **On a short screen,** such as a phone held sideways, the room shrinks and keeps its shape, so that
+  it fits with the commentary. Both are brought into sight when a day or a replay begins or is cut
+  short, and when the phone is turned during one.
+
 ## The families
 
 Four families come for each litter. A gentle kitten has no hard move. Each count is a minimum.

@@ -29,8 +29,9 @@ html, body, .page { background: #f6ecd9; color: var(--ink) }
   overflow: hidden;
 }
 
-#playroom { display: block; width: 100%; aspect-ratio: 16 / 9 }
-#playroom.plannable { touch-action: none }
+/* The room is as wide as the stage, unless it has to shrink to share the screen with the commentary. */
+#scene { container-type: inline-size; display: flex; flex-direction: column; max-height: calc(100svh - 4px); scroll-margin: 2px; background: var(--edge) }
+#playroom { flex: 0 1 calc(100cqw * 9 / 16); align-self: center; min-height: 0; aspect-ratio: 16 / 9; touch-action: manipulation }
 #playroom.hovering { cursor: pointer }
 
 .portrait { width: var(--portrait, 40px); height: var(--portrait, 40px); flex: none }

@@ -18,8 +18,10 @@ view Page() {
     <Masthead/>
     <main>
       <div class="stage">
-        <Playroom/>
-        <Commentary/>
+        <div id="scene">
+          <Playroom/>
+          <Commentary/>
+        </div>
         if game.is_adoption_day { <Farewell/> } else { <Planner/> }
       </div>
       <aside>

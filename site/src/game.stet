@@ -166,15 +166,17 @@ pub fn ask_to_take_in(litter_number: Int) {
     toasts.show("Another tab has moved the season on, so nothing was wiped.")
   }
 
-  Window.scroll_into_view("playroom")
+  show_scene()
 }
 
 fn watch(take playback: Playback) {
   @playback = playback
   @seconds_in_phase = 0.0
   @is_paused = false
-  Window.scroll_into_view("playroom")
+  show_scene()
 }
+
+pub fn show_scene() { Window.scroll_into_view("scene") }
 
 pub fn stop_watching() {
   @playback = none

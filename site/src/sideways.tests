@@ -6,7 +6,7 @@ with test_tabs
 
 fn is_in_sight(tab: BrowserTab, target: Str, height: Int) -> Bool {
   box = tab.bounding_box(target)
-  box.y > -1.0 and box.y + box.height < F64(height) + 1.0
+  box.y >= 0.0 and box.y + box.height <= F64(height)
 }
 
 test "the room is in sight with the commentary and Skip, and then with the news" {
@@ -53,8 +53,10 @@ test "they're in sight on any sideways phone when a day or a replay is cut short
   tab = open_on_phone(width, height)
   for show in Show.all {
     begin(tab, show)
+    wait(750ms)
     expect_all_in_sight(tab, height)
     tab.tap(way_out(show))
+    expect tab.count(css(".bout")) == 0
     expect_all_in_sight(tab, height)
   }
 }

@@ -1,4 +1,5 @@
 .commentary {
+  flex: none;
   display: flex;
   align-items: center;
   gap: 8px 12px;
@@ -21,7 +22,11 @@
 .controls { display: flex; gap: 4px }
 .controls [aria-pressed="true"] { background: var(--ink); color: white }
 
-@media (max-width: 640px) {
+@media (max-height: 500px) and (orientation: landscape) {
+  .commentary { padding: 4px 10px; font-size: 0.85rem }
+}
+
+@media (max-width: 640px) and (orientation: portrait) {
   .commentary { flex-wrap: wrap; align-content: space-between; min-height: 0; padding: 8px 10px; font-size: 0.85rem }
   .commentary:has(.bout) { min-height: 160px }
   .bout { flex-basis: 100% }

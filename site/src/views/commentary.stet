@@ -55,6 +55,7 @@ view Controls(is_replay: Bool) {
       on.click={
         game.stop_watching()
         Window.focus("start")
+        game.show_scene()
       }
     >
       if is_replay { "Stop" } else { "Skip" }

@@ -1,4 +1,5 @@
 // The carer's hand on the canvas. It taps a cat or a toy, or carries a cat by the scruff.
+import browser
 import widgets/toasts
 import ../game
 import ../rules/cats { Cat, Spot, Toy }
@@ -20,6 +21,17 @@ pub var hovered: Target? = none
 pub fn press(event: PointerEvent, point: Point, target: Target?) {
   if event.button != 0 or @grip is not none or not game.can_plan { return }
   @grip = Grip { target: target else return, pointer_id: event.id, start: point, now: point }
+}
+
+// This comes just after a finger's press. A finger on a cat holds the page still. Any other may
+// scroll it, and the browser then cancels the press. A touch that can't be prevented has landed on a
+// page that's still gliding, and only means to stop it or send it on.
+pub fn settle_touch(touch: TouchEvent) {
+  if not touch.cancelable {
+    @grip = none
+  } else if @grip?.target is some(:cat(_)) {
+    touch.prevent_default()
+  }
 }
 
 pub fn move(event: PointerEvent, point: Point, target: Target?) {

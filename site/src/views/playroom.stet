@@ -22,15 +22,26 @@ pub view Playroom() {
     id="playroom"
     role="img"
     aria-label="The playroom"
-    class.plannable={game.can_plan}
     class.hovering={game.can_plan and hand.hovered is not none}
-    on.mount={await animate(element)}
+    on.mount={
+      listen(element)
+      await animate(element)
+    }
     on.pointerdown={hand.press(event, point_of(event), target_of(event))}
     on.pointermove={hand.move(event, point_of(event), target_of(event))}
     on.pointerup={hand.release(event)}
     on.pointercancel={hand.cancel(event)}
     on.pointerleave={hand.leave()}
   ></canvas>
+}
+
+fn listen(canvas: HTMLCanvasElement) {
+  canvas.on_touchstart(touch => hand.settle_touch(touch), passive: false)
+
+  // Turning a phone can push the commentary off its screen.
+  window.match_media("(orientation: landscape)").on_change(_ => {
+    if game.playback is not none { game.show_scene() }
+  })
 }
 
 fn point_of(event: PointerEvent) -> Point {
