@@ -226,6 +226,20 @@ test "opening the planner stops a replay, and a replay doesn't drop the planning
   expect playmates(tab) == ["Mabel", "Pip"] and tab.is_enabled("Start day 11")
 }
 
+test "a second Enter on a replay's Stop doesn't spend the extra day" {
+  set_time_limit(2m)
+  tab = open_adoption_day(0, [])
+  tab.click("One more day")
+  tab.click("Diary")
+  tab.click("Watch meeting 60 again")
+  tab.press_in("Stop", "enter")
+  wait(150ms)
+  tab.press("enter")
+  expect tab.is_enabled("Start day 11")
+  tab.reload()
+  expect diary(tab).size == 60 and tab.is_visible("One more day")
+}
+
 test "the extra day can be played when the browser won't save it" {
   tab = open_adoption_day(0, ["Brutus to the old hand"])
   tab.set_storage_full(true)

@@ -39,6 +39,26 @@ test "a paused day stands still, and skipping it doesn't leave the next one paus
   expect caption(tab) == "Pip turns Ziggy down."
 }
 
+test "pressing a key again after Skip doesn't start the next day, which Tab goes on to" {
+  set_time_limit(2m)
+  key = each("enter", "space")
+  tab = open_page()
+  tab.click("Start day 1")
+  tab.press_in("Skip", key)
+  for delay in [150ms, 5s] {
+    wait(delay)
+    tab.press(key)
+  }
+
+  expect tab.is_visible("Day 2 of 10") and open_page().is_visible("Day 2 of 10")
+  tab.press("tab")
+  expect tab.is_focused("Brutus")
+  tab.press_in("Start day 2", "enter")
+  expect tab.is_visible("Skip")
+  tab.reload()
+  expect tab.is_visible("Day 3 of 10")
+}
+
 test "the plan can't be changed while its day is running, and a double click starts one day" {
   tab = open_page()
   tab.double_click("Start day 1")
