@@ -1,5 +1,5 @@
 import test_tabs { BrowserTab, becomes_true, css, wait }
-import ../visits { open_page, start_a_rough_day }
+import ../visits { Show, begin, open_page, start_a_rough_day, watch_to_the_end, way_out }
 
 with test_tabs
 
@@ -57,6 +57,41 @@ test "pressing a key again after Skip doesn't start the next day, which Tab goes
   expect tab.is_visible("Skip")
   tab.reload()
   expect tab.is_visible("Day 3 of 10")
+}
+
+test "after any Skip or Stop, the same key changes nothing, however soon or late it comes" {
+  set_time_limit(2m)
+  (show, key) = (each(Show.all), each("enter", "space"))
+  tab = open_page()
+  begin(tab, show)
+  saved = tab.stored(:local, "season")
+  tab.press_in(way_out(show), key)
+  expect tab.count(css(".bout")) == 0
+
+  (shown, room) = (tab.screen(), tab.bounding_box(css("#playroom")))
+  for delay in [0ms, 150ms, 2s] {
+    wait(delay)
+    tab.press(key)
+    expect tab.stored(:local, "season") == saved and tab.screen() == shown
+  }
+
+  if show.leads_to_planner {
+    expect tab.is_focused(css(".commentary")) and tab.bounding_box(css("#playroom")) == room
+    tab.press("tab")
+    expect tab.count(css(".planner :focus")) == 1
+  } else {
+    expect tab.is_focused("Read their sketches")
+  }
+}
+
+test "a key that's meant for Skip changes nothing if the day has just ended by itself" {
+  set_time_limit(2m)
+  tab = start_a_rough_day()
+  tab.click("Triple speed")
+  tab.focus("Skip")
+  watch_to_the_end(tab)
+  for key in ["enter", "space"] { tab.press(key) }
+  expect tab.is_focused(css(".commentary")) and tab.is_enabled("Start day 2")
 }
 
 test "the plan can't be changed while its day is running, and a double click starts one day" {
