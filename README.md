@@ -25,6 +25,8 @@ is started or a litter is taken in.
 - **On a short screen,** such as a phone held sideways, the room shrinks and keeps its shape, so that
   it fits with the commentary. Both are brought into sight when a day or a replay begins or is cut
   short, and when the phone is turned during one.
+- **"Skip" and "Stop"** leave the focus on the news, where Enter and Space do nothing and Tab goes on
+  into the planner. On adoption day they leave it on "Read their sketches".
 
 ## The families
 

@@ -7,7 +7,13 @@ import ../words/narration { lesson, opening, outcome, verb }
 import ./bulletin { News }
 
 pub view Commentary() {
-  <div class="commentary" tabindex="-1">
+  // A Space that was meant for "Skip" would otherwise scroll the news away.
+  <div
+    id="commentary"
+    class="commentary"
+    tabindex="-1"
+    on.keydown.space={if event.target_is_self { event.prevent_default() }}
+  >
     if game.meeting is some(meeting) and game.playback is some(playback) {
       <Bout meeting={meeting} playback={playback}/>
       <Controls is_replay={playback.is_replay}/>
@@ -51,14 +57,15 @@ view Controls(is_replay: Bool) {
     <button aria-label="Triple speed" aria-pressed={game.is_fast} on.click={game.toggle_speed()}>
       "3×"
     </button>
-    <button
-      on.click={
-        game.stop_watching()
-        Window.focus("start")
-        game.show_scene()
-      }
-    >
+    <button on.click={cut_short()}>
       if is_replay { "Stop" } else { "Skip" }
     </button>
   </div>
+}
+
+// The key may be pressed again, so the focus mustn't go to anything that starts a day.
+fn cut_short() {
+  game.stop_watching()
+  Window.focus(if game.is_adoption_day { "start" } else { "commentary" })
+  game.show_scene()
 }

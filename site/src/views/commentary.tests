@@ -32,7 +32,7 @@ test "a paused day stands still, and skipping it doesn't leave the next one paus
   wait(4s)
   expect tab.count(css(".chain li")) == 0
   tab.click("Skip")
-  expect tab.is_focused("Start day 2")
+  expect tab.is_focused(css(".commentary"))
   tab.click("Start day 2")
   expect tab.is_visible("Pause")
   wait(2500ms)
