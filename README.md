@@ -27,6 +27,8 @@ is started or a litter is taken in.
   short, and when the phone is turned during one.
 - **"Skip" and "Stop"** leave the focus on the news, where Enter and Space do nothing and Tab goes on
   into the planner. On adoption day they leave it on "Read their sketches".
+- **In a high-contrast theme,** a chosen button has the theme's highlight, and a disabled one has the
+  theme's color for that, and isn't faded.
 
 ## The families
 

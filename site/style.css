@@ -52,3 +52,9 @@ html, body, .page { background: #f6ecd9; color: var(--ink) }
 @media (max-width: 640px) {
   .page { padding: 0 8px 16px }
 }
+
+/* The browser doesn't recolor a chosen button or undo a fade, so these overrule every view's styles. */
+@media (forced-colors: active) {
+  button[aria-pressed="true"] { border-color: Highlight !important; background: Highlight !important; color: HighlightText !important }
+  :disabled { color: GrayText !important; opacity: 1 !important }
+}
