@@ -1,5 +1,6 @@
-import test_tabs
-import ../visits { open_page, playmates }
+import test_tabs { BoundingBox, BrowserTab, css }
+import ../rules/season { Season }
+import ../visits { open_page, open_season, playmates }
 
 with test_tabs
 
@@ -34,4 +35,30 @@ test "the old cat costs a sardine each day, until there are none" {
   }
 
   expect tab.is_visible("0 sardines") and tab.is_disabled("Duchess")
+}
+
+fn is_inside(inner: BoundingBox, outer: BoundingBox) -> Bool {
+  outer.x <= inner.x
+    and inner.x + inner.width <= outer.x + outer.width
+    and outer.y <= inner.y
+    and inner.y + inner.height <= outer.y + outer.height
+}
+
+fn expect_playmates_to_fit(tab: BrowserTab) {
+  buttons = tab.bounding_boxes(css(".playmate"))
+  parts = tab.bounding_boxes(css(".playmate :is(.portrait, strong, small)"))
+  expect buttons.size == 6 and parts.size == 18
+  for i, part in parts { expect is_inside(part, buttons[i / 3]) }
+  expect not tab.overflows_horizontally(
+    css(".stage, .playmates, .playmate, .playmate :is(strong, small)")
+  )
+}
+
+test "Dumpling's litter fits its buttons" {
+  set_time_limit(2m)
+  tab = open_season(Season(1))
+  for width in [320, 441, 801, 1080, 1081, 1133, 1194, 1280] {
+    tab.resize(width, 800)
+    expect_playmates_to_fit(tab)
+  }
 }
