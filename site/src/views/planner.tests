@@ -1,6 +1,7 @@
+import json
 import test_tabs { BoundingBox, BrowserTab, css }
 import ../rules/season { Season }
-import ../visits { open_page, open_season, playmates }
+import ../visits { open_on_phone, open_page, open_season, playmates }
 
 with test_tabs
 
@@ -58,6 +59,22 @@ test "Dumpling's litter fits its buttons" {
   set_time_limit(2m)
   tab = open_season(Season(1))
   for width in [320, 441, 801, 1080, 1081, 1133, 1194, 1280] {
+    tab.resize(width, 800)
+    expect_playmates_to_fit(tab)
+  }
+}
+
+// There are six sets of names, and a touch screen has larger type. The litters share out the widths
+// between the ones that they all try, which are at each side of a change of layout.
+test "every litter fits its buttons at any width, with a mouse or a touch screen" {
+  set_time_limit(2m)
+  (litter_number, is_touch) = (each(0..6), each(false, true))
+  tab = if is_touch { open_on_phone(1280, 800) } else { open_page() }
+  tab.store(:local, "season", json.encode(Season(litter_number)))
+  tab.reload()
+  var widths: List<Int> = [320, 440, 441, 640, 641, 800, 801, 1080, 1081, 1920]
+  for width in 330 + 10 * litter_number..1300 by 60 { widths.push(width) }
+  for width in widths {
     tab.resize(width, 800)
     expect_playmates_to_fit(tab)
   }
