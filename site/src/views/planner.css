@@ -1,10 +1,11 @@
-.planner { display: grid; grid-template-columns: minmax(0, 1fr) auto; gap: 10px 16px; padding: 12px 14px }
+.planner { container-type: inline-size; display: grid; grid-template-columns: minmax(0, 1fr) auto; gap: 10px 16px; padding: 12px 14px }
 
 .extra-day { grid-column: 1 / -1; display: flex; align-items: center; gap: 12px }
 .extra-day p { flex: 1; margin: 0; font-size: 0.85rem; line-height: 1.3; outline: none }
 .extra-day button { min-height: 44px }
 
-.playmates { grid-column: 1 / -1; display: grid; grid-template-columns: repeat(6, minmax(0, 1fr)); gap: 6px }
+/* The buttons are equally wide, unless one needs more room for its name. */
+.playmates { --across: 6; grid-column: 1 / -1; display: grid; grid-template-columns: repeat(var(--across), minmax(max-content, 1fr)); gap: 6px }
 
 .playmate {
   display: flex;
@@ -31,11 +32,18 @@
 
 @media (max-width: 800px) {
   .planner { grid-template-columns: minmax(0, 1fr); padding: 10px }
-  .playmates { grid-template-columns: repeat(3, minmax(0, 1fr)) }
-  .playmate { --portrait: 30px; font-size: 0.85rem }
   .toys { gap: 6px }
 }
 
-@media (max-width: 440px) {
+/* These go by the planner's width and not the window's, since the notebook may be beside it. */
+@container (max-width: 48.5rem) {
+  .playmate { --portrait: 30px; font-size: 0.85rem }
+}
+
+@container (max-width: 46.5rem) {
+  .playmates { --across: 3 }
+}
+
+@container (max-width: 25rem) {
   .playmate { --portrait: 36px; flex-direction: column; gap: 0; text-align: center }
 }

@@ -64,15 +64,17 @@ test "Dumpling's litter fits its buttons" {
   }
 }
 
-// There are six sets of names, and a touch screen has larger type. The litters share out the widths
-// between the ones that they all try, which are at each side of a change of layout.
+// There are six sets of names, and a touch screen has larger type. Every litter tries the widths at
+// which the layout changes, and they share out the rest.
 test "every litter fits its buttons at any width, with a mouse or a touch screen" {
   set_time_limit(2m)
   (litter_number, is_touch) = (each(0..6), each(false, true))
   tab = if is_touch { open_on_phone(1280, 800) } else { open_page() }
   tab.store(:local, "season", json.encode(Season(litter_number)))
   tab.reload()
-  var widths: List<Int> = [320, 440, 441, 640, 641, 800, 801, 1080, 1081, 1920]
+  var widths: List<Int> = [
+    320, 438, 439, 440, 441, 640, 641, 800, 801, 815, 847, 1080, 1081, 1231, 1263, 1920,
+  ]
   for width in 330 + 10 * litter_number..1300 by 60 { widths.push(width) }
   for width in widths {
     tab.resize(width, 800)
