@@ -248,6 +248,9 @@ test "the extra day can be played when the browser won't save it" {
   expect not tab.is_visible("One more day")
 }
 
+const farmhouse_warning = "After the extra day, the farmhouse would no longer take Ziggy and Clover together, so both came back."
+const old_hand_warning = "After the extra day, the old hand would no longer take Brutus and Ziggy together, so Ziggy came back."
+
 fn warnings(tab: BrowserTab) -> List<Text> { tab.texts(css("#sketches [role=alert]")) }
 
 test "a pair that falls out loses the farmhouse and nobody else moves, as every tab says" {
@@ -257,8 +260,7 @@ test "a pair that falls out loses the farmhouse and nobody else moves, as every 
   second = open_page()
   for each_tab in [tab, second] {
     expect callers(each_tab) == ["Brutus", "Nobody yet", "Mabel", "Nobody yet"]
-    expect warnings(each_tab)
-      == ["After the extra day, the farmhouse would no longer take Ziggy and Clover."]
+    expect warnings(each_tab) == [farmhouse_warning]
   }
 
   tab.click("Send Ziggy to the old hand")
@@ -270,12 +272,51 @@ test "the old hand keeps one of two that fall out, and word of it goes once the 
   tab = open_adoption_day(0, ["Brutus to the old hand", "Ziggy to the old hand"])
   play_extra_day(tab, ["Brutus", "Ziggy"], :bare)
   expect callers(tab) == ["Brutus", "Nobody yet", "Nobody yet", "Nobody yet"]
-  expect warnings(tab)
-    == ["After the extra day, the old hand would no longer take Ziggy as a second kitten."]
+  expect warnings(tab) == [old_hand_warning]
 
   tab.click("Send Ziggy to the farmhouse, with Clover")
   tab.click("Take Brutus back")
   expect warnings(tab).is_empty()
+}
+
+test "the old hand's warning is of the pair, so it's still true when Ziggy can join Mabel there" {
+  set_time_limit(2m)
+  tab = open_adoption_day(0, ["Brutus to the old hand", "Ziggy to the old hand"])
+  play_extra_day(tab, ["Brutus", "Ziggy"], :bare)
+  tab.click("Take Brutus back")
+  tab.click("Send Mabel to the old hand")
+  expect warnings(tab) == [old_hand_warning]
+  tab.click("Send Ziggy to the old hand")
+  expect warnings(tab).is_empty() and callers(tab)[0] == "Mabel and Ziggy"
+}
+
+test "the warning names the bigger kitten first, even when that's the one who came back" {
+  set_time_limit(2m)
+  tab = open_adoption_day(5, ["Luna to the old hand", "Comet to the old hand"])
+  play_extra_day(tab, ["Comet", "Luna"], :bare)
+  for _ in 0..2 {
+    expect callers(tab)[0] == "Luna"
+    expect warnings(tab) == [
+      "After the extra day, the old hand would no longer take Comet and Luna together, so Comet came back.",
+    ]
+    tab.reload()
+  }
+}
+
+test "the farmhouse's warning is of the pair, so it's still true when Ziggy goes there with Mabel" {
+  set_time_limit(2m)
+  tab = leave_pip_waiting()
+  play_extra_day(tab, ["Ziggy", "Clover"], :bare)
+  tab.click("Take Mabel back")
+  tab.click("Send Ziggy to the farmhouse, with Mabel")
+  expect warnings(tab) == [farmhouse_warning] and callers(tab)[1] == "Mabel and Ziggy"
+}
+
+test "the cat lover's warning names just its one kitten" {
+  set_time_limit(2m)
+  tab = open_adoption_day(4, ["Sprout to the cat lover"])
+  play_extra_day(tab, ["Bramble", "Sprout"], :bare)
+  expect warnings(tab) == ["After the extra day, the cat lover would no longer take Sprout."]
 }
 
 test "Duchess can come on the extra day only if a sardine is left" {
