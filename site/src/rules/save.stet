@@ -5,7 +5,7 @@ import ./cats { Cat }
 import ./families { Family }
 import ./homes { Adoptions, Homes }
 import ./season { Plan, Season }
-import ./wishes { is_welcome }
+import ./wishes { are_allowed, is_welcome }
 
 // These homes are only as the text had them. Adoptions decides whether they stand.
 pub data Save {
@@ -51,6 +51,16 @@ pub fn Save.with_day(self, plan: Plan) -> Save? {
 
 // The kittens that this family had agreed to, and wouldn't take after the extra day.
 pub fn Save.turned_away(self, family: Family) -> List<Cat> {
+  // The carer is never warned off a home that's open: whatever else is chosen, the family won't
+  // have all of these.
+  claim if not result.is_empty() {
+    every homes: Homes {
+      if are_allowed(@adoptions().families, @adoptions().diary, homes) {
+        any cat in result { homes.of(cat) != family }
+      }
+    }
+  }
+
   before = @homes_before else return []
   if not @season.value.has_had_extra_day() { return [] }
 
