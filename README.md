@@ -78,7 +78,10 @@ has only one, and starting over gives a fresh one.
   comes first. The farmhouse's pair comes back if they're no longer friends, and the cat lover's
   kitten if it now says no to a littermate. If one of the old hand's two now says no to the other,
   just one comes back. One with a hard move stays, as nobody else would take it, and otherwise the
-  bigger does. The page says who came back, for as long as one of them has no home.
+  bigger does.
+- **A warning says whom the family refused,** for as long as one that came back has no home. Where
+  that's a pair, it names both, biggest first, and then who came back. The family may still take
+  either of them with another kitten.
 
 ## Where the brief was silent
 

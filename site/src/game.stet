@@ -6,7 +6,7 @@ import ./rules/cats { Cat, Spot, Toy, kittens }
 import ./rules/families { Family }
 import ./rules/homes { Homes, Trip }
 import ./rules/meeting { Meeting }
-import ./rules/save { Save, read_save }
+import ./rules/save { Rejection, Save, read_save }
 import ./rules/season { Plan, Season, Toys }
 import ./scene/playback { Playback }
 
@@ -23,7 +23,7 @@ pub live whole_diary = @season.diary()
 pub live litter = @whole_diary.litter
 pub live adoptions = @saved.value.adoptions()
 
-pub fn turned_away(family: Family) -> List<Cat> { @saved.value.turned_away(family) }
+pub fn rejection(family: Family) -> Rejection? { @saved.value.rejection(family) }
 
 // A damaged save loses nothing while this tab has a season of its own, which it goes on showing.
 pub live is_season_lost = @saved.is_unreadable and @saved.found is none

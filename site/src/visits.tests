@@ -59,14 +59,14 @@ pub fn leave_pip_waiting() -> BrowserTab {
 }
 
 // Every time at which the page shows a day or a replay, and what the carer comes back to.
-pub table Show          | days_played: Int | is_replay: Bool | leads_to_planner: Bool {
-  first_day             | 0                | false           | true
-  ninth_day             | 8                | false           | true
-  last_day              | 9                | false           | false
-  extra_day             | 10               | false           | false
-  morning_replay        | 1                | true            | true
-  adoption_replay       | 10               | true            | false
-  extra_morning_replay  | 10               | true            | true
+pub table Show         | days_played: Int | is_replay: Bool | leads_to_planner: Bool {
+  first_day            | 0                | false           | true
+  ninth_day            | 8                | false           | true
+  last_day             | 9                | false           | false
+  extra_day            | 10               | false           | false
+  morning_replay       | 1                | true            | true
+  adoption_replay      | 10               | true            | false
+  extra_morning_replay | 10               | true            | true
 }
 
 pub fn begin(tab: BrowserTab, show: Show) {
@@ -82,7 +82,9 @@ pub fn begin(tab: BrowserTab, show: Show) {
   }
 }
 
-pub fn way_out(show: Show) -> Str { if show.is_replay { "Stop" } else { "Skip" } }
+pub fn way_out(show: Show) -> Str {
+  if show.is_replay { "Stop" } else { "Skip" }
+}
 
 pub fn watch_to_the_end(tab: BrowserTab) {
   if tab.attribute("Triple speed", "aria-pressed") == "false" { tab.click("Triple speed") }

@@ -2,6 +2,7 @@
 import format { Flat }
 import json { Json }
 import ./cats { Cat }
+import ./diary { Diary }
 import ./families { Family }
 import ./homes { Adoptions, Homes }
 import ./season { Plan, Season }
@@ -49,23 +50,63 @@ pub fn Save.with_day(self, plan: Plan) -> Save? {
   Save { season: Flat(season), homes, homes_before: if homes == chosen { none } else { chosen } }
 }
 
-// The kittens that this family had agreed to, and wouldn't take after the extra day.
-pub fn Save.turned_away(self, family: Family) -> List<Cat> {
+// The kitten or pair that a family had agreed to and now refuses, and those of them that came back.
+pub data Rejection { cats: List<Cat>, came_back: List<Cat> }
+
+// Returns none unless the extra day cost a kitten its home with this family.
+pub fn Save.rejection(self, family: Family) -> Rejection? {
   // The carer is never warned off a home that's open: whatever else is chosen, the family won't
   // have all of these.
-  claim if not result.is_empty() {
+  claim if result is some(rejection) {
     every homes: Homes {
       if are_allowed(@adoptions().families, @adoptions().diary, homes) {
-        any cat in result { homes.of(cat) != family }
+        any cat in rejection.cats { homes.of(cat) != family }
       }
     }
   }
 
-  before = @homes_before else return []
-  if not @season.value.has_had_extra_day() { return [] }
+  before = try @homes_before
+  if not @season.value.has_had_extra_day() { return none }
+
+  // Only a damaged save has half a pair at the farmhouse, which might take it with a friend.
+  cats = before.going_to(family)
+  if family == :farmhouse and cats.size == 1 { return none }
 
   kept = @adoptions().still_standing(before)
-  before.going_to(family).filter(cat => kept.of(cat) is none)
+  came_back = cats.filter(cat => kept.of(cat) is none)
+  if came_back.is_empty() { return none }
+
+  spec (families, diary) = (@adoptions().families, @adoptions().diary)
+  spec cat = came_back[0]
+  prove before.of(cat) == family and kept.of(cat) is none
+  prove not families.has(family) or not is_welcome(diary, before, family, cat)
+  prove if family == :farmhouse {
+    any mate: Cat { mate != cat and before.of(mate) == family }
+  }
+
+  prove every homes: Homes {
+    if are_allowed(families, diary, homes) {
+      any other: Cat { before.of(other) == family and homes.of(other) != family }
+    }
+  } by {
+    more_company_is_no_help(diary, before, homes, family, cat)
+  }
+
+  Rejection { cats, came_back }
+}
+
+// Kittens that a family refuses aren't made welcome by adding others, unless it's a lone kitten at
+// the farmhouse.
+proof fn more_company_is_no_help(diary: Diary, few: Homes, more: Homes, family: Family, cat: Cat) {
+  require few.of(cat) == family
+  require if family == :farmhouse {
+    any mate: Cat { mate != cat and few.of(mate) == family }
+  }
+
+  claim if is_welcome(diary, more, family, cat)
+      and (every other: Cat { few.of(other) != family or more.of(other) == family }) {
+    is_welcome(diary, few, family, cat)
+  }
 }
 
 // Homes that can't be read don't cost the carer the diary. They're read strictly, so that a kitten

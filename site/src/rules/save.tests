@@ -1,4 +1,6 @@
 import ./carers { all_in, plan_of }
+import ./cats { kittens }
+import ./homes { Trip }
 
 test "a save reads back as it was written" (homes: Homes, homes_before: Homes?) {
   save = Save { ..Save(all_in(3, :string, :box, :bare)), homes, homes_before }
@@ -30,11 +32,42 @@ test "a saved home that broke a rule doesn't come true on the extra day" {
 test "nobody is said to be turned away before the extra day, or by a family that would take it" {
   homes_before = Homes { bully: Family.old_hand, bruiser: Family.knitter }
   ten_days = Save { ..Save(all_in(0, :string, :box, :tunnel)), homes_before }
-  expect ten_days.turned_away(:knitter).is_empty()
-  expect ten_days.with_day(string_for_pip)?.turned_away(:knitter) == some([])
+  expect ten_days.rejection(:knitter) is none
+  next = ten_days.with_day(string_for_pip) else panic("there's no extra day")
+  expect next.rejection(:knitter) is none
 
   eleven_days = Save { ..Save(all_in(0, :string, :box, :tunnel, days: 11)), homes_before }
-  expect eleven_days.turned_away(:old_hand).is_empty()
+  expect eleven_days.rejection(:old_hand) is none
+}
+
+test "a save with half a pair at the farmhouse doesn't warn that kitten off it" {
+  season = all_in(0, :string, :box, :tunnel, days: 11)
+  expect Save { ..Save(season), homes_before: Homes { scamp: Family.farmhouse } }.rejection(
+    :farmhouse
+  ) is none
+}
+
+test "each kitten that the extra day costs its home is told of, with any that it was to live with" {
+  set_time_limit(2m)
+  save = Save(all_in(each(0..6), :string, :box, :tunnel))
+  var losses = 0
+  for trip in kittens.flat_map(cat => save.adoptions().trips(cat)) {
+    first = Save { ..save, homes: save.adoptions().after(trip) else panic("it's on offer") }
+    for mate in trip.cat.littermates() {
+      homes = first.adoptions().after(Trip { cat: mate, family: :old_hand }) else first.homes
+      plan = plan_of([trip.cat, mate], :bare, :bare, :bare)
+      next = Save { ..save, homes }.with_day(plan) else panic("there's no extra day")
+      for family in Family.all {
+        cats = kittens.filter(cat => homes.of(cat) == family).sorted_by(cat => -cat.size)
+        came_back = cats.filter(cat => next.homes.of(cat) is none)
+        expect next.rejection(family)
+          == if came_back.is_empty() { none } else { some(Rejection { cats, came_back }) }
+        losses += came_back.size
+      }
+    }
+  }
+
+  expect losses > 0
 }
 
 fn homes_read_from(text: Str) -> Homes? {

@@ -16,9 +16,9 @@ pub view Doorway() {
     }
   </div>
   for family in game.adoptions.families {
-    cats = game.turned_away(family)
-    if cats.any(cat => @homes.of(cat) is none) {
-      <p class="alert warning" role="alert">{change_of_mind(game.litter, family, cats)}</p>
+    rejection = game.rejection(family) else continue
+    if rejection.came_back.any(cat => @homes.of(cat) is none) {
+      <p class="alert warning" role="alert">{change_of_mind(game.litter, family, rejection)}</p>
     }
   }
   <ul class="callers" aria-label="Families at the door">

@@ -24,8 +24,8 @@ pub fn press(event: PointerEvent, point: Point, target: Target?) {
 }
 
 // This comes just after a finger's press. A finger on a cat holds the page still. Any other may
-// scroll it, and the browser then cancels the press. A touch that can't be prevented has landed on a
-// page that's still gliding, and only means to stop it or send it on.
+// scroll it, and the browser then cancels the press. A touch that can't be prevented has landed on
+// a page that's still gliding, and only means to stop it or send it on.
 pub fn settle_touch(touch: TouchEvent) {
   if not touch.cancelable {
     @grip = none

@@ -2,6 +2,7 @@
 import ../rules/cats { Cat, kittens }
 import ../rules/families { Answer, Family }
 import ../rules/litter { Litter }
+import ../rules/save { Rejection }
 import ./adoption { sentence }
 import ./phrases { listed }
 
@@ -44,11 +45,16 @@ pub fn destination(litter: Litter, family: Family, companion: Cat?) -> Text {
   "the {noun(family)}, with {litter.name(cat)}"
 }
 
-pub fn change_of_mind(litter: Litter, family: Family, turned_away: [Cat]) -> Text {
-  names = listed(turned_away.map(cat => Text(litter.name(cat))))
-  whom = if family == :old_hand { "{names} as a second kitten" } else { names }
-  "After the extra day, the {noun(family)} would no longer take {whom}."
+pub fn change_of_mind(litter: Litter, family: Family, rejection: Rejection) -> Text {
+  Rejection { cats, came_back } = rejection
+  opening = "After the extra day, the {noun(family)} would no longer take {names(litter, cats)}"
+  if cats.size == 1 { return "{opening}." }
+
+  who = if came_back == cats { "both" } else { names(litter, came_back) }
+  "{opening} together, so {who} came back."
 }
+
+fn names(litter: Litter, cats: [Cat]) -> Text { listed(cats.map(cat => Text(litter.name(cat)))) }
 
 pub fn tally(found: Int, most: Int) -> Text {
   if found == kittens.size { return "Every kitten has a home." }
