@@ -1,7 +1,8 @@
 // Serves the built site on the loopback address, and drives Chromium through its DevTools pipe.
 import { spawn } from "node:child_process";
 import { once } from "node:events";
-import { mkdtempSync, readFile, rmSync } from "node:fs";
+import { mkdtempSync, readFile } from "node:fs";
+import { rm } from "node:fs/promises";
 import { createServer } from "node:http";
 import { tmpdir } from "node:os";
 import { extname, join } from "node:path";
@@ -79,9 +80,10 @@ export async function withTab(site, steps) {
     await load();
     await steps({ send, run, load });
   } finally {
-    browser.kill();
+    // Asked to close, it stops its helpers too, which would otherwise go on writing to the profile.
+    browser.stdio[3].write(JSON.stringify({ id: ++id, method: "Browser.close" }) + "\0");
     await exited;
     server.close();
-    rmSync(profile, { recursive: true, force: true, maxRetries: 10 });
+    await rm(profile, { recursive: true, force: true, maxRetries: 10 });
   }
 }
