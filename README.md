@@ -4,8 +4,8 @@ Foster five kittens for ten days, and choose their playmates so that the bully s
 joins in. Then find each of them a family. It's a web page that draws on a 2D canvas, written in
 Stet. Stet's pages are experimental, and this one has been tried only in Chromium.
 
-    stet run --watch    # serves it at http://127.0.0.1:8080
-    stet test           # needs Node 22.15 or later, and Chromium
+    stet run --watch       # serves it at http://127.0.0.1:8080
+    stet test --scripts    # needs Node 22.15 or later, and Chromium
     stet prove
 
 ## How to play
@@ -19,6 +19,8 @@ saved in the browser as each day starts, and all tabs share it. A plan that hasn
 isn't saved. If the save can't be read, the page opens on the first litter, and says so until a day
 is started or a litter is taken in.
 
+- **Starting over.** "New litter" only goes forward, so there's no way back to an earlier litter.
+  "Try this litter again" is offered only on adoption day.
 - **On a touch screen,** a finger that lands on a cat carries it, or moves it with a tap, and the page
   stays still. A swipe from anywhere else in the room scrolls the page and leaves the plan alone, and
   so does a touch that catches the page while it's gliding.
@@ -73,12 +75,11 @@ has only one, and starting over gives a fresh one.
   another tab's change to the season or its homes. The day is then still on offer.
 - **Once it has been shown,** it's adoption day again, and everything goes by all eleven days. The
   first ten are just as they were.
-- **The homes already chosen stay, unless the day has made one break the families' rules.** The
-  ticket has them all stay, but no kitten may ever have a home that the rules refuse it, and that
-  comes first. The farmhouse's pair comes back if they're no longer friends, and the cat lover's
-  kitten if it now says no to a littermate. If one of the old hand's two now says no to the other,
-  just one comes back. One with a hard move stays, as nobody else would take it, and otherwise the
-  bigger does.
+- **The homes already chosen stay, unless the day has made one break the families' rules.** No
+  kitten may ever have a home that the rules refuse it. The farmhouse's pair comes back if they're
+  no longer friends, and the cat lover's kitten if it now says no to a littermate. If one of the old
+  hand's two now says no to the other, just one comes back. One with a hard move stays, as nobody
+  else would take it, and otherwise the bigger does.
 - **A warning says whom the family refused,** for as long as one that came back has no home. Where
   that's a pair, it names both, biggest first, and then who came back. The family may still take
   either of them with another kitten.
@@ -200,12 +201,14 @@ It's proved that:
 - a new day leaves the earlier meetings just as they were, and only adds its own after them;
 - after it, every home still keeps the rules, and no kitten has gained a home or moved to another;
 - a kitten keeps its home if the family would still take it. Where two share a home, both keep it if
-  the family would still take the two together.
+  the family would still take the two together;
+- the family really refuses the kitten, or the pair, that its warning is about. Whatever the save
+  holds, no homes that keep the rules have that kitten, or both of that pair, with that family.
 
 If the old hand's two fall out, it's proved that one is picked to stay, and that it's the one with a
 hard move if there is one. That the day then saves this pick, and that it's otherwise the bigger, are
-only tested. So are the message about who came back, when the day is on offer, and that planning it
-saves nothing and is dropped when it should be.
+only tested. So are that each lost home gets a warning, its words, and whom it says came back. So are
+when the day is on offer, and that planning it saves nothing and is dropped when it should be.
 
 **The runt joins in** (goals.stet). It's proved that this rosette is never given while the runt and
 some littermate won't play together, and that the notebook never calls such a pair friends. That the
@@ -227,6 +230,12 @@ figures, the commentary, carrying and tapping, a few of the canvas's pixels, the
 homes and playing the extra day by keyboard, two tabs at once, and a phone's width. They also check
 that one thoughtful strategy wins all three rosettes for some litters, and that two ways of letting
 everyone in don't. They check that sound plays without an error, but nobody has listened to it.
+
+It's tested, and not proved, that scrolling never changes the plan, that a second key press after
+"Skip" or "Stop" never starts a day, that the room and commentary fit a sideways phone, and that every
+litter fits its buttons. Two scripts in test/ drive Chromium themselves, for what a page test can't
+do: one measures the buttons' contrast in high-contrast themes, and the other catches a gliding page.
+Touch and themes are emulated, and no real phone has been tried.
 
 ## The code
 

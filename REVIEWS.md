@@ -1,5 +1,8 @@
 # Reviews
 
+The bugs in both reviews have been fixed. The owner has settled their questions, and README.md has
+the rules as they stand.
+
 ## 2027-01-09, at df02f9d
 
 One small bug, and two things for the owner to decide.
