@@ -111,6 +111,14 @@ has only one, and starting over gives a fresh one.
   starts, so reloading only skips the show. Only the plans are saved, so a change to the rules would
   retell a saved season.
 
+## Limits
+
+- "No family that has room would take X" goes by the homes as they stand. The farmhouse might still
+  take that kitten with a friend who has been placed elsewhere.
+- On a phone that's held sideways, "Read their sketches" can have the focus while it's below the
+  screen.
+- On a screen 320 pixels wide, the name tags in the room can overlap.
+
 ## The rules, and what's proved
 
 The claims are in site/src/rules, apart from a few in words/ and the one on saving in app.stet.
