@@ -1,5 +1,5 @@
 import test_tabs { css, wait }
-import ./rules/carers { all_in, foster, thoughtful }
+import ./rules/carers { foster, happy_season, thoughtful }
 import ./rules/season { Season }
 import ./visits { leave_pip_waiting, open_page, open_season, start_a_rough_day }
 
@@ -93,7 +93,7 @@ test "no run of random clicks breaks the page" {
 
 test "no run of random clicks breaks adoption day" {
   set_time_limit(2m)
-  tab = open_season(all_in(0, :string, :string, :box))
+  tab = open_season(happy_season())
   tab.click("Families")
   tab.run_random_steps(40)
   expect tab.is_visible("Rough and Tumble")

@@ -1,12 +1,12 @@
 // The carer keeps the litter for an eleventh day.
 import json
 import test_tabs { BrowserTab, css, wait }
-import ./rules/carers { all_in, foster, plan_of }
+import ./rules/carers { foster, happy_season, usual_plan, usual_season }
 import ./rules/cats { Cat, Spot, Toy, kittens }
 import ./rules/families { Family }
 import ./rules/homes { Homes }
 import ./rules/save { Save }
-import ./rules/season { Season }
+import ./rules/season { Plan, Season }
 import ./visits {
   homes_found, leave_pip_waiting, open_adoption_day, open_page, open_season, playmates, set_room,
 }
@@ -115,7 +115,7 @@ test "an extra day that doesn't help is still the only one, until the carer star
 
 test "the day is on offer once day 10 has been shown, while some kitten has no home" {
   set_time_limit(2m)
-  tab = open_season(all_in(0, :string, :string, :box, days: 9))
+  tab = open_season(happy_season(days: 9))
   expect not tab.is_visible("One more day") and not tab.is_visible("Never mind")
   tab.click("Start day 10")
   expect calendar(tab) == "Day 10 of 10" and not tab.is_visible("One more day")
@@ -179,10 +179,10 @@ test "of two tabs that plan the extra day, only the first to start it plays it" 
 
 test "the extra day doesn't start over a change that this tab hasn't heard of" {
   set_time_limit(2m)
-  ten_days = all_in(0, :string, :box, :tunnel)
+  ten_days = usual_season(0)
   (newer, shown) = each(
     (Save { ..Save(ten_days), homes: Homes { bully: Family.old_hand } }, "Adoption day"),
-    (Save(all_in(0, :string, :box, :tunnel, days: 11)), "Adoption day"),
+    (Save(usual_season(0, days: 11)), "Adoption day"),
     (Save(Season(1)), "Day 1 of 10"),
   )
   tab = open_season(ten_days)
@@ -323,7 +323,7 @@ test "Duchess can come on the extra day only if a sardine is left" {
   visits = each(2, 3)
   tab = open_season(foster(0, season => {
     guests: List<Cat> = if season.plans.size < visits { [:elder] } else { [] }
-    plan_of(kittens + guests, :string, :box, :tunnel)
+    Plan { ..usual_plan, playmates: kittens + guests }
   }))
 
   tab.click("One more day")

@@ -1,7 +1,7 @@
 // Two tabs share one saved season, and neither may undo what was played in the other.
 import json
 import test_tabs { BrowserTab, css, wait }
-import ./rules/carers { all_in, foster, haphazard }
+import ./rules/carers { foster, haphazard, happy_season }
 import ./visits { homes_found, open_page, open_season, placement_of, start_a_rough_day }
 
 with test_tabs
@@ -155,9 +155,6 @@ test "word of a lost season is on the screen, wherever the page has been scrolle
 
   expect tab.bounding_box(css("h1")).y < 0.0
 }
-
-// In this season, the families could take all five.
-fn happy_season(days: Int = 10) -> Season { all_in(0, :string, :string, :box, days: days) }
 
 const nobody_placed = "Homes found: 0 of 5. These families could take 5."
 const pip_placed: List<Text> = ["Going home to the knitter."]

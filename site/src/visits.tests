@@ -1,7 +1,7 @@
 // Ways to open the page, for the page tests.
 import json
 import test_tabs { BrowserTab, becomes_true, css, open_blank_tab, open_tab }
-import ./rules/carers { all_in }
+import ./rules/carers { usual_season }
 import ./rules/cats { Cat, Spot, Toy }
 import ./rules/season { Season }
 
@@ -44,7 +44,7 @@ pub fn start_a_rough_day() -> BrowserTab {
 
 // Opens on adoption day after ten days of string, box and tunnel, and makes these trips.
 pub fn open_adoption_day(litter_number: Int, trips: [Str]) -> BrowserTab {
-  tab = open_season(all_in(litter_number, :string, :box, :tunnel))
+  tab = open_season(usual_season(litter_number))
   for trip in trips { tab.click("Send {trip}") }
   tab
 }
@@ -70,7 +70,7 @@ pub table Show         | days_played: Int | is_replay: Bool | leads_to_planner: 
 }
 
 pub fn begin(tab: BrowserTab, show: Show) {
-  season = all_in(0, :string, :box, :tunnel, days: show.days_played)
+  season = usual_season(0, days: show.days_played)
   tab.store(:local, "season", json.encode(season))
   tab.reload()
   if show is :extra_day | :extra_morning_replay { tab.click("One more day") }

@@ -9,23 +9,26 @@ pub fn plan_of(take playmates: List<Cat>, window: Toy, rug: Toy, door: Toy) -> P
   Plan { playmates, toys: Toys { window, rug, door } }
 }
 
-pub fn foster(litter_number: Int, choose: fn(Season) -> Plan) -> Season {
-  var season = Season(litter_number)
-  for _ in 0..days_in_season { _ = season.add_day(choose(season)) }
-  season
-}
-
-// All five kittens play on every day, with the same toys.
-pub fn all_in(
+pub fn foster(
   litter_number: Int,
-  window: Toy,
-  rug: Toy,
-  door: Toy,
+  choose: fn(Season) -> Plan,
   days: Int = days_in_season,
 ) -> Season {
   var season = Season(litter_number)
-  for _ in 0..days { _ = season.add_day(plan_of(kittens, window, rug, door)) }
+  for _ in 0..days { _ = season.add_day(choose(season)) }
   season
+}
+
+// All five kittens play, with the toys that a first visit sets out.
+pub const usual_plan = plan_of(kittens, :string, :box, :tunnel)
+
+pub fn usual_season(litter_number: Int, days: Int = days_in_season) -> Season {
+  foster(litter_number, _ => usual_plan, days: days)
+}
+
+// After ten days of this, the families could take all five of litter 0.
+pub fn happy_season(days: Int = days_in_season) -> Season {
+  foster(0, _ => plan_of(kittens, :string, :string, :box), days: days)
 }
 
 // Starts the bully on sturdy playmates, has the old cat and the dreamer finish the job, and then

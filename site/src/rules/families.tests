@@ -1,4 +1,4 @@
-import ./carers { all_in }
+import ./carers { usual_season }
 import ./litter { Litter }
 import ./samples { by_guest, by_host, play, sample_litter }
 
@@ -32,7 +32,7 @@ test "before any play, only the old hand would take anyone" {
 }
 
 test "a hard move is the first reason, and the count comes before a grudge" {
-  diary = all_in(4, :string, :box, :tunnel).diary()
+  diary = usual_season(4).diary()
   expect Family.cat_lover.answer(diary, :bully) == Answer.hard_move
   expect Family.cat_lover.answer(diary, :bruiser) == Answer.too_few(1, 4)
   expect Family.cat_lover.answer(diary, :scamp) == Answer.says_no(:bully)

@@ -1,4 +1,4 @@
-import ./carers { foster, plan_of, thoughtful }
+import ./carers { foster, plan_of, thoughtful, usual_plan }
 import ./samples { by_host, play, sample_litter }
 import ./season { Plan, Season }
 import ./trust { accepts }
@@ -53,6 +53,6 @@ fn successes(choose: fn(Season) -> Plan) -> Int {
 
 test "the goals can be met by choosing playmates, and not by letting everyone in" {
   expect successes(thoughtful) >= 4
-  expect successes(_ => plan_of(kittens, :string, :box, :tunnel)) == 0
+  expect successes(_ => usual_plan) == 0
   expect successes(_ => plan_of(kittens, :string, :string, :string)) == 0
 }

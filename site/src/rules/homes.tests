@@ -1,4 +1,4 @@
-import ./carers { all_in, foster, haphazard, plan_of, thoughtful }
+import ./carers { foster, haphazard, happy_season, plan_of, thoughtful, usual_season }
 import ./cats { Toy }
 
 // Makes each trip in turn.
@@ -14,7 +14,7 @@ fn send(season: Season, trips: [Trip]) -> Adoptions {
 fn to(cat: Cat, family: Family, companion: Cat? = none) -> Trip { Trip { cat, family, companion } }
 
 test "the farmhouse's pair goes together and comes back together" {
-  season = all_in(0, :string, :string, :box)
+  season = happy_season()
   homes =
     send(season, [to(:bully, :old_hand), to(:scamp, :farmhouse, companion: Cat.dreamer)]).homes
   expect homes
@@ -25,7 +25,7 @@ test "the farmhouse's pair goes together and comes back together" {
 }
 
 test "the old hand's two go and come back one at a time, and there's no room for a third" {
-  season = all_in(0, :string, :box, :tunnel)
+  season = usual_season(0)
   with_bully = send(season, [to(:bully, :old_hand)])
   expect kittens.filter(cat => with_bully.trips(cat).has(to(cat, :old_hand))) == [:bruiser, :scamp]
 
@@ -36,13 +36,13 @@ test "the old hand's two go and come back one at a time, and there's no room for
 }
 
 test "a kitten that has a home can't be sent, even as a companion" {
-  adoptions = send(all_in(1, :string, :box, :tunnel), [to(:bruiser, :runner)])
+  adoptions = send(usual_season(1), [to(:bruiser, :runner)])
   expect adoptions.trips(:bruiser).is_empty() and adoptions.trips(:elder).is_empty()
   expect adoptions.trips(:scamp) == [to(:scamp, :old_hand)]
 }
 
 test "nobody is placed if any of the homes breaks a rule" {
-  season = all_in(0, :string, :string, :box)
+  season = happy_season()
   allowed = Homes { bruiser: Family.dog_walker }
   expect Adoptions(season, allowed).homes == allowed
   for wanted in [
@@ -57,20 +57,20 @@ test "nobody is placed if any of the homes breaks a rule" {
 }
 
 test "a family that didn't come takes nobody" {
-  season = all_in(2, :string, :box, :tunnel)
+  season = usual_season(2)
   expect Family.dog_walker.takes_one(season.diary(), :scamp)
   expect Adoptions(season, Homes { scamp: Family.dog_walker }).homes == Homes {}
 }
 
 test "nobody goes home before the last day" {
-  season = all_in(0, :string, :string, :box, days: 9)
+  season = happy_season(days: 9)
   adoptions = Adoptions(season, Homes { bully: Family.old_hand })
   expect adoptions.homes == Homes {} and adoptions.trips(:bully).is_empty()
 }
 
 // Two kittens spend the extra day together, with the same toy at each spot.
 fn after_extra_day(litter_number: Int, chosen: Homes, one: Cat, other: Cat, toy: Toy) -> Homes {
-  var season = all_in(litter_number, :string, :box, :tunnel)
+  var season = usual_season(litter_number)
   expect Adoptions(season, chosen).homes == chosen
   expect season.add_day(plan_of([one, other], toy, toy, toy))
   Adoptions(season, Homes {}).still_standing(chosen)
@@ -98,16 +98,14 @@ test "the old hand keeps a kitten with a hard move, even if it's the smaller" {
   expect after_extra_day(7, chosen, :bruiser, :dreamer, :bare) == Homes { dreamer: Family.old_hand }
 }
 
-fn most_for(litter_number: Int, rug: Toy, door: Toy) -> Int {
-  Adoptions(all_in(litter_number, :string, rug, door), Homes {}).most()
-}
+fn most_for(season: Season) -> Int { Adoptions(season, Homes {}).most() }
 
 test most_for {
-  0, :string, :box => 5
-  0, :box, :tunnel => 4
-  1, :box, :tunnel => 4
-  2, :box, :tunnel => 4
-  4, :box, :tunnel => 4
+  happy_season()  => 5
+  usual_season(0) => 4
+  usual_season(1) => 4
+  usual_season(2) => 4
+  usual_season(4) => 4
 }
 
 test "the old hand still takes two when hardly anyone has played" {
@@ -164,7 +162,7 @@ test "the carer can get to just the homes that the notebook offers, and the best
   for season in [
     foster(litter_number, haphazard),
     foster(litter_number, thoughtful),
-    all_in(litter_number, :string, :box, :tunnel),
+    usual_season(litter_number),
   ] {
     (reached, offered) = (reachable(season), from_the_notebook(season))
     expect reached.size == offered.size and offered.all(homes => reached.has(homes))

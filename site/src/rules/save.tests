@@ -1,14 +1,19 @@
-import ./carers { all_in, plan_of }
+import ./carers { foster, happy_season, plan_of, usual_season }
 import ./cats { kittens }
 import ./homes { Trip }
 
 test "a save reads back as it was written" (homes: Homes, homes_before: Homes?) {
-  save = Save { ..Save(all_in(3, :string, :box, :bare)), homes, homes_before }
+  save = Save {
+    ..Save(foster(3, _ => plan_of(kittens, :string, :box, :bare))),
+    homes,
+    homes_before,
+  }
+
   expect read_save(json.encode(save)) == save
 }
 
 test "a save from before there were families has its season, and no homes" {
-  season = all_in(0, :string, :string, :box)
+  season = happy_season()
   expect read_save(json.encode(season)) == Save(season)
 }
 
@@ -16,7 +21,7 @@ const string_for_pip = plan_of([:bruiser, :runt], :string, :string, :string)
 
 test "the extra day keeps the homes that were chosen, and there's no day after it" {
   homes = Homes { bully: Family.old_hand, bruiser: Family.dog_walker }
-  save = Save { ..Save(all_in(0, :string, :box, :tunnel)), homes }
+  save = Save { ..Save(usual_season(0)), homes }
   next = save.with_day(string_for_pip) else panic("there's no extra day")
   expect next.homes == homes and next.adoptions().diary.meetings.size == 66
   expect next.with_day(string_for_pip) is none
@@ -24,24 +29,24 @@ test "the extra day keeps the homes that were chosen, and there's no day after i
 
 test "a saved home that broke a rule doesn't come true on the extra day" {
   homes = Homes { runt: Family.knitter }
-  save = Save { ..Save(all_in(0, :string, :box, :tunnel)), homes }
+  save = Save { ..Save(usual_season(0)), homes }
   next = save.with_day(string_for_pip) else panic("there's no extra day")
   expect next.homes == Homes {} and Save { ..next, homes }.adoptions().homes == homes
 }
 
 test "nobody is said to be turned away before the extra day, or by a family that would take it" {
   homes_before = Homes { bully: Family.old_hand, bruiser: Family.knitter }
-  ten_days = Save { ..Save(all_in(0, :string, :box, :tunnel)), homes_before }
+  ten_days = Save { ..Save(usual_season(0)), homes_before }
   expect ten_days.rejection(:knitter) is none
   next = ten_days.with_day(string_for_pip) else panic("there's no extra day")
   expect next.rejection(:knitter) is none
 
-  eleven_days = Save { ..Save(all_in(0, :string, :box, :tunnel, days: 11)), homes_before }
+  eleven_days = Save { ..Save(usual_season(0, days: 11)), homes_before }
   expect eleven_days.rejection(:old_hand) is none
 }
 
 test "a save with half a pair at the farmhouse doesn't warn that kitten off it" {
-  season = all_in(0, :string, :box, :tunnel, days: 11)
+  season = usual_season(0, days: 11)
   expect Save { ..Save(season), homes_before: Homes { scamp: Family.farmhouse } }.rejection(
     :farmhouse
   ) is none
@@ -49,7 +54,7 @@ test "a save with half a pair at the farmhouse doesn't warn that kitten off it" 
 
 test "each kitten that the extra day costs its home is told of, with any that it was to live with" {
   set_time_limit(2m)
-  save = Save(all_in(each(0..6), :string, :box, :tunnel))
+  save = Save(usual_season(each(0..6)))
   var losses = 0
   for trip in kittens.flat_map(cat => save.adoptions().trips(cat)) {
     first = Save { ..save, homes: save.adoptions().after(trip) else panic("it's on offer") }

@@ -1,7 +1,5 @@
-import ./carers { foster, haphazard, plan_of }
-import ./cats { kittens }
+import ./carers { foster, haphazard, plan_of, usual_plan }
 
-const everyone = plan_of(kittens, :string, :box, :tunnel)
 const lesson = plan_of([:bully, :elder], :bare, :bare, :bare)
 
 test "a day takes two different cats" {
@@ -14,10 +12,10 @@ test "a day takes two different cats" {
 test "the sardines and the days both run out" {
   var season = foster(0, _ => lesson)
   expect season.plans.size == 3 and season.sardines_left() == 0
-  for _ in 0..7 { expect season.add_day(everyone) }
+  for _ in 0..7 { expect season.add_day(usual_plan) }
   expect season.is_over() and not season.has_had_extra_day()
-  expect not season.add_day(lesson) and season.add_day(everyone)
-  expect season.is_over() and season.has_had_extra_day() and not season.add_day(everyone)
+  expect not season.add_day(lesson) and season.add_day(usual_plan)
+  expect season.is_over() and season.has_had_extra_day() and not season.add_day(usual_plan)
 }
 
 test "the extra day leaves the first ten as they were" (litter_number: u8, plan: Plan) {
@@ -35,7 +33,7 @@ test "the old cat leaves after two scoldings, and a kitten can't play alone" {
 
 test "each toy gets two of a day's six meetings" {
   var season = Season(0)
-  _ = season.add_day(everyone)
+  _ = season.add_day(usual_plan)
   meetings = season.diary().meetings
   for toy in [Toy.string, Toy.box, Toy.tunnel] {
     expect meetings.count(meeting => meeting.occasion.toy == toy) == 2

@@ -1,7 +1,6 @@
 import test_tabs { BrowserTab, css, wait }
 import ../rules/carers { foster, haphazard, plan_of, thoughtful }
 import ../rules/cats { kittens }
-import ../rules/season { Season }
 import ../visits { open_season }
 import ../words/adoption { sentence }
 import ../words/narration { outcome }
@@ -16,9 +15,7 @@ fn sketch_of(tab: BrowserTab, cat: Str) -> List<Text> {
 }
 
 test "the sketches appear once the last day has been seen" {
-  var season = Season(0)
-  for _ in 0..9 { _ = season.add_day(feud) }
-  tab = open_season(season)
+  tab = open_season(foster(0, _ => feud, days: 9))
   tab.click("Start day 10")
   expect not tab.is_visible("Ready for adoption")
   tab.click("Skip")

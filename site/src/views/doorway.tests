@@ -1,5 +1,5 @@
 import test_tabs { BrowserTab, css }
-import ../rules/carers { all_in }
+import ../rules/carers { happy_season, usual_season }
 import ../rules/cats { kittens }
 import ../visits { homes_found, open_page, open_season, placement_of }
 
@@ -9,7 +9,7 @@ test "nobody can be sent home until the last meeting has been shown" {
   set_time_limit(2m)
   expect open_page().count(css(".placement, .tally")) == 0
 
-  tab = open_season(all_in(0, :string, :string, :box, days: 9))
+  tab = open_season(happy_season(days: 9))
   tab.click("Start day 10")
   expect tab.count(css(".placement, .tally")) == 0
   tab.click("Skip")
@@ -18,7 +18,7 @@ test "nobody can be sent home until the last meeting has been shown" {
 }
 
 test "all five find a home, and the farmhouse's pair comes back together" {
-  tab = open_season(all_in(0, :string, :string, :box))
+  tab = open_season(happy_season())
   sketches = tab.texts(css("article :is(.nickname, summary, .home)"))
   tab.click("Send Brutus to the old hand")
   tab.click("Send Ziggy to the farmhouse, with Clover")
@@ -42,7 +42,7 @@ test "all five find a home, and the farmhouse's pair comes back together" {
 }
 
 test "only some kittens can join the bully at the old hand's" {
-  tab = open_season(all_in(0, :string, :box, :tunnel))
+  tab = open_season(usual_season(0))
   tab.click("Send Brutus to the old hand")
   expect homes_found(tab) == "Homes found: 1 of 5. These families could take 4."
   expect kittens.filter(cat => placement_of(tab, cat).has("the old hand")) == [:bruiser, :scamp]
@@ -55,7 +55,7 @@ test "only some kittens can join the bully at the old hand's" {
 }
 
 test "a choice can shut a littermate out, and the most that could be placed stays the same" {
-  tab = open_season(all_in(1, :string, :box, :tunnel))
+  tab = open_season(usual_season(1))
   tab.click("Families")
   expect tab.texts(css("[data-family=runner] [data-about=bruiser] summary"))
     == ["Loves a run, and tore through the tunnel in 5 chases."]
@@ -76,7 +76,7 @@ test "a choice can shut a littermate out, and the most that could be placed stay
 }
 
 test "the old hand takes either of two kittens with hard moves, and not both" {
-  tab = open_season(all_in(2, :string, :box, :tunnel))
+  tab = open_season(usual_season(2))
   expect homes_found(tab) == "Homes found: 0 of 5. These families could take 4."
   expect placement_of(tab, :dreamer) == ["Send Misty to", "the old hand"]
   tab.click("Send Thunder to the old hand")
@@ -84,7 +84,7 @@ test "the old hand takes either of two kittens with hard moves, and not both" {
 }
 
 test "the focus stays with a kitten as it's sent home and taken back by the keyboard" {
-  tab = open_season(all_in(0, :string, :string, :box))
+  tab = open_season(happy_season())
   tab.press_in("Send Pip to the old hand", "tab")
   expect tab.is_focused("Send Pip to the knitter")
   tab.press("enter")
@@ -102,7 +102,7 @@ test "the second click of a double click makes no choice" {
 }
 
 test "on a small phone, the count stays in sight and the buttons are big enough to tap" {
-  tab = open_season(all_in(4, :string, :box, :tunnel))
+  tab = open_season(usual_season(4))
   tab.resize(360, 700)
   tab.click("Send Sprout to the cat lover")
   expect homes_found(tab) == "Homes found: 1 of 5. These families could take 4."

@@ -1,5 +1,5 @@
 import test_tabs { BrowserTab, becomes_true, css, wait }
-import ../rules/carers { all_in }
+import ../rules/carers { happy_season, usual_season }
 import ../rules/season { Season }
 import ../visits { open_page, open_season }
 
@@ -46,7 +46,7 @@ test "litter 5 has the same families as litter 0" {
 
 test "an answer changes as the meeting that changes it ends, and not before" {
   set_time_limit(2m)
-  tab = open_families(all_in(0, :string, :string, :box, days: 9))
+  tab = open_families(happy_season(days: 9))
   tab.click("Start day 10")
   tab.click("Triple speed")
   expect answers(tab, :knitter)[2] == "5 of 6"
@@ -67,7 +67,7 @@ test "an answer changes as the meeting that changes it ends, and not before" {
 }
 
 test "a family goes by meetings that the sketch leaves out, and a pair shows both friendships" {
-  tab = open_families(all_in(0, :string, :box, :tunnel))
+  tab = open_families(usual_season(0))
   upsets = "Isn't put off by size, and pinned a bigger cat twice."
   expect answers(tab, :dog_walker)[1] == upsets
   expect not tab.texts(css("[data-sketch=bruiser] summary")).has(upsets)
@@ -95,7 +95,7 @@ test "a family goes by meetings that the sketch leaves out, and a pair shows bot
 }
 
 test "a hard move outweighs five chases" {
-  tab = open_families(all_in(2, :string, :box, :tunnel))
+  tab = open_families(usual_season(2))
   expect names(tab)[2..] == ["The runner", "The parcel collector"]
   expect answers(tab, :runner)[0] == hard
   expect answers(tab, :parcel_collector)[1..3]
@@ -104,7 +104,7 @@ test "a hard move outweighs five chases" {
 }
 
 test "the cat lover gives each kind of answer" {
-  tab = open_families(all_in(4, :string, :box, :tunnel))
+  tab = open_families(usual_season(4))
   expect names(tab)[2..] == ["The cat lover", "The dog walker"]
   yes = "Was pinned 4 times, and still says yes to every littermate."
   expect tab.texts(css("[data-family=cat_lover] dt"))
@@ -130,7 +130,7 @@ test "each family has a picture of its own" {
 }
 
 test "the four tabs and an open answer fit the narrowest phone" {
-  tab = open_families(all_in(1, :string, :box, :tunnel))
+  tab = open_families(usual_season(1))
   tab.resize(320, 640)
   tab.click(css("[data-family=runner] [data-about=bruiser] summary"))
   for part in ["html", "[role=tablist]", "[role=tabpanel]", "details[open] .entries"] {

@@ -1,5 +1,5 @@
 import test_tabs { BrowserTab, css, wait }
-import ../rules/carers { all_in, foster, plan_of }
+import ../rules/carers { foster, happy_season, plan_of }
 import ../scene/point { Point, xy }
 import ../visits {
   open_adoption_day, open_on_phone, open_page, open_season, playmates, start_a_rough_day,
@@ -220,7 +220,7 @@ test "the baskets are put away while the extra day is planned" {
 
 test "a placed kitten sits in a basket, except during a replay" {
   set_time_limit(2m)
-  tab = open_season(all_in(0, :string, :string, :box))
+  tab = open_season(happy_season())
   tab.set_reduced_motion(true)
   wait(500ms)
   expect in_wicker(tab).is_empty()

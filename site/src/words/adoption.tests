@@ -1,4 +1,4 @@
-import ../rules/carers { foster, haphazard, plan_of, thoughtful }
+import ../rules/carers { foster, haphazard, plan_of, thoughtful, usual_plan, usual_season }
 import ../rules/cats { Move, Toy }
 import ../rules/samples { by_host, play, sample_litter }
 import ../rules/season { Plan }
@@ -76,10 +76,8 @@ test "only a hard move that was seen makes a kitten rowdy, but any sends it to a
     == ("The wallflower", "an old hand with thick sleeves")
 }
 
-const everyone = plan_of(kittens, :string, :box, :tunnel)
-
 test "a bully that never made its hardest move is a mystery, but isn't offered as a surprise" {
-  diary = foster(11, _ => everyone).diary()
+  diary = usual_season(11).diary()
   bully = adverts(diary)[0]
   expect diary.force(:bully, :pin) == 5
   expect (bully.nickname, bully.home) == ("The mystery", "an old hand with thick sleeves")
@@ -190,16 +188,16 @@ fn sentences_after(litter_number: Int, plan: Plan, cat: Cat) -> List<Text> {
 }
 
 test "each hard move that was made has a warning, and the hardest opens the sketch" {
-  diary = foster(1, _ => everyone).diary()
+  diary = usual_season(1).diary()
   expect (diary.force(:bully, :pin), diary.force(:bully, :kick)) == (4, 3)
   expect diary.meetings.any(meeting => meeting.ending == :too_hard(:bully, :pin))
-  expect advert_after(1, everyone, :bully).home == old_hand
-  expect sentences_after(1, everyone, :bully)[..2]
+  expect advert_after(1, usual_plan, :bully).home == old_hand
+  expect sentences_after(1, usual_plan, :bully)[..2]
     == ["Still pins too hard, as seen in 2 bouts.", "Still kicks too hard, as seen in 9 bouts."]
 }
 
 test "moves that are equally hard are warned of in the notebook's order" {
-  expect sentences_after(0, everyone, :bully)[..2]
+  expect sentences_after(0, usual_plan, :bully)[..2]
     == ["Still pins too hard, as seen in 3 bouts.", "Still kicks too hard, as seen in 7 bouts."]
 }
 
@@ -244,7 +242,7 @@ fn grudges_after(litter_number: Int, plan: Plan, cat: Cat) -> List<Text> {
 }
 
 test "a sketch closes with each littermate that the kitten says no to, biggest first" {
-  expect grudges_after(0, everyone, :runt) == [
+  expect grudges_after(0, usual_plan, :runt) == [
     "Won't play with Brutus, after being pinned or hurt 3 times.",
     "Won't play with Mabel, after being pinned or hurt 3 times.",
     "Won't play with Ziggy, after being pinned or hurt twice.",
@@ -252,7 +250,7 @@ test "a sketch closes with each littermate that the kitten says no to, biggest f
 }
 
 test "a mended grudge is told only of a kitten that says no to nobody" {
-  expect grudges_after(0, everyone, :scamp)
+  expect grudges_after(0, usual_plan, :scamp)
     == ["Gave up on Brutus for a while, but came back for 7 bouts."]
   expect grudges_after(1, at_three(:string, [:bruiser, :scamp, :dreamer]), :dreamer)
     == ["Won't play with Waffle, after being pinned or hurt 9 times."]
