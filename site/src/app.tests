@@ -1,7 +1,8 @@
 import test_tabs { css, wait }
+import ./helpers/saves { reload_with_text }
+import ./helpers/visits { leave_pip_waiting, open_page, open_season, start_a_rough_day }
 import ./rules/carers { foster, happy_season, thoughtful }
 import ./rules/season { Season }
-import ./visits { leave_pip_waiting, open_page, open_season, start_a_rough_day }
 
 with test_tabs
 
@@ -45,8 +46,7 @@ test "a new litter has to be confirmed, and stops the day that's running" {
 
 test "a damaged save starts a fresh litter" {
   tab = open_page()
-  tab.store(:local, "season", `{"plans":[{"playmates":["dog"]}]}`)
-  tab.reload()
+  reload_with_text(tab, `{"plans":[{"playmates":["dog"]}]}`)
   tab.click("Start day 1")
   expect tab.is_visible("Skip")
 }

@@ -1,15 +1,16 @@
 // The carer keeps the litter for an eleventh day.
 import json
 import test_tabs { BrowserTab, css, wait }
+import ./helpers/saves { saved_text, store }
+import ./helpers/visits {
+  homes_found, leave_pip_waiting, open_adoption_day, open_page, open_season, playmates, set_room,
+}
 import ./rules/carers { foster, happy_season, usual_plan, usual_season }
 import ./rules/cats { Cat, Spot, Toy, kittens }
 import ./rules/families { Family }
 import ./rules/homes { Homes }
 import ./rules/save { Save }
 import ./rules/season { Plan, Season }
-import ./visits {
-  homes_found, leave_pip_waiting, open_adoption_day, open_page, open_season, playmates, set_room,
-}
 
 with test_tabs
 
@@ -138,12 +139,12 @@ test "the day is on offer once day 10 has been shown, while some kitten has no h
 test "planning saves nothing, and is dropped by Never mind or a reload" {
   set_time_limit(2m)
   tab = leave_pip_waiting()
-  saved = tab.stored(:local, "season")
+  saved = saved_text(tab)
   for is_reloaded in [false, true] {
     plan_extra_day(tab, ["Mabel", "Pip"], :string)
     if is_reloaded { tab.reload() } else { tab.click("Never mind") }
     expect calendar(tab) == "Adoption day" and callers(tab) == four_homes and diary(tab).size == 60
-    expect tab.stored(:local, "season") == saved
+    expect saved_text(tab) == saved
 
     tab.click("One more day")
     expect playmates(tab).size == 5 and tab.value("On the rug") == "box"
@@ -187,10 +188,10 @@ test "the extra day doesn't start over a change that this tab hasn't heard of" {
   )
   tab = open_season(ten_days)
   plan_extra_day(tab, ["Mabel", "Pip"], :string)
-  tab.store(:local, "season", json.encode(newer), is_heard: false)
+  store(tab, newer, is_heard: false)
   tab.click("Start day 11")
   expect calendar(tab) == shown and not tab.is_visible("Never mind")
-  expect tab.stored(:local, "season") == json.encode(newer) and tab.is_focused(css("#start"))
+  expect saved_text(tab) == json.encode(newer) and tab.is_focused(css("#start"))
 }
 
 test "day 11 is told a meeting at a time, and a reload or a second tab only skips the show" {

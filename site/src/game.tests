@@ -1,14 +1,13 @@
 // Two tabs share one saved season, and neither may undo what was played in the other.
 import json
 import test_tabs { BrowserTab, css, wait }
+import ./helpers/saves {
+  reload_with, reload_with_text, saved_season, saved_text, store, store_text,
+}
+import ./helpers/visits { homes_found, open_page, open_season, placement_of, start_a_rough_day }
 import ./rules/carers { foster, haphazard, happy_season }
-import ./visits { homes_found, open_page, open_season, placement_of, start_a_rough_day }
 
 with test_tabs
-
-fn saved_season(tab: BrowserTab) -> Season? {
-  json.try_decode<Season>(try tab.stored(:local, "season"))
-}
 
 test "a question that was left open doesn't wipe the litter that another tab has since fostered" {
   set_time_limit(2m)
@@ -34,7 +33,7 @@ test "a question that was left open doesn't wipe the litter that another tab has
 test "a tab that still shows day 1 doesn't wipe a season unasked" {
   tab = open_page()
   finished = foster(0, haphazard)
-  tab.store(:local, "season", json.encode(finished), is_heard: false)
+  store(tab, Save(finished), is_heard: false)
   tab.click("New litter")
   expect saved_season(tab) == finished
   expect tab.is_visible("Adoption day")
@@ -52,7 +51,7 @@ test "a litter can still be taken in when the browser won't save" {
 
 test "a litter can still be taken in when the save has been damaged meanwhile" {
   tab = open_season(foster(0, haphazard))
-  tab.store(:local, "season", "junk", is_heard: each(true, false))
+  store_text(tab, "junk", is_heard: each(true, false))
   tab.click("New litter")
   tab.click("Start from day 1")
   expect saved_season(tab) == Season(1)
@@ -62,8 +61,7 @@ const lost_season = "The saved season couldn't be read, so this is a new one."
 
 fn open_damaged(text: Str) -> BrowserTab {
   tab = open_page()
-  tab.store(:local, "season", text)
-  tab.reload()
+  reload_with_text(tab, text)
   tab
 }
 
@@ -102,8 +100,7 @@ test "every kind of unreadable save is told of, and no readable one" {
   ]
   tab = open_page()
   for text in unreadable + [whole, json.encode(Season(0)), save_of_length(11, 3)] {
-    tab.store(:local, "season", text)
-    tab.reload()
+    reload_with_text(tab, text)
     expect tab.is_visible(lost_season) == unreadable.has(text)
   }
 }
@@ -133,7 +130,7 @@ test "word of a lost season goes from every tab once one of them plays on" {
 
 test "a season that the page still holds isn't called new when its save is damaged" {
   tab = open_season(foster(0, haphazard))
-  tab.store(:local, "season", "junk")
+  store_text(tab, "junk")
   wait(1s)
   expect tab.is_visible("Adoption day") and not tab.is_visible(lost_season)
   tab.reload()
@@ -160,12 +157,11 @@ const nobody_placed = "Homes found: 0 of 5. These families could take 5."
 const pip_placed: List<Text> = ["Going home to the knitter."]
 const dropped = "Another tab got there first, so that choice was dropped."
 
-fn goings(tab: BrowserTab) -> List<Text> { tab.texts(css(".going")) }
-
-fn with_homes(season: Season, homes: Str) -> Text {
-  text = json.encode(season)
-  "{text[..text.size - 1]},\"homes\":{homes}}"
+fn pip_at_the_knitters() -> Save {
+  Save { ..Save(happy_season()), homes: Homes { runt: Family.knitter } }
 }
+
+fn goings(tab: BrowserTab) -> List<Text> { tab.texts(css(".going")) }
 
 test "a reload and a second tab both show a kitten's home" {
   first = open_season(happy_season())
@@ -184,7 +180,7 @@ test "a reload and a second tab both show a kitten's home" {
 test "a choice is dropped if another tab has changed the homes, even where both could stand" {
   set_time_limit(2m)
   late = open_season(happy_season())
-  late.store(:local, "season", with_homes(happy_season(), `{"runt":"knitter"}`), is_heard: false)
+  store(late, pip_at_the_knitters(), is_heard: false)
   other = open_page()
   late.click(each("Send Ziggy to the knitter", "Send Brutus to the old hand"))
   wait(1s)
@@ -198,7 +194,7 @@ test "a choice is dropped if another tab has changed the homes, even where both 
 test "taking a kitten back is dropped if another tab has taken in a new litter" {
   tab = open_season(happy_season())
   tab.click("Send Pip to the knitter")
-  tab.store(:local, "season", json.encode(Season(1)), is_heard: false)
+  store(tab, Save(Season(1)), is_heard: false)
   tab.click("Take Pip back")
   expect tab.is_visible(dropped) and tab.is_visible("Day 1 of 10")
   expect saved_season(tab) == Season(1)
@@ -231,21 +227,26 @@ test "starting over clears the homes, even for the same ten days" {
   tab.click("Send Pip to the knitter")
   tab.click("New litter")
   tab.click("Start from day 1")
-  expect tab.stored(:local, "season") == with_homes(Season(1), "\{}")
+  expect saved_text(tab) == `{"litter_number":1,"plans":[],"homes":{}}`
 }
 
 test "an older save, or one whose homes break a rule, opens with its diary and nobody placed" {
   set_time_limit(2m)
-  tab = open_season(happy_season())
+  older = json.encode(happy_season())
+  tab = open_page()
+  reload_with_text(tab, older)
   tab.click("Diary")
   entries = tab.texts(css(".notebook li"))
   expect entries.size == 60 and homes_found(tab) == nobody_placed
-  for homes in [
-    `{"bruiser":"dog_walker","bully":"knitter"}`,
-    `{"runt":"knitter","runt":"old_hand"}`,
+
+  refused = Homes { bully: Family.knitter, bruiser: Family.dog_walker }
+  for text in [
+    older,
+    json.encode(Save { ..Save(happy_season()), homes: refused }),
+    // No Save can name a kitten twice.
+    json.encode(pip_at_the_knitters()).replace(`"knitter"`, `"knitter","runt":"old_hand"`),
   ] {
-    tab.store(:local, "season", with_homes(happy_season(), homes))
-    tab.reload()
+    reload_with_text(tab, text)
     tab.click("Diary")
     expect tab.texts(css(".notebook li")) == entries and not tab.is_visible(lost_season)
     expect homes_found(tab) == nobody_placed
@@ -258,8 +259,7 @@ test "an older save, or one whose homes break a rule, opens with its diary and n
 
 test "a home that was saved before the last day doesn't count once that day is over" {
   tab = open_page()
-  tab.store(:local, "season", with_homes(happy_season(days: 9), `{"bully":"old_hand"}`))
-  tab.reload()
+  reload_with(tab, Save { ..Save(happy_season(days: 9)), homes: Homes { bully: Family.old_hand } })
   expect tab.is_visible("Day 10 of 10")
   tab.click("Start day 10")
   tab.click("Skip")
@@ -287,7 +287,7 @@ test "a replay still stops when another tab takes in a new litter" {
   tab = open_season(happy_season())
   tab.click("Diary")
   tab.click("Watch meeting 60 again")
-  tab.store(:local, "season", json.encode(Season(1)))
+  store(tab, Save(Season(1)))
   wait(1s)
   expect not tab.is_visible("Stop") and tab.is_enabled("Start day 1")
 }

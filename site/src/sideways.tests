@@ -1,6 +1,6 @@
 // On a phone that's held sideways, the room and its commentary share the screen.
 import test_tabs { BrowserTab, css, wait }
-import ./visits { Show, begin, open_on_phone, watch_to_the_end, way_out }
+import ./helpers/visits { Show, begin, open_on_phone, watch_to_the_end, way_out }
 
 with test_tabs
 

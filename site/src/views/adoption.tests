@@ -1,7 +1,7 @@
 import test_tabs { BrowserTab, css, wait }
+import ../helpers/visits { open_season }
 import ../rules/carers { foster, haphazard, plan_of, thoughtful }
 import ../rules/cats { kittens }
-import ../visits { open_season }
 import ../words/adoption { sentence }
 import ../words/narration { outcome }
 

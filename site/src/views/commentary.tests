@@ -1,5 +1,9 @@
 import test_tabs { BrowserTab, becomes_true, css, wait }
-import ../visits { Show, begin, open_page, start_a_rough_day, watch_to_the_end, way_out }
+import ../helpers/saves { saved_text, store }
+import ../helpers/visits { Show, begin, open_page, start_a_rough_day, watch_to_the_end, way_out }
+import ../rules/carers { foster }
+import ../rules/save { Save }
+import ../rules/season { Plan }
 
 with test_tabs
 
@@ -64,7 +68,7 @@ test "after any Skip or Stop, the same key changes nothing, however soon or late
   (show, key) = (each(Show.all), each("enter", "space"))
   tab = open_page()
   begin(tab, show)
-  saved = tab.stored(:local, "season")
+  saved = saved_text(tab)
   tab.press_in(way_out(show), key)
   expect tab.count(css(".bout")) == 0
 
@@ -72,7 +76,7 @@ test "after any Skip or Stop, the same key changes nothing, however soon or late
   for delay in [0ms, 150ms, 2s] {
     wait(delay)
     tab.press(key)
-    expect tab.stored(:local, "season") == saved and tab.screen() == shown
+    expect saved_text(tab) == saved and tab.screen() == shown
   }
 
   if show.leads_to_planner {
@@ -112,7 +116,7 @@ test "two tabs share one season" {
 
 test "a plan for a day that another tab has already played isn't used" {
   tab = open_page()
-  tab.store(:local, "season", `{"plans":[{"playmates":["dreamer","runt"]}]}`, is_heard: false)
+  store(tab, Save(foster(0, _ => Plan { playmates: [:dreamer, :runt] }, days: 1)), is_heard: false)
   tab.click("Start day 1")
   expect tab.is_visible("Start day 2") and not tab.is_visible("Skip")
 }

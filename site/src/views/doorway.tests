@@ -1,7 +1,7 @@
 import test_tabs { BrowserTab, css }
+import ../helpers/visits { homes_found, open_page, open_season, placement_of }
 import ../rules/carers { happy_season, usual_season }
 import ../rules/cats { kittens }
-import ../visits { homes_found, open_page, open_season, placement_of }
 
 with test_tabs
 

@@ -1,7 +1,7 @@
 import test_tabs { BrowserTab, becomes_true, css, wait }
+import ../helpers/visits { open_page, open_season }
 import ../rules/carers { happy_season, usual_season }
 import ../rules/season { Season }
-import ../visits { open_page, open_season }
 
 with test_tabs
 

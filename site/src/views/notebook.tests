@@ -1,6 +1,6 @@
 // The figures here are worked out by hand from the day that start_a_rough_day describes.
 import test_tabs { BrowserTab, becomes_true, css, wait }
-import ../visits { open_page, start_a_rough_day }
+import ../helpers/visits { open_page, start_a_rough_day }
 
 with test_tabs
 

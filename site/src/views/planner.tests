@@ -1,7 +1,8 @@
-import json
 import test_tabs { BoundingBox, BrowserTab, css }
+import ../helpers/saves { reload_with }
+import ../helpers/visits { open_on_phone, open_page, open_season, playmates }
+import ../rules/save { Save }
 import ../rules/season { Season }
-import ../visits { open_on_phone, open_page, open_season, playmates }
 
 with test_tabs
 
@@ -70,8 +71,7 @@ test "every litter fits its buttons at any width, with a mouse or a touch screen
   set_time_limit(2m)
   (litter_number, is_touch) = (each(0..6), each(false, true))
   tab = if is_touch { open_on_phone(1280, 800) } else { open_page() }
-  tab.store(:local, "season", json.encode(Season(litter_number)))
-  tab.reload()
+  reload_with(tab, Save(Season(litter_number)))
   var widths: List<Int> = [
     320, 438, 439, 440, 441, 640, 641, 800, 801, 815, 847, 1080, 1081, 1231, 1263, 1920,
   ]

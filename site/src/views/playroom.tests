@@ -1,10 +1,10 @@
 import test_tabs { BrowserTab, css, wait }
-import ../rules/carers { foster, happy_season, plan_of }
-import ../scene/point { Point, xy }
-import ../visits {
+import ../helpers/visits {
   open_adoption_day, open_on_phone, open_page, open_season, playmates, start_a_rough_day,
   watch_to_the_end,
 }
+import ../rules/carers { foster, happy_season, plan_of }
+import ../scene/point { Point, xy }
 
 with test_tabs
 

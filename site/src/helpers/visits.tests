@@ -1,9 +1,10 @@
 // Ways to open the page, for the page tests.
-import json
 import test_tabs { BrowserTab, becomes_true, css, open_blank_tab, open_tab }
-import ./rules/carers { usual_season }
-import ./rules/cats { Cat, Spot, Toy }
-import ./rules/season { Season }
+import ../rules/carers { usual_season }
+import ../rules/cats { Cat, Spot, Toy }
+import ../rules/save { Save }
+import ../rules/season { Season }
+import ./saves { reload_with }
 
 // Every frame is really painted, so the tests ask for only a few each second.
 pub fn open_page() -> BrowserTab {
@@ -23,8 +24,7 @@ pub fn open_on_phone(width: Int, height: Int) -> BrowserTab {
 
 pub fn open_season(season: Season) -> BrowserTab {
   tab = open_page()
-  tab.store(:local, "season", json.encode(season))
-  tab.reload()
+  reload_with(tab, Save(season))
   tab
 }
 
@@ -71,8 +71,7 @@ pub table Show         | days_played: Int | is_replay: Bool | leads_to_planner: 
 
 pub fn begin(tab: BrowserTab, show: Show) {
   season = usual_season(0, days: show.days_played)
-  tab.store(:local, "season", json.encode(season))
-  tab.reload()
+  reload_with(tab, Save(season))
   if show is :extra_day | :extra_morning_replay { tab.click("One more day") }
   if show.is_replay {
     tab.click("Diary")
