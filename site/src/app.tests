@@ -1,4 +1,5 @@
 import test_tabs { css, wait }
+import ./helpers/readings { playmates }
 import ./helpers/saves { reload_with_text }
 import ./helpers/visits { leave_pip_waiting, open_page, open_season, start_a_rough_day }
 import ./rules/carers { foster, happy_season, thoughtful }
@@ -41,7 +42,7 @@ test "a new litter has to be confirmed, and stops the day that's running" {
   tab.click("New litter")
   tab.click("Start from day 1")
   expect not tab.is_visible("Skip") and tab.is_enabled("Start day 1")
-  expect tab.texts(css(".playmate[aria-pressed=true] strong")) == ["Dumpling", "Waffle", "Pickle"]
+  expect playmates(tab) == ["Dumpling", "Waffle", "Pickle"]
 }
 
 test "a damaged save starts a fresh litter" {

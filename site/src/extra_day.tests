@@ -1,12 +1,13 @@
 // The carer keeps the litter for an eleventh day.
 import json
 import test_tabs { BrowserTab, css, wait }
-import ./helpers/saves { saved_text, store }
-import ./helpers/visits {
-  homes_found, leave_pip_waiting, open_adoption_day, open_page, open_season, playmates, set_room,
+import ./helpers/readings {
+  calendar, callers, homes_found, is_on_screen, playmates, sketch_of, toys, warnings,
 }
+import ./helpers/saves { saved_text, store }
+import ./helpers/visits { leave_pip_waiting, open_adoption_day, open_page, open_season, set_room }
 import ./rules/carers { foster, happy_season, usual_plan, usual_season }
-import ./rules/cats { Cat, Spot, Toy, kittens }
+import ./rules/cats { Cat, Toy, kittens }
 import ./rules/families { Family }
 import ./rules/homes { Homes }
 import ./rules/save { Save }
@@ -15,10 +16,6 @@ import ./rules/season { Plan, Season }
 with test_tabs
 
 const four_homes: List<Text> = ["Brutus", "Ziggy and Clover", "Mabel", "Nobody yet"]
-
-fn callers(tab: BrowserTab) -> List<Text> { tab.texts(css(".callers small")) }
-
-fn calendar(tab: BrowserTab) -> Text { tab.texts(css(".calendar span")).join(" ") }
 
 // The newest day comes first.
 fn diary(tab: BrowserTab) -> List<Text> {
@@ -29,10 +26,6 @@ fn diary(tab: BrowserTab) -> List<Text> {
 fn knitter_on_pip(tab: BrowserTab) -> Text {
   tab.click("Families")
   tab.texts(css("[data-family=knitter] [data-about=runt] :is(.reason, summary)")).join(" ")
-}
-
-fn sketch_of(tab: BrowserTab, cat: Cat) -> List<Text> {
-  tab.texts(css("[data-sketch={cat.name}] summary"))
 }
 
 fn plan_extra_day(tab: BrowserTab, names: [Text], toy: Toy) {
@@ -56,7 +49,7 @@ test "one more day at the string wins Pip the knitter, and the others keep their
   tab.click("One more day")
   expect calendar(tab) == "Extra day" and tab.count(css("[data-sketch]")) == 0
   expect playmates(tab) == ["Brutus", "Mabel", "Ziggy", "Clover", "Pip"]
-  expect Spot.all.map(spot => tab.value(spot.label)) == ["string", "box", "tunnel"]
+  expect toys(tab) == ["string", "box", "tunnel"]
 
   set_room(tab, ["Mabel", "Pip"], :string)
   tab.click("Start day 11")
@@ -85,7 +78,7 @@ test "one more day with Duchess softens Misty, who can then join Thunder" {
 
   play_extra_day(tab, ["Misty", "Duchess"], :bare)
   expect not sketch_of(tab, :dreamer).has(warning) and tab.is_visible("4 of 5 kittens gentle")
-  expect sketch_of(tab, :dreamer)[0] == "Plays gently now, after a playmate walked out once."
+  expect sketch_of(tab, :dreamer)[1] == "Plays gently now, after a playmate walked out once."
   tab.click("Send Misty to the old hand")
   expect callers(tab)[0] == "Thunder and Misty"
   expect homes_found(tab) == "Every kitten has a home."
@@ -252,8 +245,6 @@ test "the extra day can be played when the browser won't save it" {
 const farmhouse_warning = "After the extra day, the farmhouse would no longer take Ziggy and Clover together, so both came back."
 const old_hand_warning = "After the extra day, the old hand would no longer take Brutus and Ziggy together, so Ziggy came back."
 
-fn warnings(tab: BrowserTab) -> List<Text> { tab.texts(css("#sketches [role=alert]")) }
-
 test "a pair that falls out loses the farmhouse and nobody else moves, as every tab says" {
   set_time_limit(2m)
   tab = leave_pip_waiting()
@@ -363,11 +354,10 @@ test "on a small phone, the offer stays in sight, and opens on the calendar and 
   tab.click("Send Pip to the old hand")
   for label in ["One more day", "Never mind"] {
     wait(1s)
-    box = tab.bounding_box(label)
-    expect box.height >= 44.0 and box.y >= 0.0 and box.y + box.height <= F64(height)
+    expect tab.bounding_box(label).height >= 44.0 and is_on_screen(tab, label, (width, height))
     expect not tab.overflows_horizontally(css("html"))
     expect not tab.overflows_horizontally(css(".stage"))
-    if label == "Never mind" { expect tab.bounding_box(css(".calendar")).y >= 0.0 }
+    if label == "Never mind" { expect is_on_screen(tab, css(".calendar"), (width, height)) }
     tab.click(label)
   }
 }

@@ -1,10 +1,11 @@
 // Two tabs share one saved season, and neither may undo what was played in the other.
 import json
 import test_tabs { BrowserTab, css, wait }
+import ./helpers/readings { goings, homes_found, is_on_screen, placement_of }
 import ./helpers/saves {
   reload_with, reload_with_text, saved_season, saved_text, store, store_text,
 }
-import ./helpers/visits { homes_found, open_page, open_season, placement_of, start_a_rough_day }
+import ./helpers/visits { open_page, open_season, start_a_rough_day }
 import ./rules/carers { foster, haphazard, happy_season }
 
 with test_tabs
@@ -143,9 +144,7 @@ test "word of a lost season is on the screen, wherever the page has been scrolle
   tab = open_damaged("junk")
   tab.resize(width, height)
   for _ in 0..2 {
-    box = tab.bounding_box(css("[role=alert]", text: lost_season))
-    expect box.x >= 0.0 and box.x + box.width <= F64(width)
-    expect box.y >= 0.0 and box.y + box.height <= F64(height)
+    expect is_on_screen(tab, css("[role=alert]", text: lost_season), (width, height))
     tab.scroll_by(css(".planner"), 0.0, 2000.0)
     wait(1s)
   }
@@ -160,8 +159,6 @@ const dropped = "Another tab got there first, so that choice was dropped."
 fn pip_at_the_knitters() -> Save {
   Save { ..Save(happy_season()), homes: Homes { runt: Family.knitter } }
 }
-
-fn goings(tab: BrowserTab) -> List<Text> { tab.texts(css(".going")) }
 
 test "a reload and a second tab both show a kitten's home" {
   first = open_season(happy_season())

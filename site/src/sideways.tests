@@ -1,35 +1,36 @@
 // On a phone that's held sideways, the room and its commentary share the screen.
 import test_tabs { BrowserTab, css, wait }
+import ./helpers/readings { is_on_screen }
 import ./helpers/visits { Show, begin, open_on_phone, watch_to_the_end, way_out }
 
 with test_tabs
-
-fn is_in_sight(tab: BrowserTab, target: Str, height: Int) -> Bool {
-  box = tab.bounding_box(target)
-  box.y >= 0.0 and box.y + box.height <= F64(height)
-}
 
 test "the room is in sight with the commentary and Skip, and then with the news" {
   set_time_limit(2m)
   (width, height) = each((844, 390), (667, 331))
   tab = open_on_phone(width, height)
   tab.click("Start day 1")
-  for target in [css("#playroom"), css(".bout"), "Skip"] { expect is_in_sight(tab, target, height) }
+  for target in [css("#playroom"), css(".bout"), "Skip"] {
+    expect is_on_screen(tab, target, (width, height))
+  }
 
   watch_to_the_end(tab)
-  for target in [css("#playroom"), css(".news")] { expect is_in_sight(tab, target, height) }
+  for target in [css("#playroom"), css(".news")] {
+    expect is_on_screen(tab, target, (width, height))
+  }
+
   expect tab.texts(css(".news")) == [
     "Day 1: Brutus learned a softer pounce and kick. Mabel learned a softer pin. Ziggy now says no to Brutus.",
   ]
 }
 
-fn expect_all_in_sight(tab: BrowserTab, height: Int) {
+fn expect_all_in_sight(tab: BrowserTab, screen: (Int, Int)) {
   for part in ["#playroom", ".commentary", ".commentary > :first-child"] {
-    expect is_in_sight(tab, css(part), height)
+    expect is_on_screen(tab, css(part), screen)
   }
 
   room = tab.bounding_box(css("#playroom"))
-  expect (room.width - room.height * 16.0 / 9.0).abs() < 1.0 and room.height > F64(height) / 2.0
+  expect (room.width - room.height * 16.0 / 9.0).abs() < 1.0 and room.height > F64(screen.1) / 2.0
   expect not tab.overflows_horizontally(css(".stage"))
 }
 
@@ -40,11 +41,11 @@ test "the whole room and the commentary stay in sight through any day or replay,
   begin(tab, show)
   tab.click("Triple speed")
   while tab.count(css(".bout")) > 0 {
-    expect_all_in_sight(tab, 320)
+    expect_all_in_sight(tab, (568, 320))
     wait(750ms)
   }
 
-  expect_all_in_sight(tab, 320)
+  expect_all_in_sight(tab, (568, 320))
 }
 
 test "they're in sight on any sideways phone when a day or a replay is cut short" {
@@ -54,10 +55,10 @@ test "they're in sight on any sideways phone when a day or a replay is cut short
   for show in Show.all {
     begin(tab, show)
     wait(750ms)
-    expect_all_in_sight(tab, height)
+    expect_all_in_sight(tab, (width, height))
     tab.tap(way_out(show))
     expect tab.count(css(".bout")) == 0
-    expect_all_in_sight(tab, height)
+    expect_all_in_sight(tab, (width, height))
   }
 }
 
@@ -66,5 +67,5 @@ test "they come into sight if the phone is turned while a day is shown" {
   tab.click("Start day 1")
   tab.resize(844, 390)
   wait(500ms)
-  expect_all_in_sight(tab, 390)
+  expect_all_in_sight(tab, (844, 390))
 }

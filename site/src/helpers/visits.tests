@@ -1,9 +1,10 @@
-// Ways to open the page, for the page tests.
+// Ways to open the page and play on it.
 import test_tabs { BrowserTab, becomes_true, css, open_blank_tab, open_tab }
 import ../rules/carers { usual_season }
-import ../rules/cats { Cat, Spot, Toy }
+import ../rules/cats { Spot, Toy }
 import ../rules/save { Save }
 import ../rules/season { Season }
+import ./readings { playmates }
 import ./saves { reload_with }
 
 // Every frame is really painted, so the tests ask for only a few each second.
@@ -90,21 +91,10 @@ pub fn watch_to_the_end(tab: BrowserTab) {
   expect becomes_true(30s, () => tab.count(css(".bout")) == 0)
 }
 
-pub fn playmates(tab: BrowserTab) -> List<Text> {
-  tab.texts(css(".playmate[aria-pressed=true] strong"))
-}
-
 // Leaves just these cats in the open planner, with the same toy at every spot.
 pub fn set_room(tab: BrowserTab, names: [Text], toy: Toy) {
   present = playmates(tab)
   for name in present.filter(name => not names.has(name)) { tab.click(name) }
   for name in names.filter(name => not present.has(name)) { tab.click(name) }
   for spot in Spot.all { tab.type(spot.label, toy.label) }
-}
-
-pub fn homes_found(tab: BrowserTab) -> Text { tab.texts(css(".tally")).join(" ") }
-
-// What the foot of a kitten's sketch says, and then its buttons.
-pub fn placement_of(tab: BrowserTab, cat: Cat) -> List<Text> {
-  tab.texts(css("[data-sketch={cat.name}] .placement > *"))
 }

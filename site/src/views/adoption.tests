@@ -1,4 +1,5 @@
-import test_tabs { BrowserTab, css, wait }
+import test_tabs { css, wait }
+import ../helpers/readings { sketch_of }
 import ../helpers/visits { open_season }
 import ../rules/carers { foster, haphazard, plan_of, thoughtful }
 import ../rules/cats { kittens }
@@ -9,10 +10,6 @@ with test_tabs
 
 // Brutus hurts Pip twice on the first day, and asks in vain at all 58 meetings after that.
 const feud = plan_of([:bully, :runt], :bare, :bare, :bare)
-
-fn sketch_of(tab: BrowserTab, cat: Str) -> List<Text> {
-  tab.texts(css("[data-sketch={cat}] :is(.nickname, summary, .blank, .home)"))
-}
 
 test "the sketches appear once the last day has been seen" {
   tab = open_season(foster(0, _ => feud, days: 9))
@@ -25,7 +22,7 @@ test "the sketches appear once the last day has been seen" {
 
 test "a sketch's counts match the meetings listed under it, which can be watched" {
   tab = open_season(foster(0, _ => feud))
-  expect sketch_of(tab, "runt") == [
+  expect sketch_of(tab, :runt) == [
     "The wallflower",
     "Can't be hurried, and turned down 58 invitations.",
     "Won't play with Brutus, after being pinned or hurt twice.",
@@ -33,7 +30,7 @@ test "a sketch's counts match the meetings listed under it, which can be watched
   ]
 
   // Ziggy never came down, and still has the hard move that he was born with.
-  expect sketch_of(tab, "scamp") == [
+  expect sketch_of(tab, :scamp) == [
     "The mystery",
     "Hasn't played enough for the diary to say.",
     "Would suit an old hand with thick sleeves.",
@@ -52,8 +49,8 @@ test "a sketch's counts match the meetings listed under it, which can be watched
 test "the hard moves that were never made open onto all of the kitten's bouts" {
   tab = open_season(foster(0, _ => plan_of(kittens, :tunnel, :tunnel, :tunnel)))
   warning = "Has yet to learn a gentle pin, kick and bite, and made none in 27 bouts."
-  expect sketch_of(tab, "bully")[..2] == ["The sprinter", warning]
-  expect sketch_of(tab, "bully").last() == "Would suit an old hand with thick sleeves."
+  expect sketch_of(tab, :bully)[..2] == ["The sprinter", warning]
+  expect sketch_of(tab, :bully).last() == "Would suit an old hand with thick sleeves."
 
   tab.click(css("summary", text: warning))
   entries = tab.texts(css("details[open] li"))
@@ -64,11 +61,10 @@ test "only a kitten that has hardly played is said not to have played enough" {
   blank = "Hasn't played enough for the diary to say."
   old_hand = "Would suit an old hand with thick sleeves."
   tab = open_season(foster(1, _ => plan_of([:bruiser, :dreamer], :box, :box, :box)))
-  expect sketch_of(tab, "bruiser")
+  expect sketch_of(tab, :bruiser)
     == ["The mystery", "Has yet to learn a gentle pounce, and made none in 7 bouts.", old_hand]
-  expect sketch_of(tab, "bully") == ["The mystery", blank, old_hand]
-  expect sketch_of(tab, "runt")
-    == ["The mystery", blank, "Would suit someone who likes a surprise."]
+  expect sketch_of(tab, :bully) == ["The mystery", blank, old_hand]
+  expect sketch_of(tab, :runt) == ["The mystery", blank, "Would suit someone who likes a surprise."]
 }
 
 test "every line of every sketch opens onto the very meetings that it counts" {
@@ -98,7 +94,7 @@ test "every line of every sketch opens onto the very meetings that it counts" {
 test "a long sketch reads in order on a small phone, with nothing cut off" {
   tab = open_season(foster(9, _ => plan_of(kittens, :bare, :box, :box)))
   tab.resize(360, 700)
-  expect sketch_of(tab, "bully") == [
+  expect sketch_of(tab, :bully) == [
     "The rowdy ringleader",
     "Still pins too hard, as seen in 1 bout.",
     "Still pounces too hard, as seen in 3 bouts.",
@@ -129,7 +125,7 @@ test "a softened bully earns a rosette, and the litter can be tried again" {
   expect tab.is_visible("One rosette of three. There's some growing up left to do.")
 
   // Brutus was born with forces of 5, 5, 5 and 4, which is 11 notches above gentle.
-  expect sketch_of(tab, "bully")[1] == "Plays gently now, after a playmate walked out 11 times."
+  expect sketch_of(tab, :bully)[1] == "Plays gently now, after a playmate walked out 11 times."
   tab.click("Try this litter again")
   tab.click("Start from day 1")
   expect tab.is_enabled("Start day 1") and tab.is_enabled("Brutus")

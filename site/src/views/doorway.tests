@@ -1,5 +1,6 @@
-import test_tabs { BrowserTab, css }
-import ../helpers/visits { homes_found, open_page, open_season, placement_of }
+import test_tabs { css }
+import ../helpers/readings { callers, goings, homes_found, is_on_screen, placement_of }
+import ../helpers/visits { open_page, open_season }
 import ../rules/carers { happy_season, usual_season }
 import ../rules/cats { kittens }
 
@@ -23,10 +24,10 @@ test "all five find a home, and the farmhouse's pair comes back together" {
   tab.click("Send Brutus to the old hand")
   tab.click("Send Ziggy to the farmhouse, with Clover")
   tab.click("Send Mabel to the dog walker")
-  expect tab.texts(css(".callers small")) == ["Brutus", "Ziggy and Clover", "Mabel", "Nobody yet"]
+  expect callers(tab) == ["Brutus", "Ziggy and Clover", "Mabel", "Nobody yet"]
   tab.click("Send Pip to the knitter")
   expect homes_found(tab) == "Every kitten has a home."
-  expect tab.texts(css("article .going")) == [
+  expect goings(tab) == [
     "Going home to the old hand.",
     "Going home to the dog walker.",
     "Going home to the farmhouse, with Clover.",
@@ -106,8 +107,9 @@ test "on a small phone, the count stays in sight and the buttons are big enough 
   tab.resize(360, 700)
   tab.click("Send Sprout to the cat lover")
   expect homes_found(tab) == "Homes found: 1 of 5. These families could take 4."
-  (count, button) = (tab.bounding_box(css(".tally")), tab.bounding_box("Take Sprout back"))
-  expect count.y >= 0.0 and count.y + count.height <= button.y and button.y + button.height <= 700.0
+  for target in [css(".tally"), "Take Sprout back"] { expect is_on_screen(tab, target, (360, 700)) }
+  count = tab.bounding_box(css(".tally"))
+  expect count.y + count.height <= tab.bounding_box("Take Sprout back").y
   expect tab.bounding_boxes(css(".placement button")).all(box => box.height >= 44.0)
   for part in ["html", ".callers", "[data-sketch=runt]"] {
     expect not tab.overflows_horizontally(css(part))

@@ -1,6 +1,7 @@
 import test_tabs { BoundingBox, BrowserTab, css }
+import ../helpers/readings { playmates }
 import ../helpers/saves { reload_with }
-import ../helpers/visits { open_on_phone, open_page, open_season, playmates }
+import ../helpers/visits { open_on_phone, open_page, open_season }
 import ../rules/save { Save }
 import ../rules/season { Season }
 

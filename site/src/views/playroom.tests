@@ -1,7 +1,7 @@
 import test_tabs { BrowserTab, css, wait }
+import ../helpers/readings { playmates, toys }
 import ../helpers/visits {
-  open_adoption_day, open_on_phone, open_page, open_season, playmates, start_a_rough_day,
-  watch_to_the_end,
+  open_adoption_day, open_on_phone, open_page, open_season, start_a_rough_day, watch_to_the_end,
 }
 import ../rules/carers { foster, happy_season, plan_of }
 import ../scene/point { Point, xy }
@@ -108,8 +108,6 @@ fn swipe(tab: BrowserTab, from: Point, to: Point) -> F64 {
   tab.finger_up()
   top - tab.bounding_box(css(canvas)).y
 }
-
-fn toys(tab: BrowserTab) -> List<Text> { Spot.all.map(spot => tab.value(spot.label)) }
 
 test "a finger scrolls the page from the floor or a toy, but still taps a toy and carries a cat" {
   set_time_limit(2m)
