@@ -1,6 +1,5 @@
 import test_tabs { css, wait }
 import ./helpers/readings { playmates }
-import ./helpers/saves { reload_with_text }
 import ./helpers/visits { leave_pip_waiting, open_page, open_season, start_a_rough_day }
 import ./rules/carers { foster, happy_season, thoughtful }
 import ./rules/season { Season }
@@ -22,18 +21,6 @@ test "the day's news and the next day's outlook follow what happened" {
   expect tab.texts(css(".outlook span")) == ["It takes two to play. Choose more cats."]
 }
 
-test "reloading partway through a day only skips the show" {
-  tab = start_a_rough_day()
-  wait(3s)
-  tab.reload()
-  expect tab.is_visible("Day 2 of 10") and not tab.is_visible("Skip")
-  expect tab.texts(css(".news span")) == [
-    "Brutus learned a softer pounce and kick.",
-    "Ziggy learned a softer bite.",
-    "Pip now says no to Brutus and Ziggy.",
-  ]
-}
-
 test "a new litter has to be confirmed, and stops the day that's running" {
   tab = start_a_rough_day()
   tab.click("New litter")
@@ -43,13 +30,6 @@ test "a new litter has to be confirmed, and stops the day that's running" {
   tab.click("Start from day 1")
   expect not tab.is_visible("Skip") and tab.is_enabled("Start day 1")
   expect playmates(tab) == ["Dumpling", "Waffle", "Pickle"]
-}
-
-test "a damaged save starts a fresh litter" {
-  tab = open_page()
-  reload_with_text(tab, `{"plans":[{"playmates":["dog"]}]}`)
-  tab.click("Start day 1")
-  expect tab.is_visible("Skip")
 }
 
 test "the help opens and closes" {
@@ -106,15 +86,4 @@ test "no run of random clicks breaks the extra day" {
   tab.click("One more day")
   tab.run_random_steps(40)
   expect tab.is_visible("Rough and Tumble")
-}
-
-test "the season goes on when the browser won't save it" {
-  tab = open_page()
-  tab.set_storage_full(true)
-  for day in 1..=2 {
-    tab.click("Start day {day}")
-    tab.click("Skip")
-  }
-
-  expect tab.is_visible("Day 3 of 10")
 }

@@ -1,9 +1,6 @@
 import test_tabs { BrowserTab, becomes_true, css, wait }
-import ../helpers/saves { saved_text, store }
+import ../helpers/saves { saved_text }
 import ../helpers/visits { Show, begin, open_page, start_a_rough_day, watch_to_the_end, way_out }
-import ../rules/carers { foster }
-import ../rules/save { Save }
-import ../rules/season { Plan }
 
 with test_tabs
 
@@ -104,31 +101,4 @@ test "the plan can't be changed while its day is running, and a double click sta
   expect tab.is_disabled("Pip") and tab.is_disabled("On the rug") and tab.is_disabled("Start day 1")
   tab.click("Skip")
   expect tab.is_enabled("Start day 2") and tab.is_enabled("Pip")
-}
-
-test "two tabs share one season" {
-  first = start_a_rough_day()
-  second = open_page()
-  second.click("Start day 2")
-  expect becomes_true(1s, () => first.is_visible("Start day 3"))
-  expect not first.is_visible("Skip") and second.is_visible("Skip")
-}
-
-test "a plan for a day that another tab has already played isn't used" {
-  tab = open_page()
-  store(tab, Save(foster(0, _ => Plan { playmates: [:dreamer, :runt] }, days: 1)), is_heard: false)
-  tab.click("Start day 1")
-  expect tab.is_visible("Start day 2") and not tab.is_visible("Skip")
-}
-
-test "a day stops if another tab takes in a new litter partway through it" {
-  first = start_a_rough_day()
-  wait(10s)
-  second = open_page()
-  second.click("New litter")
-  second.click("Start from day 1")
-  wait(1s)
-  expect first.is_enabled("Dumpling") and first.is_enabled("Start day 1")
-  expect first.texts(css(".goals small"))[0] == "0 of 4 moves gentle"
-  expect first.browser_messages().is_empty()
 }

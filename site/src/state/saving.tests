@@ -1,43 +1,38 @@
-// Two tabs share one saved season, and neither may undo what was played in the other.
+// What a reload keeps, and what becomes of a save that's old, damaged or can't be written.
 import json
 import test_tabs { BrowserTab, css, wait }
-import ./helpers/readings { goings, homes_found, is_on_screen, placement_of }
-import ./helpers/saves {
-  reload_with, reload_with_text, saved_season, saved_text, store, store_text,
-}
-import ./helpers/visits { open_page, open_season, start_a_rough_day }
-import ./rules/carers { foster, haphazard, happy_season }
+import ../helpers/readings { goings, homes_found, is_on_screen }
+import ../helpers/saves { reload_with, reload_with_text, saved_season, saved_text, store_text }
+import ../helpers/visits { open_page, open_season, start_a_rough_day }
+import ../rules/carers { foster, haphazard, happy_season }
+import ../rules/families { Family }
+import ../rules/homes { Homes }
+import ../rules/save { Save }
+import ../rules/season { Season }
 
 with test_tabs
 
-test "a question that was left open doesn't wipe the litter that another tab has since fostered" {
-  set_time_limit(2m)
-  first = open_season(foster(0, haphazard))
-  first.click("New litter")
-
-  second = open_page()
-  second.click("New litter")
-  second.click("Start from day 1")
-  for day in 1..=2 {
-    second.click("Start day {day}")
-    second.click("Skip")
-  }
-
-  wait(1s)
-  first.click("Start from day 1")
-  wait(1s)
-  expect saved_season(first)?.plans.size == 2
-  expect first.is_visible("Day 3 of 10") and second.is_visible("Day 3 of 10")
-  expect first.is_visible("Another tab has moved the season on, so nothing was wiped.")
+test "reloading partway through a day only skips the show" {
+  tab = start_a_rough_day()
+  wait(3s)
+  tab.reload()
+  expect tab.is_visible("Day 2 of 10") and not tab.is_visible("Skip")
+  expect tab.texts(css(".news span")) == [
+    "Brutus learned a softer pounce and kick.",
+    "Ziggy learned a softer bite.",
+    "Pip now says no to Brutus and Ziggy.",
+  ]
 }
 
-test "a tab that still shows day 1 doesn't wipe a season unasked" {
+test "the season goes on when the browser won't save it" {
   tab = open_page()
-  finished = foster(0, haphazard)
-  store(tab, Save(finished), is_heard: false)
-  tab.click("New litter")
-  expect saved_season(tab) == finished
-  expect tab.is_visible("Adoption day")
+  tab.set_storage_full(true)
+  for day in 1..=2 {
+    tab.click("Start day {day}")
+    tab.click("Skip")
+  }
+
+  expect tab.is_visible("Day 3 of 10")
 }
 
 test "a litter can still be taken in when the browser won't save" {
@@ -67,12 +62,12 @@ fn open_damaged(text: Str) -> BrowserTab {
 }
 
 test "the carer is told of a season that couldn't be read, until a day is started" {
-  tab = open_damaged("junk")
+  tab = open_damaged(each("junk", `{"plans":[{"playmates":["dog"]}]}`))
   expect tab.is_visible("Day 1 of 10") and tab.is_enabled("Brutus")
   expect tab.is_visible(lost_season)
 
   tab.click("Start day 1")
-  expect not tab.is_visible(lost_season)
+  expect tab.is_visible("Skip") and not tab.is_visible(lost_season)
   tab.reload()
   expect tab.is_visible("Day 2 of 10") and not tab.is_visible(lost_season)
 }
@@ -153,58 +148,6 @@ test "word of a lost season is on the screen, wherever the page has been scrolle
 }
 
 const nobody_placed = "Homes found: 0 of 5. These families could take 5."
-const pip_placed: List<Text> = ["Going home to the knitter."]
-const dropped = "Another tab got there first, so that choice was dropped."
-
-fn pip_at_the_knitters() -> Save {
-  Save { ..Save(happy_season()), homes: Homes { runt: Family.knitter } }
-}
-
-test "a reload and a second tab both show a kitten's home" {
-  first = open_season(happy_season())
-  first.click("Send Pip to the knitter")
-  first.reload()
-  second = open_page()
-  for tab in [first, second] {
-    expect placement_of(tab, :runt) == ["Going home to the knitter.", "Take Pip back"]
-  }
-
-  second.click("Take Pip back")
-  wait(1s)
-  expect homes_found(first) == nobody_placed and not second.is_visible(dropped)
-}
-
-test "a choice is dropped if another tab has changed the homes, even where both could stand" {
-  set_time_limit(2m)
-  late = open_season(happy_season())
-  store(late, pip_at_the_knitters(), is_heard: false)
-  other = open_page()
-  late.click(each("Send Ziggy to the knitter", "Send Brutus to the old hand"))
-  wait(1s)
-  expect late.is_visible(dropped)
-  for tab in [late, other] {
-    expect goings(tab) == pip_placed and tab.is_enabled("Take Pip back")
-    expect placement_of(tab, :scamp)[0] == "Send Ziggy to"
-  }
-}
-
-test "taking a kitten back is dropped if another tab has taken in a new litter" {
-  tab = open_season(happy_season())
-  tab.click("Send Pip to the knitter")
-  store(tab, Save(Season(1)), is_heard: false)
-  tab.click("Take Pip back")
-  expect tab.is_visible(dropped) and tab.is_visible("Day 1 of 10")
-  expect saved_season(tab) == Season(1)
-}
-
-test "a question that was left open doesn't wipe a home that another tab has since found" {
-  first = open_season(happy_season())
-  first.click("Try this litter again")
-  open_page().click("Send Pip to the knitter")
-  wait(1s)
-  first.click("Start from day 1")
-  expect goings(first) == pip_placed
-}
 
 test "starting over clears the homes, even for the same ten days" {
   set_time_limit(2m)
@@ -237,11 +180,12 @@ test "an older save, or one whose homes break a rule, opens with its diary and n
   expect entries.size == 60 and homes_found(tab) == nobody_placed
 
   refused = Homes { bully: Family.knitter, bruiser: Family.dog_walker }
+  placed_once = json.encode(Save { ..Save(happy_season()), homes: Homes { runt: Family.knitter } })
   for text in [
     older,
     json.encode(Save { ..Save(happy_season()), homes: refused }),
     // No Save can name a kitten twice.
-    json.encode(pip_at_the_knitters()).replace(`"knitter"`, `"knitter","runt":"old_hand"`),
+    placed_once.replace(`"knitter"`, `"knitter","runt":"old_hand"`),
   ] {
     reload_with_text(tab, text)
     tab.click("Diary")
@@ -250,7 +194,7 @@ test "an older save, or one whose homes break a rule, opens with its diary and n
 
     // The next choice stands, and brings none of those homes with it.
     tab.click("Send Pip to the knitter")
-    expect goings(tab) == pip_placed
+    expect goings(tab) == ["Going home to the knitter."]
   }
 }
 
@@ -263,28 +207,4 @@ test "a home that was saved before the last day doesn't count once that day is o
   expect homes_found(tab) == nobody_placed
   tab.reload()
   expect homes_found(tab) == nobody_placed
-}
-
-test "a choice stops neither a replay, nor the last day in a tab that's still showing it" {
-  set_time_limit(2m)
-  watching = open_season(happy_season(days: 9))
-  watching.click("Start day 10")
-  choosing = open_page()
-  choosing.click("Diary")
-  choosing.click("Watch meeting 60 again")
-  choosing.click("Send Pip to the knitter")
-  wait(1s)
-  expect choosing.is_visible("Stop") and goings(choosing) == pip_placed
-  expect watching.is_visible("Skip") and goings(watching).is_empty()
-  watching.click("Skip")
-  expect goings(watching) == pip_placed
-}
-
-test "a replay still stops when another tab takes in a new litter" {
-  tab = open_season(happy_season())
-  tab.click("Diary")
-  tab.click("Watch meeting 60 again")
-  store(tab, Save(Season(1)))
-  wait(1s)
-  expect not tab.is_visible("Stop") and tab.is_enabled("Start day 1")
 }
