@@ -21,6 +21,17 @@ test "the day's news and the next day's outlook follow what happened" {
   expect tab.texts(css(".outlook span")) == ["It takes two to play. Choose more cats."]
 }
 
+test "the first plan, left alone for two days, softens Brutus and puts Mabel off" {
+  tab = open_page()
+  for day in 1..=2 {
+    tab.click("Start day {day}")
+    tab.click("Skip")
+  }
+
+  expect tab.texts(css(".news"))
+    == ["Day 2: Brutus learned a softer pin. Mabel now says no to Brutus."]
+}
+
 test "a new litter has to be confirmed, and stops the day that's running" {
   tab = start_a_rough_day()
   tab.click("New litter")

@@ -145,6 +145,16 @@ test "planning saves nothing, and is dropped by Never mind or a reload" {
   }
 }
 
+test "the planning outlasts a new litter that's canceled, but not one that's taken in" {
+  tab = open_adoption_day(0, [])
+  for label in ["One more day", "New litter", "Cancel"] { tab.click(label) }
+  expect calendar(tab) == "Extra day" and tab.is_enabled("Start day 11")
+
+  for label in ["New litter", "Start from day 1"] { tab.click(label) }
+  expect calendar(tab) == "Day 1 of 10" and playmates(tab) == ["Dumpling", "Waffle", "Pickle"]
+  expect not tab.is_visible("Never mind")
+}
+
 test "the planning is dropped when another tab changes the homes, and doesn't come back with them" {
   set_time_limit(2m)
   first = leave_pip_waiting()
@@ -245,6 +255,13 @@ test "the extra day can be played when the browser won't save it" {
 const farmhouse_warning = "After the extra day, the farmhouse would no longer take Ziggy and Clover together, so both came back."
 const old_hand_warning = "After the extra day, the old hand would no longer take Brutus and Ziggy together, so Ziggy came back."
 
+// Ziggy ends the day saying no to Brutus.
+fn fall_out_at_the_old_hands() -> BrowserTab {
+  tab = open_adoption_day(0, ["Brutus to the old hand", "Ziggy to the old hand"])
+  play_extra_day(tab, ["Brutus", "Ziggy"], :bare)
+  tab
+}
+
 test "a pair that falls out loses the farmhouse and nobody else moves, as every tab says" {
   set_time_limit(2m)
   tab = leave_pip_waiting()
@@ -261,8 +278,7 @@ test "a pair that falls out loses the farmhouse and nobody else moves, as every 
 
 test "the old hand keeps one of two that fall out, and word of it goes once the other has a home" {
   set_time_limit(2m)
-  tab = open_adoption_day(0, ["Brutus to the old hand", "Ziggy to the old hand"])
-  play_extra_day(tab, ["Brutus", "Ziggy"], :bare)
+  tab = fall_out_at_the_old_hands()
   expect callers(tab) == ["Brutus", "Nobody yet", "Nobody yet", "Nobody yet"]
   expect warnings(tab) == [old_hand_warning]
 
@@ -271,10 +287,29 @@ test "the old hand keeps one of two that fall out, and word of it goes once the 
   expect warnings(tab).is_empty()
 }
 
+test "word of a lost home stays away after a reload, and returns if the kitten is taken back" {
+  set_time_limit(2m)
+  tab = fall_out_at_the_old_hands()
+  tab.click("Send Ziggy to the farmhouse, with Clover")
+  expect warnings(tab).is_empty()
+  tab.reload()
+  expect warnings(tab).is_empty()
+  tab.click("Take Ziggy and Clover back")
+  expect warnings(tab) == [old_hand_warning]
+}
+
+test "the save keeps the homes from before one was lost, until the carer starts over" {
+  set_time_limit(2m)
+  tab = fall_out_at_the_old_hands()
+  ending = `"homes":{"bully":"old_hand"},"homes_before":{"bully":"old_hand","scamp":"old_hand"}}`
+  expect saved_text(tab)?.ends_with(ending) == true
+  for label in ["Try this litter again", "Start from day 1"] { tab.click(label) }
+  expect saved_text(tab) == `{"litter_number":0,"plans":[],"homes":{}}`
+}
+
 test "the old hand's warning is of the pair, so it's still true when Ziggy can join Mabel there" {
   set_time_limit(2m)
-  tab = open_adoption_day(0, ["Brutus to the old hand", "Ziggy to the old hand"])
-  play_extra_day(tab, ["Brutus", "Ziggy"], :bare)
+  tab = fall_out_at_the_old_hands()
   tab.click("Take Brutus back")
   tab.click("Send Mabel to the old hand")
   expect warnings(tab) == [old_hand_warning]

@@ -1,6 +1,10 @@
 import test_tabs { BrowserTab, becomes_true, css, wait }
+import ../helpers/readings { calendar }
 import ../helpers/saves { saved_text }
-import ../helpers/visits { Show, begin, open_page, start_a_rough_day, watch_to_the_end, way_out }
+import ../helpers/visits {
+  Show, begin, open_page, open_season, start_a_rough_day, watch_to_the_end, way_out,
+}
+import ../rules/carers { usual_season }
 
 with test_tabs
 
@@ -38,6 +42,18 @@ test "a paused day stands still, and skipping it doesn't leave the next one paus
   expect tab.is_visible("Pause")
   wait(2500ms)
   expect caption(tab) == "Pip turns Ziggy down."
+}
+
+test "triple speed outlasts a pause, a day and a replay, but not a reload" {
+  tab = open_page()
+  for label in ["Start day 1", "Triple speed", "Pause", "Skip", "Start day 2"] { tab.click(label) }
+  expect tab.is_visible("Pause") and tab.attribute("Triple speed", "aria-pressed") == "true"
+  for label in ["Skip", "Diary", "Watch meeting 1 again"] { tab.click(label) }
+  expect tab.is_visible("Stop") and tab.attribute("Triple speed", "aria-pressed") == "true"
+
+  tab.reload()
+  tab.click("Start day 3")
+  expect tab.attribute("Triple speed", "aria-pressed") == "false"
 }
 
 test "pressing a key again after Skip doesn't start the next day, which Tab goes on to" {
@@ -93,6 +109,22 @@ test "a key that's meant for Skip changes nothing if the day has just ended by i
   watch_to_the_end(tab)
   for key in ["enter", "space"] { tab.press(key) }
   expect tab.is_focused(css(".commentary")) and tab.is_enabled("Start day 2")
+}
+
+test "a last day that's watched to its end leaves the focus on the news, and Tab goes on from it" {
+  set_time_limit(2m)
+  tab = open_season(usual_season(0, days: 9))
+  tab.press_in("Start day 10", "enter")
+  expect becomes_true(90s, () => calendar(tab) == "Adoption day")
+  expect tab.texts(css(":focus")) == ["Day 10: Pip now says no to Mabel."]
+
+  (saved, shown) = (saved_text(tab), tab.screen())
+  tab.press("enter")
+  expect saved_text(tab) == saved and tab.screen() == shown
+  for label in ["Try this litter again", "Read their sketches"] {
+    tab.press("tab")
+    expect tab.is_focused(label)
+  }
 }
 
 test "the plan can't be changed while its day is running, and a double click starts one day" {

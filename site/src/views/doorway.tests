@@ -1,6 +1,6 @@
 import test_tabs { css }
 import ../helpers/readings { callers, goings, homes_found, is_on_screen, placement_of }
-import ../helpers/visits { open_page, open_season }
+import ../helpers/visits { open_adoption_day, open_page, open_season }
 import ../rules/carers { happy_season, usual_season }
 import ../rules/cats { kittens }
 
@@ -74,6 +74,17 @@ test "a choice can shut a littermate out, and the most that could be placed stay
   tab.click("Send Waffle to the farmhouse, with Pickle")
   expect homes_found(tab) == "Homes found: 4 of 5. These families could take 4."
   expect placement_of(tab, :dreamer) == ["No family that has room would take Mochi."]
+}
+
+test "whether any family would take a kitten goes by the homes as they stand" {
+  tab = open_adoption_day(1, [
+    "Waffle to the runner",
+    "Dumpling to the old hand",
+    "Crumb to the old hand",
+  ])
+  expect placement_of(tab, :scamp) == ["No family that has room would take Pickle."]
+  tab.click("Take Waffle back")
+  expect placement_of(tab, :scamp) == ["Send Pickle to", "the farmhouse, with Waffle", "the runner"]
 }
 
 test "the old hand takes either of two kittens with hard moves, and not both" {

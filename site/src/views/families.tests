@@ -44,6 +44,17 @@ test "litter 5 has the same families as litter 0" {
     == ["The old hand", "The farmhouse", "The dog walker", "The knitter"]
 }
 
+test "the kittens' names come round after six litters, but with other families" {
+  tab = open_page()
+  for _ in 0..6 { tab.click("New litter") }
+  for _ in 0..2 {
+    expect tab.texts(css(".kitten strong")) == ["Brutus", "Mabel", "Ziggy", "Clover", "Pip"]
+    tab.click("Families")
+    expect names(tab) == ["The old hand", "The farmhouse", "The knitter", "The runner"]
+    tab.reload()
+  }
+}
+
 test "an answer changes as the meeting that changes it ends, and not before" {
   set_time_limit(2m)
   tab = open_families(happy_season(days: 9))
