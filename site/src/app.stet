@@ -5,6 +5,7 @@ import ./views/adoption { Farewell, Sketches }
 import ./views/bulletin { Outlook }
 import ./views/commentary { Commentary }
 import ./views/goals { Goals }
+import ./views/landmarks { id_of }
 import ./views/masthead { Masthead }
 import ./views/notebook { Notebook }
 import ./views/planner { Planner }
@@ -18,7 +19,7 @@ view Page() {
     <Masthead/>
     <main>
       <div class="stage">
-        <div id="scene">
+        <div id={id_of(:scene)}>
           <Playroom/>
           <Commentary/>
         </div>

@@ -184,17 +184,21 @@ test "of two tabs that plan the extra day, only the first to start it plays it" 
 test "the extra day doesn't start over a change that this tab hasn't heard of" {
   set_time_limit(2m)
   ten_days = usual_season(0)
-  (newer, shown) = each(
-    (Save { ..Save(ten_days), homes: Homes { bully: Family.old_hand } }, "Adoption day"),
-    (Save(usual_season(0, days: 11)), "Adoption day"),
-    (Save(Season(1)), "Day 1 of 10"),
+  (newer, shown, focused) = each(
+    (
+      Save { ..Save(ten_days), homes: Homes { bully: Family.old_hand } },
+      "Adoption day",
+      "Read their sketches",
+    ),
+    (Save(usual_season(0, days: 11)), "Adoption day", "Read their sketches"),
+    (Save(Season(1)), "Day 1 of 10", "Start day 1"),
   )
   tab = open_season(ten_days)
   plan_extra_day(tab, ["Mabel", "Pip"], :string)
   store(tab, newer, is_heard: false)
   tab.click("Start day 11")
   expect calendar(tab) == shown and not tab.is_visible("Never mind")
-  expect saved_text(tab) == json.encode(newer) and tab.is_focused(css("#start"))
+  expect saved_text(tab) == json.encode(newer) and tab.is_focused(focused)
 }
 
 test "day 11 is told a meeting at a time, and a reload or a second tab only skips the show" {

@@ -93,7 +93,6 @@ pub fn plan_extra_day() {
   @is_planning_extra_day = true
   @plan = next_plan(@season)
   stop_watching()
-  Window.scroll_to("masthead")
 }
 
 pub fn drop_extra_day() { @is_planning_extra_day = false }
@@ -125,12 +124,16 @@ fn save_over(seen: Save, next: Save) -> Bool {
   is_saved
 }
 
-pub fn start_day() {
-  next = @saved.value.with_day(@plan) else return
+// Returns whether there's now a day to watch.
+pub fn start_day() -> Bool {
+  next = @saved.value.with_day(@plan) else return false
   at = @whole_diary.meetings.size
   is_added = save_over(@saved.value, next)
   end = @whole_diary.meetings.size
-  if is_added and at < end { watch(Playback { at, end }) }
+  if not is_added or at >= end { return false }
+
+  watch(Playback { at, end })
+  true
 }
 
 pub fn send_home(trip: Trip) {
@@ -149,8 +152,9 @@ pub fn replay(at: Int) {
   if not @is_day_running { watch(Playback { at, end: at + 1, is_replay: true }) }
 }
 
-// Starts a season with this litter, once the carer has agreed to lose the present one.
-pub fn ask_to_take_in(litter_number: Int) {
+// Starts a season with this litter, once the carer has agreed to lose the present one. Returns
+// false if they'd rather not.
+pub fn ask_to_take_in(litter_number: Int) -> Bool {
   seen = @saved.value
   is_retry = litter_number == @season.litter_number
   is_sure = @season.plans.is_empty()
@@ -160,23 +164,20 @@ pub fn ask_to_take_in(litter_number: Int) {
       accept: "Start from day 1",
       is_destructive: true,
     )
-  if not is_sure { return }
+  if not is_sure { return false }
 
   if not save_over(seen, Save(Season(litter_number))) {
     toasts.show("Another tab has moved the season on, so nothing was wiped.")
   }
 
-  show_scene()
+  true
 }
 
 fn watch(take playback: Playback) {
   @playback = playback
   @seconds_in_phase = 0.0
   @is_paused = false
-  show_scene()
 }
-
-pub fn show_scene() { Window.scroll_into_view("scene") }
 
 pub fn stop_watching() {
   @playback = none

@@ -3,22 +3,27 @@ import ../rules/goals { Goal }
 import ../words/adoption { Advert, adverts, verdict }
 import ./doorway { Doorway, Placement }
 import ./evidence { Evidence }
+import ./landmarks { bring_into_sight, id_of, scroll_to }
 import ./portrait { Portrait }
 
 pub view Farewell() {
   <section class="farewell" aria-label="Adoption day">
     <h2>{verdict(Goal.all.count(goal => goal.progress(game.diary).is_met()))}</h2>
-    <button on.click={await game.ask_to_take_in(game.season.litter_number)}>
+    <button
+      on.click={
+        if await game.ask_to_take_in(game.season.litter_number) { bring_into_sight(:scene) }
+      }
+    >
       "Try this litter again"
     </button>
-    <button id="start" class="primary" on.click={Window.scroll_to("sketches")}>
+    <button id={id_of(:read_sketches_button)} class="primary" on.click={scroll_to(:sketches)}>
       "Read their sketches"
     </button>
   </section>
 }
 
 pub view Sketches() {
-  <section id="sketches" aria-label="Adoption sketches">
+  <section id={id_of(:sketches)} aria-label="Adoption sketches">
     <h2>"Ready for adoption"</h2>
     <p>
       "Every line is counted from the diary. Open one to see its meetings, and watch them again."

@@ -5,11 +5,12 @@ import ../rules/meeting { Meeting }
 import ../scene/playback { Playback }
 import ../words/narration { lesson, opening, outcome, verb }
 import ./bulletin { News }
+import ./landmarks { bring_into_sight, focus_on, id_of }
 
 pub view Commentary() {
   // A Space that was meant for "Skip" would otherwise scroll the news away.
   <div
-    id="commentary"
+    id={id_of(:commentary)}
     class="commentary"
     tabindex="-1"
     on.keydown.space={if event.target_is_self { event.prevent_default() }}
@@ -66,6 +67,6 @@ view Controls(is_replay: Bool) {
 // The key may be pressed again, so the focus mustn't go to anything that starts a day.
 fn cut_short() {
   game.stop_watching()
-  Window.focus(if game.is_adoption_day { "start" } else { "commentary" })
-  game.show_scene()
+  focus_on(if game.is_adoption_day { :read_sketches_button } else { :commentary })
+  bring_into_sight(:scene)
 }

@@ -4,6 +4,7 @@ import ../rules/cats { Cat }
 import ../rules/families { Family }
 import ../words/doorstep { change_of_mind, destination, noun, tally }
 import ../words/phrases { listed }
+import ./landmarks { focus_on, id_of, scroll_to }
 import ./portrait { FamilyPortrait }
 
 pub view Doorway() {
@@ -12,7 +13,7 @@ pub view Doorway() {
   <div class="count">
     <p class="tally" role="status">{tally(@homes.found(), game.adoptions.most())}</p>
     if game.can_have_extra_day {
-      <button id="one-more-day" on.click={game.plan_extra_day()}>"One more day"</button>
+      <button id={id_of(:one_more_day_button)} on.click={open_extra_day()}>"One more day"</button>
     }
   </div>
   for family in game.adoptions.families {
@@ -35,6 +36,11 @@ pub view Doorway() {
   </ul>
 }
 
+fn open_extra_day() {
+  game.plan_extra_day()
+  scroll_to(:masthead)
+}
+
 pub view Placement(cat: Cat) {
   live home = game.adoptions.homes.of(cat)
 
@@ -43,15 +49,13 @@ pub view Placement(cat: Cat) {
   </footer>
 }
 
-fn focus_id(cat: Cat) -> HtmlName { "home-{cat.name}" }
-
 // A choice puts other buttons where its own was. The first of those gets the focus, and none of
 // them hears the rest of a double click.
 fn choose(event: PointerEvent, cat: Cat, choice: fn()) {
   if event.click_count > 1 { return }
 
   choice()
-  Window.focus(focus_id(cat))
+  focus_on(:placement(cat))
 }
 
 view Placed(cat: Cat, family: Family) {
@@ -61,7 +65,7 @@ view Placed(cat: Cat, family: Family) {
     <FamilyPortrait family={family}/>
     "Going home to {destination(game.litter, family, companion)}."
   </p>
-  <button id={focus_id(cat)} on.click={choose(event, cat, () => game.take_back(cat))}>
+  <button id={id_of(:placement(cat))} on.click={choose(event, cat, () => game.take_back(cat))}>
     if family == :farmhouse and companion is some(friend) {
       "Take {game.litter.name(cat)} and {game.litter.name(friend)} back"
     } else {
@@ -75,14 +79,14 @@ view Trips(cat: Cat) {
   name = game.litter.name(cat)
 
   if @trips.is_empty() {
-    <p id={focus_id(cat)} tabindex="-1">"No family that has room would take {name}."</p>
+    <p id={id_of(:placement(cat))} tabindex="-1">"No family that has room would take {name}."</p>
     return
   }
   <p>"Send {name} to"</p>
   for i, trip in @trips key (trip.family, trip.companion) {
     place = destination(game.litter, trip.family, trip.companion)
     <button
-      id={if i == 0 { focus_id(cat) } else { none }}
+      id={if i == 0 { id_of(:placement(cat)) } else { none }}
       class="trip"
       aria-label="Send {name} to {place}"
       on.click={choose(event, cat, () => game.send_home(trip))}

@@ -2,6 +2,7 @@
 import icons { Icon }
 import ../game
 import ../words/narration { lesson, outcome }
+import ./landmarks { bring_into_sight }
 
 pub view Journal() {
   live meetings = game.diary.meetings
@@ -32,11 +33,16 @@ pub view Entries(positions: [Int], shows_day: Bool = false) {
           aria-label="Watch meeting {at + 1} again"
           title="Watch again"
           disabled={game.is_day_running}
-          on.click={game.replay(at)}
+          on.click={watch_again(at)}
         >
           <Icon name={icons.play}/>
         </button>
       </li>
     }
   </ol>
+}
+
+fn watch_again(at: Int) {
+  game.replay(at)
+  bring_into_sight(:scene)
 }

@@ -2,12 +2,13 @@ import icons { Icon }
 import ../game
 import ../rules/season { days_in_season }
 import ./help { Help }
+import ./landmarks { bring_into_sight, id_of }
 import ./sound { SoundButton }
 
 pub view Masthead() {
   var is_helping = false
 
-  <header id="masthead" class="masthead">
+  <header id={id_of(:masthead)} class="masthead">
     <h1>"Rough and Tumble"</h1>
     <p class="calendar">
       <span>
@@ -31,7 +32,9 @@ pub view Masthead() {
       <button
         class="ghost small"
         aria-label="New litter"
-        on.click={await game.ask_to_take_in(game.season.litter_number +% 1)}
+        on.click={
+          if await game.ask_to_take_in(game.season.litter_number +% 1) { bring_into_sight(:scene) }
+        }
       >
         <Icon name={icons.cat}/><span class="wide-only">"New litter"</span>
       </button>

@@ -3,6 +3,7 @@ import icons { Icon }
 import ../game
 import ../rules/cats { Cat, Spot, Toy }
 import ../words/guide { role_of, toy_hint }
+import ./landmarks { bring_into_sight, focus_on }
 import ./portrait { Portrait }
 
 pub view Planner() {
@@ -28,7 +29,7 @@ pub view Planner() {
         </label>
       }
     </div>
-    <button id="start" class="primary start" disabled={not game.can_start} on.click={start(event)}>
+    <button class="primary start" disabled={not game.can_start} on.click={start(event)}>
       <Icon name={icons.play}/>"Start day {game.day}"
     </button>
   </section>
@@ -38,10 +39,10 @@ fn start(event: PointerEvent) {
   // The rest of a double click on "One more day" can land here, and mustn't spend the day.
   if event.click_count > 1 and game.is_planning_extra_day { return }
 
-  game.start_day()
+  if game.start_day() { bring_into_sight(:scene) }
 
   // If another tab got there first, this button has gone, and adoption day's takes the focus.
-  if game.is_adoption_day { Window.focus("start") }
+  if game.is_adoption_day { focus_on(:read_sketches_button) }
 }
 
 // The button that opened the planner has gone, so this takes the focus.
@@ -53,7 +54,7 @@ view ExtraDay() {
     <button
       on.click={
         game.drop_extra_day()
-        Window.focus("one-more-day")
+        focus_on(:one_more_day_button)
       }
     >
       "Never mind"

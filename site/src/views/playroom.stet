@@ -13,6 +13,7 @@ import ../scene/remarks { remark_of }
 import ../scene/stage { Stage }
 import ./direction { cue_for }
 import ./hand { Target }
+import ./landmarks { bring_into_sight }
 
 var stage = Stage(cat => cue_for(cat, 0.0))
 var camera = Camera {}
@@ -40,7 +41,7 @@ fn listen(canvas: HTMLCanvasElement) {
 
   // Turning a phone can push the commentary off its screen.
   window.match_media("(orientation: landscape)").on_change(_ => {
-    if game.playback is not none { game.show_scene() }
+    if game.playback is not none { bring_into_sight(:scene) }
   })
 }
 
