@@ -5,7 +5,6 @@ import widgets/toasts
 import ./rules/cats { Cat, Spot, Toy, kittens }
 import ./rules/families { Family }
 import ./rules/homes { Homes, Trip }
-import ./rules/meeting { Meeting }
 import ./rules/save { Rejection, Save, read_save }
 import ./rules/season { Plan, Season, Toys }
 import ./scene/playback { Playback }
@@ -41,12 +40,6 @@ pub var is_fast = false
 // This changes on every frame, so it's kept apart from what the views read.
 var seconds_in_phase = 0.0
 
-pub live meeting: Meeting? = if @playback is some(playback) {
-  @whole_diary.meetings.get(playback.at)
-} else {
-  none
-}
-
 pub live is_day_running = @playback?.is_replay == false
 pub live day = @season.plans.size + (if @is_day_running { 0 } else { 1 })
 
@@ -60,8 +53,8 @@ live meetings_told = @playback?.meetings_told(@whole_diary.meetings) else @whole
 pub live diary = @whole_diary.first(@meetings_told)
 
 // Who and what is in the playroom now.
-pub live room = if @meeting is some(meeting) {
-  @season.plans[meeting.occasion.day - 1]
+pub live room = if @playback is some(playback) {
+  @season.plans[playback.meeting.occasion.day - 1]
 } else if @is_adoption_day {
   Plan {}
 } else {
@@ -132,7 +125,7 @@ pub fn start_day() -> Bool {
   end = @whole_diary.meetings.size
   if not is_added or at >= end { return false }
 
-  watch(Playback { at, end })
+  watch(Playback(@whole_diary.meetings, at, end))
   true
 }
 
@@ -149,7 +142,9 @@ fn save_homes(homes: Homes) {
 }
 
 pub fn replay(at: Int) {
-  if not @is_day_running { watch(Playback { at, end: at + 1, is_replay: true }) }
+  if not @is_day_running {
+    watch(Playback(@whole_diary.meetings, at, at + 1, is_replay: true))
+  }
 }
 
 // Starts a season with this litter, once the carer has agreed to lose the present one. Returns
@@ -196,7 +191,7 @@ pub fn pace() -> F64 {
 pub fn pass_time(seconds: F64) {
   @seconds_in_phase += seconds
   while @playback is some(playback) {
-    length = playback.phase_seconds(@whole_diary.meetings)
+    length = playback.phase_seconds()
     if @seconds_in_phase < length { return }
     @seconds_in_phase -= length
     @playback = playback.next(@whole_diary.meetings)
@@ -205,6 +200,6 @@ pub fn pass_time(seconds: F64) {
 
 // How far through its phase the playback is, from 0 to 1.
 pub fn progress() -> F64 {
-  length = @playback?.phase_seconds(@whole_diary.meetings) else return 0.0
+  length = @playback?.phase_seconds() else return 0.0
   @seconds_in_phase / length
 }

@@ -4,8 +4,18 @@ import ../rules/meeting { Meeting }
 
 pub type Phase = approach | beat(Int) | ending
 
-// This shows the diary's meetings from `at` up to `end`.
-pub data Playback { at: Int, end: Int, phase: Phase = :approach, is_replay: Bool = false }
+// This shows the diary's meetings from `at` up to `end`, and `meeting` is the one at `at`.
+pub type Playback {
+  pub readonly at: Int,
+  end: Int,
+  pub readonly meeting: Meeting,
+  pub readonly phase: Phase = :approach,
+  pub readonly is_replay: Bool,
+}
+
+pub fn Playback.new(history: [Meeting], at: Int, end: Int, is_replay: Bool = false) -> Playback {
+  Playback { at, end, meeting: history[at], is_replay }
+}
 
 table move_seconds(move: Move) -> F64 {
   :stalk         => 1.1
@@ -15,32 +25,35 @@ table move_seconds(move: Move) -> F64 {
   :pin           => 1.0
 }
 
-pub fn Playback.phase_seconds(self, history: [Meeting]) -> F64 {
-  meeting = history[@at]
+pub fn Playback.phase_seconds(self) -> F64 {
   match @phase {
     :approach => 1.6
-    :beat(i) => move_seconds(meeting.beats[i].move)
-    :ending => if meeting.ending is :pinned(_) | :even { 1.5 } else { 2.5 }
+    :beat(i) => move_seconds(@meeting.beats[i].move)
+    :ending => if @meeting.ending is :pinned(_) | :even { 1.5 } else { 2.5 }
   }
 }
 
 // How many links of the meeting's chain have been seen.
-pub fn Playback.beats_seen(self, history: [Meeting]) -> Int {
+pub fn Playback.beats_seen(self) -> Int {
   match @phase {
     :approach => 0
     :beat(i) => i + 1
-    :ending => history[@at].beats.size
+    :ending => @meeting.beats.size
   }
 }
 
 // Returns none once the last meeting has ended.
 pub fn Playback.next(self, history: [Meeting]) -> Playback? {
   if @phase == :ending {
-    return if @at + 1 < @end { Playback { ..self, at: @at + 1, phase: :approach } } else { none }
+    return if @at + 1 < @end {
+      Playback(history, @at + 1, @end, is_replay: @is_replay)
+    } else {
+      none
+    }
   }
 
-  seen = @beats_seen(history)
-  Playback { ..self, phase: if seen < history[@at].beats.size { :beat(seen) } else { :ending } }
+  seen = @beats_seen()
+  Playback { ..self, phase: if seen < @meeting.beats.size { :beat(seen) } else { :ending } }
 }
 
 // How many of the diary's meetings the page may tell of, so that it never gives away an ending.

@@ -8,8 +8,9 @@ const history = [
 ]
 
 test "playback goes through each phase, and tells of a meeting only once it has ended" {
-  var steps = List<(Int, Phase, Int)>(), current: Playback? = Playback { at: 0, end: 2 }
+  var steps = List<(Int, Phase, Int)>(), current: Playback? = Playback(history, 0, 2)
   while current is some(playback) {
+    expect playback.meeting == history[playback.at]
     steps.push((playback.at, playback.phase, playback.meetings_told(history)))
     current = playback.next(history)
   }
@@ -18,4 +19,4 @@ test "playback goes through each phase, and tells of a meeting only once it has 
     == [(0, :approach, 0), (0, :ending, 1), (1, :approach, 1), (1, :beat(0), 1), (1, :ending, 2)]
 }
 
-expect Playback { at: 0, end: 1, is_replay: true }.meetings_told(history) == 3
+expect Playback(history, 0, 1, is_replay: true).meetings_told(history) == 3

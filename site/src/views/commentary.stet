@@ -1,7 +1,6 @@
 // The strip under the canvas, which says what's going on.
 import icons { Icon }
 import ../game
-import ../rules/meeting { Meeting }
 import ../scene/playback { Playback }
 import ../words/narration { lesson, opening, outcome, verb }
 import ./bulletin { News }
@@ -15,8 +14,8 @@ pub view Commentary() {
     tabindex="-1"
     on.keydown.space={if event.target_is_self { event.prevent_default() }}
   >
-    if game.meeting is some(meeting) and game.playback is some(playback) {
-      <Bout meeting={meeting} playback={playback}/>
+    if game.playback is some(playback) {
+      <Bout playback={playback}/>
       <Controls is_replay={playback.is_replay}/>
     } else {
       <News/>
@@ -24,7 +23,9 @@ pub view Commentary() {
   </div>
 }
 
-view Bout(meeting: Meeting, playback: Playback) {
+view Bout(playback: Playback) {
+  meeting = playback.meeting
+
   <div class="bout">
     <p class="caption" role="status">
       if playback.phase == :ending {
@@ -35,7 +36,7 @@ view Bout(meeting: Meeting, playback: Playback) {
       }
     </p>
     <ol class="chain" aria-label="Moves so far">
-      for i, beat in meeting.beats[..playback.beats_seen(game.whole_diary.meetings)] key i {
+      for i, beat in meeting.beats[..playback.beats_seen()] key i {
         <li class.hurts={beat.force > meeting.occasion.partner_of(beat.by).limit}>
           "{game.litter.name(beat.by)} {verb(beat.move)}"
           if beat.force > 0 { " " <b>"{beat.force}"</b> }

@@ -7,7 +7,6 @@ import ../paint/room { paint_bunting }
 import ../rules/cats { Cat, Spot, kittens }
 import ../scene/camera { Camera }
 import ../scene/layout
-import ../scene/playback { Phase }
 import ../scene/point { Point, xy }
 import ../scene/remarks { remark_of }
 import ../scene/stage { Stage }
@@ -78,7 +77,7 @@ fn advance(seconds: F64) {
 // The camera moves in on a meeting, unless the person has asked for less motion.
 fn closeup() -> Spot? {
   if Window.matches_media("(prefers-reduced-motion: reduce)") { return none }
-  game.meeting?.occasion.spot
+  game.playback?.meeting.occasion.spot
 }
 
 fn draw(canvas: HTMLCanvasElement, pen: Pen) {
@@ -99,8 +98,8 @@ fn draw(canvas: HTMLCanvasElement, pen: Pen) {
 
 fn draw_labels(pen: Pen, zoom: F64) {
   paint_names(pen, @stage, game.litter, named_cats(), zoom)
-  meeting = game.meeting else return
   playback = game.playback else return
+  meeting = playback.meeting
   for cat in [meeting.occasion.host, meeting.occasion.guest] {
     remark = remark_of(meeting, cat, playback.phase, game.progress()) else continue
     paint_remark_over(pen, @stage, cat, remark, zoom)
@@ -109,9 +108,9 @@ fn draw_labels(pen: Pen, zoom: F64) {
 
 fn named_cats() -> List<Cat> {
   if direction.is_party { return kittens }
-  if game.meeting is some(meeting) {
-    is_starting = game.playback?.phase == Phase.approach
-    return Cat.all.filter(cat => is_starting and meeting.occasion.includes(cat))
+  if game.playback is some(playback) {
+    is_starting = playback.phase == :approach
+    return Cat.all.filter(cat => is_starting and playback.meeting.occasion.includes(cat))
   }
 
   Cat.all.filter(cat => game.room.playmates.has(cat) or hand.hovered == Target.cat(cat))

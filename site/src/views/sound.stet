@@ -13,8 +13,8 @@ pub view SoundButton() {
     run while @is_on
     restart on game.playback
 
-    phase = game.playback?.phase else return
-    if call_for(game.meeting else return, phase) is some(call) { play(call) }
+    playback = game.playback else return
+    if call_for(playback.meeting, playback.phase) is some(call) { play(call) }
   }
 
   <button class="ghost small" aria-label="Sound" aria-pressed={@is_on} on.click={toggle()}>
