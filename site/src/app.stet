@@ -23,14 +23,14 @@ view Page() {
           <Playroom/>
           <Commentary/>
         </div>
-        if game.is_adoption_day { <Farewell/> } else { <Planner/> }
+        if game.standing.day() is some(day) { <Planner day={day}/> } else { <Farewell/> }
       </div>
       <aside>
         if game.can_plan { <Outlook/> }
         <Goals/>
         <Notebook/>
       </aside>
-      if game.is_adoption_day { <Sketches/> }
+      if game.standing == :adoption_day { <Sketches/> }
     </main>
     <dialog.ConfirmDialog/>
     <toasts.ToastList/>

@@ -7,6 +7,7 @@ import ./rules/families { Family }
 import ./rules/homes { Homes, Trip }
 import ./rules/save { Rejection, Save, read_save }
 import ./rules/season { Plan, Season, Toys }
+import ./rules/standing { standing_of }
 import ./scene/playback { Playback }
 
 const first_plan = Plan {
@@ -28,7 +29,7 @@ pub fn rejection(family: Family) -> Rejection? { @saved.value.rejection(family) 
 pub live is_season_lost = @saved.is_unreadable and @saved.found is none
 
 var plan = next_plan(@season)
-pub var is_planning_extra_day = false
+var wants_extra_day = false
 
 // The save that the plan and the playback belong to.
 var followed = @saved.value
@@ -40,25 +41,29 @@ pub var is_fast = false
 // This changes on every frame, so it's kept apart from what the views read.
 var seconds_in_phase = 0.0
 
-pub live is_day_running = @playback?.is_replay == false
-pub live day = @season.plans.size + (if @is_day_running { 0 } else { 1 })
+pub live standing = standing_of(@season, @playback?.is_replay == false, @wants_extra_day)
 
-pub live is_adoption_day = @season.is_over() and not @is_day_running and not @is_planning_extra_day
+// What the room shows. On adoption day the litter lines up, except during a replay.
+pub type Scene = meeting(Playback) | lineup | plan
 
-pub live can_have_extra_day =
-  @is_adoption_day and not @season.has_had_extra_day() and @adoptions.homes.found() < kittens.size
+pub live scene: Scene = match @playback {
+  some(playback) => :meeting(playback)
+  none => if @standing == :adoption_day { :lineup } else { :plan }
+}
+
+pub live can_have_extra_day = @standing == :adoption_day
+  and not @season.has_had_extra_day()
+  and @adoptions.homes.found() < kittens.size
 
 // The diary as far as the carer has seen it.
 live meetings_told = @playback?.meetings_told(@whole_diary.meetings) else @whole_diary.meetings.size
 pub live diary = @whole_diary.first(@meetings_told)
 
 // Who and what is in the playroom now.
-pub live room = if @playback is some(playback) {
-  @season.plans[playback.meeting.occasion.day - 1]
-} else if @is_adoption_day {
-  Plan {}
-} else {
-  @plan
+pub live room = match @scene {
+  :meeting(playback) => @season.plans[playback.meeting.occasion.day - 1]
+  :lineup => Plan {}
+  :plan => @plan
 }
 
 // The room stays as it was left, but the old cat has to be lured down afresh each day.
@@ -83,14 +88,14 @@ fn follow_season() {
 pub fn plan_extra_day() {
   if not @can_have_extra_day { return }
 
-  @is_planning_extra_day = true
+  @wants_extra_day = true
   @plan = next_plan(@season)
   stop_watching()
 }
 
-pub fn drop_extra_day() { @is_planning_extra_day = false }
+pub fn drop_extra_day() { @wants_extra_day = false }
 
-pub live can_plan = @playback is none and not @is_adoption_day
+pub live can_plan = @scene is :plan
 pub live can_start = @can_plan and @season.allows(@plan)
 
 pub fn can_join(cat: Cat) -> Bool { @can_plan and (cat != :elder or @season.sardines_left() > 0) }
@@ -142,7 +147,7 @@ fn save_homes(homes: Homes) {
 }
 
 pub fn replay(at: Int) {
-  if not @is_day_running {
+  if not @standing.is_running() {
     watch(Playback(@whole_diary.meetings, at, at + 1, is_replay: true))
   }
 }

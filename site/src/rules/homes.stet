@@ -106,13 +106,14 @@ pub proof fn any_kitten_can_come_back(adoptions: Adoptions, cat: Cat) {
 pub fn Adoptions.new(season: Season, wanted: Homes) -> Adoptions {
   claim result.diary == season.diary()
   claim every family: Family {
-    result.families.has(family) == (season.is_over() and comes_for(season.litter_number, family))
+    result.families.has(family)
+      == (season.have_families_come() and comes_for(season.litter_number, family))
   }
 
   claim result.homes
     == if are_allowed(result.families, result.diary, wanted) { wanted } else { Homes {} }
 
-  families = if season.is_over() { families_for(season.litter_number) } else { [] }
+  families = if season.have_families_come() { families_for(season.litter_number) } else { [] }
   empty = Adoptions { families, diary: season.diary(), homes: Homes {} }
   if empty.allows(wanted) { Adoptions { ..empty, homes: wanted } } else { empty }
 }

@@ -134,7 +134,7 @@ fn reachable(season: Season) -> List<Homes> {
 
 // The same by another road: each family in turn picks from what the notebook lists for it.
 fn from_the_notebook(season: Season) -> List<Homes> {
-  if not season.is_over() { return [Homes {}] }
+  if not season.have_families_come() { return [Homes {}] }
 
   diary = season.diary()
   var ways: List<Homes> = [Homes {}]

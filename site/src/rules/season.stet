@@ -49,8 +49,8 @@ pub fn Plan.cats(self) -> List<Cat> { Cat.all.filter(cat => @playmates.has(cat))
 
 pub fn Season.new(litter_number: Int) -> Season { Season { litter_number } }
 
-// Whether the families have come. They come before the extra day, and again after it.
-pub fn Season.is_over(self) -> Bool { @plans.size >= days_in_season }
+// They come after the tenth day, and again after the extra one.
+pub fn Season.have_families_come(self) -> Bool { @plans.size >= days_in_season }
 
 pub fn Season.has_had_extra_day(self) -> Bool { @plans.size == most_days }
 

@@ -13,9 +13,11 @@ test "the sardines and the days both run out" {
   var season = foster(0, _ => lesson)
   expect season.plans.size == 3 and season.sardines_left() == 0
   for _ in 0..7 { expect season.add_day(usual_plan) }
-  expect season.is_over() and not season.has_had_extra_day()
+  expect season.have_families_come() and not season.has_had_extra_day()
   expect not season.add_day(lesson) and season.add_day(usual_plan)
-  expect season.is_over() and season.has_had_extra_day() and not season.add_day(usual_plan)
+  expect season.have_families_come()
+    and season.has_had_extra_day()
+    and not season.add_day(usual_plan)
 }
 
 test "the extra day leaves the first ten as they were" (litter_number: u8, plan: Plan) {

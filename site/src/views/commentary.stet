@@ -68,6 +68,6 @@ view Controls(is_replay: Bool) {
 // The key may be pressed again, so the focus mustn't go to anything that starts a day.
 fn cut_short() {
   game.stop_watching()
-  focus_on(if game.is_adoption_day { :read_sketches_button } else { :commentary })
+  focus_on(if game.standing == :adoption_day { :read_sketches_button } else { :commentary })
   bring_into_sight(:scene)
 }

@@ -7,17 +7,18 @@ import ../scene/idle
 import ../scene/playback { Playback }
 import ./hand
 
-pub live is_party = game.is_adoption_day and game.playback is none
-pub live in_baskets = kittens.filter(cat => @is_party and game.adoptions.homes.of(cat) is not none)
+pub live in_baskets =
+  kittens.filter(cat => game.scene is :lineup and game.adoptions.homes.of(cat) is not none)
 
 pub fn cue_for(cat: Cat, clock: F64) -> Cue {
-  if game.playback is some(playback) { return cue_during(playback, cat) }
-
-  if @is_party {
-    return idle.posing(cat, game.diary.is_gentle(cat), @in_baskets.has(cat), clock)
+  match game.scene {
+    :meeting(playback) => cue_during(playback, cat)
+    :lineup => idle.posing(cat, game.diary.is_gentle(cat), @in_baskets.has(cat), clock)
+    :plan => hand.cue_for(cat) else cue_at_rest(cat, clock)
   }
+}
 
-  if hand.cue_for(cat) is some(cue) { return cue }
+fn cue_at_rest(cat: Cat, clock: F64) -> Cue {
   if game.room.playmates.has(cat) { idle.waiting(cat, clock) } else { idle.napping(cat) }
 }
 

@@ -32,7 +32,7 @@ pub view Entries(positions: [Int], shows_day: Bool = false) {
           class="ghost icon small"
           aria-label="Watch meeting {at + 1} again"
           title="Watch again"
-          disabled={game.is_day_running}
+          disabled={game.standing.is_running()}
           on.click={watch_again(at)}
         >
           <Icon name={icons.play}/>

@@ -1,6 +1,7 @@
 import icons { Icon }
 import ../game
 import ../rules/season { days_in_season }
+import ../rules/standing { extra_day }
 import ./help { Help }
 import ./landmarks { bring_into_sight, id_of }
 import ./sound { SoundButton }
@@ -8,20 +9,21 @@ import ./sound { SoundButton }
 pub view Masthead() {
   var is_helping = false
 
+  // By adoption day, all of the calendar's dots are past.
+  live today = game.standing.day() else extra_day
+
   <header id={id_of(:masthead)} class="masthead">
     <h1>"Rough and Tumble"</h1>
     <p class="calendar">
       <span>
-        if game.is_adoption_day {
-          "Adoption day"
-        } else if game.day > days_in_season {
-          "Extra day"
-        } else {
-          "Day {game.day} of {days_in_season}"
+        match game.standing {
+          :planning(day) | :running(day) => "Day {day} of {days_in_season}"
+          :planning_extra_day | :running_extra_day => "Extra day"
+          :adoption_day => "Adoption day"
         }
       </span>
       for day in 1..=days_in_season {
-        <i class.past={day < game.day} class.today={day == game.day}></i>
+        <i class.past={day < @today} class.today={day == @today}></i>
       }
     </p>
     <div class="tools">

@@ -6,9 +6,9 @@ import ../words/guide { role_of, toy_hint }
 import ./landmarks { bring_into_sight, focus_on }
 import ./portrait { Portrait }
 
-pub view Planner() {
+pub view Planner(day: Int) {
   <section class="planner" aria-label="Today's plan">
-    if game.is_planning_extra_day { <ExtraDay/> }
+    if game.standing == :planning_extra_day { <ExtraDay/> }
     <div class="playmates" role="group" aria-label="Playmates">
       for cat in Cat.all { <Playmate cat={cat}/> }
     </div>
@@ -30,19 +30,19 @@ pub view Planner() {
       }
     </div>
     <button class="primary start" disabled={not game.can_start} on.click={start(event)}>
-      <Icon name={icons.play}/>"Start day {game.day}"
+      <Icon name={icons.play}/>"Start day {day}"
     </button>
   </section>
 }
 
 fn start(event: PointerEvent) {
   // The rest of a double click on "One more day" can land here, and mustn't spend the day.
-  if event.click_count > 1 and game.is_planning_extra_day { return }
+  if event.click_count > 1 and game.standing == :planning_extra_day { return }
 
   if game.start_day() { bring_into_sight(:scene) }
 
   // If another tab got there first, this button has gone, and adoption day's takes the focus.
-  if game.is_adoption_day { focus_on(:read_sketches_button) }
+  if game.standing == :adoption_day { focus_on(:read_sketches_button) }
 }
 
 // The button that opened the planner has gone, so this takes the focus.

@@ -92,7 +92,7 @@ fn draw(canvas: HTMLCanvasElement, pen: Pen) {
   pen.set_transform(scale, 0, 0, scale, -@camera.corner.x * scale, -@camera.corner.y * scale)
   paint_playroom(pen, @stage, game.litter, game.room, direction.in_baskets)
   if game.can_plan { paint_empty_spots(pen, game.room.toys) }
-  if direction.is_party { paint_bunting(pen, @stage.clock) }
+  if game.scene is :lineup { paint_bunting(pen, @stage.clock) }
   draw_labels(pen, max(1.0, 0.72 * @camera.width / shown_width))
 }
 
@@ -107,11 +107,10 @@ fn draw_labels(pen: Pen, zoom: F64) {
 }
 
 fn named_cats() -> List<Cat> {
-  if direction.is_party { return kittens }
-  if game.playback is some(playback) {
-    is_starting = playback.phase == :approach
-    return Cat.all.filter(cat => is_starting and playback.meeting.occasion.includes(cat))
+  match game.scene {
+    :meeting(playback) =>
+      Cat.all.filter(cat => playback.phase == :approach and playback.meeting.occasion.includes(cat))
+    :lineup => kittens
+    :plan => Cat.all.filter(cat => game.room.playmates.has(cat) or hand.hovered == Target.cat(cat))
   }
-
-  Cat.all.filter(cat => game.room.playmates.has(cat) or hand.hovered == Target.cat(cat))
 }
