@@ -1,6 +1,8 @@
 import widgets/dialog
 import widgets/toasts
-import ./game
+import ./state/game
+import ./state/planning
+import ./state/saving
 import ./views/adoption { Farewell, Sketches }
 import ./views/bulletin { Outlook }
 import ./views/commentary { Commentary }
@@ -12,7 +14,7 @@ import ./views/planner { Planner }
 import ./views/playroom { Playroom }
 
 // There's one way to save, so no control can write over days that the carer hasn't seen.
-claim never uses Storage.set except [game.save_over]
+claim never uses Storage.set except [saving.save_over]
 
 view Page() {
   <div class="page light">
@@ -26,7 +28,7 @@ view Page() {
         if game.standing.day() is some(day) { <Planner day={day}/> } else { <Farewell/> }
       </div>
       <aside>
-        if game.can_plan { <Outlook/> }
+        if planning.can_plan { <Outlook/> }
         <Goals/>
         <Notebook/>
       </aside>

@@ -1,5 +1,5 @@
-import ../game
 import ../rules/goals { Goal }
+import ../state/game
 import ../words/adoption { Advert, adverts, verdict }
 import ./doorway { Doorway, Placement }
 import ./evidence { Evidence }

@@ -1,5 +1,5 @@
-import ../game
 import ../rules/season { days_in_season }
+import ../state/game
 import ../words/bulletin { Note, news, outlook }
 
 pub view News() {

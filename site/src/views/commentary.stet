@@ -1,7 +1,8 @@
 // The strip under the canvas, which says what's going on.
 import icons { Icon }
-import ../game
 import ../scene/playback { Playback }
+import ../state/game
+import ../state/watching
 import ../words/narration { lesson, opening, outcome, verb }
 import ./bulletin { News }
 import ./landmarks { bring_into_sight, focus_on, id_of }
@@ -14,7 +15,7 @@ pub view Commentary() {
     tabindex="-1"
     on.keydown.space={if event.target_is_self { event.prevent_default() }}
   >
-    if game.playback is some(playback) {
+    if watching.playback is some(playback) {
       <Bout playback={playback}/>
       <Controls is_replay={playback.is_replay}/>
     } else {
@@ -51,12 +52,16 @@ view Controls(is_replay: Bool) {
     <button
       class="icon"
       autofocus
-      aria-label={if game.is_paused { "Resume" } else { "Pause" }}
-      on.click={game.toggle_pause()}
+      aria-label={if watching.is_paused { "Resume" } else { "Pause" }}
+      on.click={watching.toggle_pause()}
     >
-      <Icon name={if game.is_paused { icons.play } else { icons.pause }}/>
+      <Icon name={if watching.is_paused { icons.play } else { icons.pause }}/>
     </button>
-    <button aria-label="Triple speed" aria-pressed={game.is_fast} on.click={game.toggle_speed()}>
+    <button
+      aria-label="Triple speed"
+      aria-pressed={watching.is_fast}
+      on.click={watching.toggle_speed()}
+    >
       "3×"
     </button>
     <button on.click={cut_short()}>
@@ -67,7 +72,7 @@ view Controls(is_replay: Bool) {
 
 // The key may be pressed again, so the focus mustn't go to anything that starts a day.
 fn cut_short() {
-  game.stop_watching()
+  watching.stop()
   focus_on(if game.standing == :adoption_day { :read_sketches_button } else { :commentary })
   bring_into_sight(:scene)
 }

@@ -1,10 +1,11 @@
 // Decides what each cat should be doing at this moment.
-import ../game
 import ../rules/cats { Cat, kittens }
 import ../scene/actor { Cue }
 import ../scene/choreography { cue_in }
 import ../scene/idle
 import ../scene/playback { Playback }
+import ../state/game
+import ../state/watching
 import ./hand
 
 pub live in_baskets =
@@ -25,7 +26,7 @@ fn cue_at_rest(cat: Cat, clock: F64) -> Cue {
 fn cue_during(playback: Playback, cat: Cat) -> Cue {
   occasion = playback.meeting.occasion
   if occasion.includes(cat) {
-    return cue_in(playback.meeting, cat, playback.phase, game.progress())
+    return cue_in(playback.meeting, cat, playback.phase, watching.progress())
   }
 
   idle.looking_on(cat, occasion, game.room, game.whole_diary.meetings[..playback.at])

@@ -1,7 +1,7 @@
 // The families at the door on adoption day, and the controls that send a kitten home with one.
-import ../game
 import ../rules/cats { Cat }
 import ../rules/families { Family }
+import ../state/game
 import ../words/doorstep { change_of_mind, destination, noun, tally }
 import ../words/phrases { listed }
 import ./landmarks { focus_on, id_of, scroll_to }

@@ -1,5 +1,5 @@
-import ../game
 import ../rules/sketch { Line }
+import ../state/game
 import ../words/adoption { sentence }
 import ./journal { Entries }
 

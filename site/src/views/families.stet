@@ -1,7 +1,7 @@
 // Each family's wish, and whom it would take going by the meetings that have been shown.
-import ../game
 import ../rules/cats { kittens }
 import ../rules/families { Family, families_for, wish_of }
+import ../state/game
 import ../words/doorstep { noun, reply, wish }
 import ./evidence { Evidence }
 import ./portrait { FamilyPortrait }

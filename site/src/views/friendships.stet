@@ -1,9 +1,9 @@
 // How each kitten feels about each littermate, and the memories behind that.
 import fields
 import extra/data_table
-import ../game
 import ../rules/cats { Cat, kittens }
 import ../rules/trust { breaking_point, memories, memory_span, trust }
+import ../state/game
 import ../words/guide { attitude_of, signed }
 import ./portrait { Portrait }
 

@@ -1,6 +1,6 @@
 import icons { Icon }
-import ../game
 import ../rules/goals { Goal }
+import ../state/game
 
 pub view Goals() {
   <ul class="goals panel" aria-label="Goals for adoption day">

@@ -1,12 +1,13 @@
 // The carer's hand on the canvas. It taps a cat or a toy, or carries a cat by the scruff.
 import browser
 import widgets/toasts
-import ../game
 import ../rules/cats { Cat, Spot, Toy }
 import ../scene/actor { Cue }
 import ../scene/layout
 import ../scene/point { Point, xy }
 import ../scene/pose { Face }
+import ../state/game
+import ../state/planning
 
 pub type Target = cat(Cat) | spot(Spot)
 
@@ -19,7 +20,7 @@ var grip: Grip? = none
 pub var hovered: Target? = none
 
 pub fn press(event: PointerEvent, point: Point, target: Target?) {
-  if event.button != 0 or @grip is not none or not game.can_plan { return }
+  if event.button != 0 or @grip is not none or not planning.can_plan { return }
   @grip = Grip { target: target else return, pointer_id: event.id, start: point, now: point }
 }
 
@@ -47,11 +48,13 @@ pub fn release(event: PointerEvent) {
   if held.pointer_id != event.id { return }
 
   @grip = none
-  if not game.can_plan { return }
+  if not planning.can_plan { return }
   match held.target {
     :cat(cat) if held.has_moved => put(cat, is_playing: lands_on_floor(cat, held.now))
     :cat(cat) => put(cat, is_playing: not game.room.playmates.has(cat))
-    :spot(spot) => if not held.has_moved { game.set_toy(spot, next_toy(game.room.toys.at(spot))) }
+    :spot(spot) => if not held.has_moved {
+      planning.set_toy(spot, next_toy(game.room.toys.at(spot)))
+    }
   }
 }
 
@@ -62,11 +65,11 @@ pub fn cancel(event: PointerEvent) {
 pub fn leave() { @hovered = none }
 
 fn put(cat: Cat, is_playing: Bool = true) {
-  if is_playing and not game.can_join(cat) {
+  if is_playing and not planning.can_join(cat) {
     toasts.show("{game.litter.name(cat)} won't come down without a sardine.")
   }
 
-  game.set_playing(cat, is_playing)
+  planning.set_playing(cat, is_playing)
 }
 
 fn next_toy(toy: Toy) -> Toy { Toy.all[(Int(toy) + 1) % Toy.all.size] }
@@ -86,7 +89,7 @@ fn paws_at(cat: Cat, point: Point) -> Point {
 // The cue for a cat that's being carried.
 pub fn cue_for(cat: Cat) -> Cue? {
   held = try @grip
-  if held.target != :cat(cat) or not held.has_moved or not game.can_plan { return none }
+  if held.target != :cat(cat) or not held.has_moved or not planning.can_plan { return none }
 
   face = if cat == :elder { Face.haughty } else { Face.keen }
   Cue { place: paws_at(cat, held.now), stance: :dangle, face, is_exact: true }

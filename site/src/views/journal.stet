@@ -1,6 +1,7 @@
 // The diary's pages, with the newest day first.
 import icons { Icon }
-import ../game
+import ../state/game
+import ../state/watching
 import ../words/narration { lesson, outcome }
 import ./landmarks { bring_into_sight }
 
@@ -22,7 +23,7 @@ pub view Entries(positions: [Int], shows_day: Bool = false) {
   <ol class="entries">
     for at in positions {
       meeting = game.diary.meetings.get(at) else continue
-      <li aria-current={game.playback?.at == at}>
+      <li aria-current={watching.playback?.at == at}>
         <span>
           if shows_day { <b>"Day {meeting.occasion.day}: "</b> }
           {outcome(game.litter, meeting)}

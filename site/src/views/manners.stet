@@ -1,7 +1,7 @@
 // How hard each kitten plays, and how much it will put up with.
-import ../game
 import ../rules/cats { Cat, Move, contact_moves, gentle, kittens }
 import ../scene/pose { Face }
+import ../state/game
 import ./portrait { Portrait }
 
 pub view Manners() {

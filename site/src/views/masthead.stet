@@ -1,7 +1,8 @@
 import icons { Icon }
-import ../game
 import ../rules/season { days_in_season }
 import ../rules/standing { extra_day }
+import ../state/game
+import ../state/saving
 import ./help { Help }
 import ./landmarks { bring_into_sight, id_of }
 import ./sound { SoundButton }
@@ -42,7 +43,7 @@ pub view Masthead() {
       </button>
     </div>
   </header>
-  if game.is_season_lost {
+  if saving.is_season_lost {
     <p class="alert warning" role="alert">
       "The saved season couldn't be read, so this is a new one."
     </p>

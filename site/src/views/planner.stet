@@ -1,7 +1,8 @@
 // The controls for choosing the day's playmates and toys.
 import icons { Icon }
-import ../game
 import ../rules/cats { Cat, Spot, Toy }
+import ../state/game
+import ../state/planning
 import ../words/guide { role_of, toy_hint }
 import ./landmarks { bring_into_sight, focus_on }
 import ./portrait { Portrait }
@@ -19,9 +20,9 @@ pub view Planner(day: Int) {
           {spot.label}
           <select
             aria-label={spot.label}
-            disabled={not game.can_plan}
+            disabled={not planning.can_plan}
             value={toy}
-            on.change={game.set_toy(spot, value)}
+            on.change={planning.set_toy(spot, value)}
           >
             for choice in Toy.all { <option value={choice.name}>{choice.label}</option> }
           </select>
@@ -29,7 +30,7 @@ pub view Planner(day: Int) {
         </label>
       }
     </div>
-    <button class="primary start" disabled={not game.can_start} on.click={start(event)}>
+    <button class="primary start" disabled={not planning.can_start} on.click={start(event)}>
       <Icon name={icons.play}/>"Start day {day}"
     </button>
   </section>
@@ -53,7 +54,7 @@ view ExtraDay() {
     </p>
     <button
       on.click={
-        game.drop_extra_day()
+        planning.drop_extra_day()
         focus_on(:one_more_day_button)
       }
     >
@@ -69,8 +70,8 @@ view Playmate(cat: Cat) {
     class="plain playmate"
     aria-label={game.litter.name(cat)}
     aria-pressed={@is_playing}
-    disabled={not game.can_join(cat)}
-    on.click={game.toggle(cat)}
+    disabled={not planning.can_join(cat)}
+    on.click={planning.toggle(cat)}
   >
     <Portrait
       coat={game.litter.coat(cat)}

@@ -1,6 +1,5 @@
 // The canvas, and the loop that keeps it moving.
 import browser
-import ../game
 import ../paint/pen { Pen }
 import ../paint/picture { paint_empty_spots, paint_names, paint_playroom, paint_remark_over }
 import ../paint/room { paint_bunting }
@@ -10,6 +9,9 @@ import ../scene/layout
 import ../scene/point { Point, xy }
 import ../scene/remarks { remark_of }
 import ../scene/stage { Stage }
+import ../state/game
+import ../state/planning
+import ../state/watching
 import ./direction { cue_for }
 import ./hand { Target }
 import ./landmarks { bring_into_sight }
@@ -22,7 +24,7 @@ pub view Playroom() {
     id="playroom"
     role="img"
     aria-label="The playroom"
-    class.hovering={game.can_plan and hand.hovered is not none}
+    class.hovering={planning.can_plan and hand.hovered is not none}
     on.mount={
       listen(element)
       await animate(element)
@@ -40,7 +42,7 @@ fn listen(canvas: HTMLCanvasElement) {
 
   // Turning a phone can push the commentary off its screen.
   window.match_media("(orientation: landscape)").on_change(_ => {
-    if game.playback is not none { bring_into_sight(:scene) }
+    if watching.playback is not none { bring_into_sight(:scene) }
   })
 }
 
@@ -62,13 +64,13 @@ fn animate(canvas: HTMLCanvasElement) {
     now = await Window.next_frame()
 
     // A hidden tab gets no frames, and shouldn't make up for them when it's shown again.
-    advance(min(now - last_frame, 250.0) / 1000.0 * game.pace())
+    advance(min(now - last_frame, 250.0) / 1000.0 * watching.pace())
     last_frame = now
   }
 }
 
 fn advance(seconds: F64) {
-  game.pass_time(seconds)
+  watching.pass_time(seconds, game.whole_diary.meetings)
   cues = Cat.all.map(cat => cue_for(cat, @stage.clock))
   @stage.advance(cues, seconds)
   @camera.follow(closeup(), seconds)
@@ -77,7 +79,7 @@ fn advance(seconds: F64) {
 // The camera moves in on a meeting, unless the person has asked for less motion.
 fn closeup() -> Spot? {
   if Window.matches_media("(prefers-reduced-motion: reduce)") { return none }
-  game.playback?.meeting.occasion.spot
+  watching.playback?.meeting.occasion.spot
 }
 
 fn draw(canvas: HTMLCanvasElement, pen: Pen) {
@@ -91,17 +93,17 @@ fn draw(canvas: HTMLCanvasElement, pen: Pen) {
   scale = F64(pixels) / @camera.width
   pen.set_transform(scale, 0, 0, scale, -@camera.corner.x * scale, -@camera.corner.y * scale)
   paint_playroom(pen, @stage, game.litter, game.room, direction.in_baskets)
-  if game.can_plan { paint_empty_spots(pen, game.room.toys) }
+  if planning.can_plan { paint_empty_spots(pen, game.room.toys) }
   if game.scene is :lineup { paint_bunting(pen, @stage.clock) }
   draw_labels(pen, max(1.0, 0.72 * @camera.width / shown_width))
 }
 
 fn draw_labels(pen: Pen, zoom: F64) {
   paint_names(pen, @stage, game.litter, named_cats(), zoom)
-  playback = game.playback else return
+  playback = watching.playback else return
   meeting = playback.meeting
   for cat in [meeting.occasion.host, meeting.occasion.guest] {
-    remark = remark_of(meeting, cat, playback.phase, game.progress()) else continue
+    remark = remark_of(meeting, cat, playback.phase, watching.progress()) else continue
     paint_remark_over(pen, @stage, cat, remark, zoom)
   }
 }

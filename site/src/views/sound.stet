@@ -1,7 +1,7 @@
 import browser
 import icons { Icon }
-import ../game
 import ../scene/calls { Call, call_for }
+import ../state/watching
 
 var is_on = false
 
@@ -11,9 +11,9 @@ var audio: AudioContext? = none
 pub view SoundButton() {
   task sound_each_phase {
     run while @is_on
-    restart on game.playback
+    restart on watching.playback
 
-    playback = game.playback else return
+    playback = watching.playback else return
     if call_for(playback.meeting, playback.phase) is some(call) { play(call) }
   }
 
