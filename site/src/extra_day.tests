@@ -2,7 +2,7 @@
 import json
 import test_tabs { BrowserTab, css, wait }
 import ./helpers/readings {
-  calendar, callers, homes_found, is_on_screen, playmates, sketch_of, toys, warnings,
+  calendar, callers, homes_found, is_on_screen, lost_homes, playmates, sketch_of, toys,
 }
 import ./helpers/saves { saved_text, store }
 import ./helpers/visits { leave_pip_waiting, open_adoption_day, open_page, open_season, set_room }
@@ -256,8 +256,8 @@ test "the extra day can be played when the browser won't save it" {
   expect not tab.is_visible("One more day")
 }
 
-const farmhouse_warning = "After the extra day, the farmhouse would no longer take Ziggy and Clover together, so both came back."
-const old_hand_warning = "After the extra day, the old hand would no longer take Brutus and Ziggy together, so Ziggy came back."
+const farmhouse_lost = "After the extra day, the farmhouse would no longer take Ziggy and Clover together, so both came back."
+const old_hand_lost = "After the extra day, the old hand would no longer take Brutus and Ziggy together, so Ziggy came back."
 
 // Ziggy ends the day saying no to Brutus.
 fn fall_out_at_the_old_hands() -> BrowserTab {
@@ -273,33 +273,33 @@ test "a pair that falls out loses the farmhouse and nobody else moves, as every 
   second = open_page()
   for each_tab in [tab, second] {
     expect callers(each_tab) == ["Brutus", "Nobody yet", "Mabel", "Nobody yet"]
-    expect warnings(each_tab) == [farmhouse_warning]
+    expect lost_homes(each_tab) == [farmhouse_lost]
   }
 
   tab.click("Send Ziggy to the old hand")
-  expect warnings(tab).size == 1 and callers(tab)[0] == "Brutus and Ziggy"
+  expect lost_homes(tab).size == 1 and callers(tab)[0] == "Brutus and Ziggy"
 }
 
 test "the old hand keeps one of two that fall out, and word of it goes once the other has a home" {
   set_time_limit(2m)
   tab = fall_out_at_the_old_hands()
   expect callers(tab) == ["Brutus", "Nobody yet", "Nobody yet", "Nobody yet"]
-  expect warnings(tab) == [old_hand_warning]
+  expect lost_homes(tab) == [old_hand_lost]
 
   tab.click("Send Ziggy to the farmhouse, with Clover")
   tab.click("Take Brutus back")
-  expect warnings(tab).is_empty()
+  expect lost_homes(tab).is_empty()
 }
 
 test "word of a lost home stays away after a reload, and returns if the kitten is taken back" {
   set_time_limit(2m)
   tab = fall_out_at_the_old_hands()
   tab.click("Send Ziggy to the farmhouse, with Clover")
-  expect warnings(tab).is_empty()
+  expect lost_homes(tab).is_empty()
   tab.reload()
-  expect warnings(tab).is_empty()
+  expect lost_homes(tab).is_empty()
   tab.click("Take Ziggy and Clover back")
-  expect warnings(tab) == [old_hand_warning]
+  expect lost_homes(tab) == [old_hand_lost]
 }
 
 test "the save keeps the homes from before one was lost, until the carer starts over" {
@@ -311,43 +311,43 @@ test "the save keeps the homes from before one was lost, until the carer starts 
   expect saved_text(tab) == `{"litter_number":0,"plans":[],"homes":{}}`
 }
 
-test "the old hand's warning is of the pair, so it's still true when Ziggy can join Mabel there" {
+test "word of a lost home is of the pair, so it's still true when Ziggy can join Mabel there" {
   set_time_limit(2m)
   tab = fall_out_at_the_old_hands()
   tab.click("Take Brutus back")
   tab.click("Send Mabel to the old hand")
-  expect warnings(tab) == [old_hand_warning]
+  expect lost_homes(tab) == [old_hand_lost]
   tab.click("Send Ziggy to the old hand")
-  expect warnings(tab).is_empty() and callers(tab)[0] == "Mabel and Ziggy"
+  expect lost_homes(tab).is_empty() and callers(tab)[0] == "Mabel and Ziggy"
 }
 
-test "the warning names the bigger kitten first, even when that's the one who came back" {
+test "word of a lost home names the bigger kitten first, even when that's the one who came back" {
   set_time_limit(2m)
   tab = open_adoption_day(5, ["Luna to the old hand", "Comet to the old hand"])
   play_extra_day(tab, ["Comet", "Luna"], :bare)
   for _ in 0..2 {
     expect callers(tab)[0] == "Luna"
-    expect warnings(tab) == [
+    expect lost_homes(tab) == [
       "After the extra day, the old hand would no longer take Comet and Luna together, so Comet came back.",
     ]
     tab.reload()
   }
 }
 
-test "the farmhouse's warning is of the pair, so it's still true when Ziggy goes there with Mabel" {
+test "word of the lost farmhouse is still true when Ziggy goes there with Mabel" {
   set_time_limit(2m)
   tab = leave_pip_waiting()
   play_extra_day(tab, ["Ziggy", "Clover"], :bare)
   tab.click("Take Mabel back")
   tab.click("Send Ziggy to the farmhouse, with Mabel")
-  expect warnings(tab) == [farmhouse_warning] and callers(tab)[1] == "Mabel and Ziggy"
+  expect lost_homes(tab) == [farmhouse_lost] and callers(tab)[1] == "Mabel and Ziggy"
 }
 
-test "the cat lover's warning names just its one kitten" {
+test "word of a home lost with the cat lover names just its one kitten" {
   set_time_limit(2m)
   tab = open_adoption_day(4, ["Sprout to the cat lover"])
   play_extra_day(tab, ["Bramble", "Sprout"], :bare)
-  expect warnings(tab) == ["After the extra day, the cat lover would no longer take Sprout."]
+  expect lost_homes(tab) == ["After the extra day, the cat lover would no longer take Sprout."]
 }
 
 test "Duchess can come on the extra day only if a sardine is left" {

@@ -15,7 +15,8 @@ pub fn homes_found(tab: BrowserTab) -> Text { tab.texts(css(".tally")).join(" ")
 // Whom each family at the door is taking home.
 pub fn callers(tab: BrowserTab) -> List<Text> { tab.texts(css(".callers small")) }
 
-pub fn warnings(tab: BrowserTab) -> List<Text> { tab.texts(css("#sketches [role=alert]")) }
+// What the page says of each home that the extra day cost.
+pub fn lost_homes(tab: BrowserTab) -> List<Text> { tab.texts(css("#sketches [role=alert]")) }
 
 // A kitten's nickname, its lines, and the home that it would suit.
 pub fn sketch_of(tab: BrowserTab, cat: Cat) -> List<Text> {

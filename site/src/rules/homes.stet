@@ -5,7 +5,7 @@ import ./diary { Diary }
 import ./families { Family, families_for }
 import ./season { Season }
 import ./trust { accepts }
-import ./wishes { are_allowed, can_go, comes_for, has_no_hard_move, is_welcome }
+import ./wishes { are_allowed, can_go, comes_for, is_welcome }
 
 // A kitten has one field, so it can't have two homes.
 pub data Homes {
@@ -73,6 +73,20 @@ pub fn Homes.without(self, cat: Cat) -> Homes {
   left
 }
 
+// Just these kittens keep their homes.
+pub fn Homes.only(self, cats: [Cat]) -> Homes {
+  claim every cat: Cat {
+    result.of(cat) == (if cats.has(cat) { @of(cat) } else { none })
+  }
+
+  var kept = self
+  for cat in kittens {
+    if not cats.has(cat) { kept = kept.giving(cat, none) }
+  }
+
+  kept
+}
+
 // One kitten's journey to a family. It has a companion only on the way to the farmhouse.
 pub data Trip { cat: Cat, family: Family, companion: Cat? = none }
 
@@ -102,6 +116,10 @@ pub proof fn any_kitten_can_come_back(adoptions: Adoptions, cat: Cat) {
   claim are_allowed(adoptions.families, adoptions.diary, adoptions.homes.without(cat))
 }
 
+pub fn families_at_the_door(season: Season) -> List<Family> {
+  if season.have_families_come() { families_for(season.litter_number) } else { [] }
+}
+
 // `wanted` may come from any save. If it breaks a rule, nobody is placed.
 pub fn Adoptions.new(season: Season, wanted: Homes) -> Adoptions {
   claim result.diary == season.diary()
@@ -113,8 +131,12 @@ pub fn Adoptions.new(season: Season, wanted: Homes) -> Adoptions {
   claim result.homes
     == if are_allowed(result.families, result.diary, wanted) { wanted } else { Homes {} }
 
-  families = if season.have_families_come() { families_for(season.litter_number) } else { [] }
-  empty = Adoptions { families, diary: season.diary(), homes: Homes {} }
+  empty = Adoptions {
+    families: families_at_the_door(season),
+    diary: season.diary(),
+    homes: Homes {},
+  }
+
   if empty.allows(wanted) { Adoptions { ..empty, homes: wanted } } else { empty }
 }
 
@@ -123,75 +145,20 @@ fn Adoptions.allows(self, homes: Homes) -> Bool {
 
   kittens.all(cat => {
     family = homes.of(cat) else return true
-    @families.has(family) and @welcomes(homes, family, cat)
+    @families.has(family) and welcomes(@diary, homes, family, cat)
   })
 }
 
-fn Adoptions.welcomes(self, homes: Homes, family: Family, cat: Cat) -> Bool {
+// Whether the family takes this kitten, with any others that are going there.
+pub fn welcomes(diary: Diary, homes: Homes, family: Family, cat: Cat) -> Bool {
   proved require homes.of(cat) == family
-  claim result == is_welcome(@diary, homes, family, cat)
+  claim result == is_welcome(diary, homes, family, cat)
 
   match homes.going_to(family) {
-    [_] => family.takes_one(@diary, cat)
-    [one, other] => family.takes_two(@diary, one, other)
+    [_] => family.takes_one(diary, cat)
+    [one, other] => family.takes_two(diary, one, other)
     else => false
   }
-}
-
-// What's left of the homes that were chosen before the extra day, which may have soured a pair.
-pub fn Adoptions.still_standing(self, chosen: Homes) -> Homes {
-  claim are_allowed(@families, @diary, result)
-  claim every cat: Cat { result.of(cat) is none or result.of(cat) == chosen.of(cat) }
-  claim every cat: Cat {
-    if chosen.of(cat) is some(family) and @families.has(family) {
-      if is_welcome(@diary, chosen, family, cat) { result.of(cat) == family }
-    }
-  }
-
-  // The old hand never loses both kittens, nor a rough one in place of a gentle one.
-  claim every cat: Cat {
-    if chosen.of(cat) == Family.old_hand and @families.has(:old_hand) {
-      any stayer: Cat {
-        result.of(stayer) == Family.old_hand
-          and (has_no_hard_move(@diary, cat) or not has_no_hard_move(@diary, stayer))
-      }
-    }
-  }
-
-  var kept = Homes {}
-  for i, cat in kittens {
-    invariant every other: Cat {
-      kept.of(other) == match chosen.of(other) {
-        some(home)
-          if kittens[..i].has(other)
-            and @families.has(home)
-            and is_welcome(@diary, chosen, home, other) => some(home)
-        else => none
-      }
-    }
-
-    family = chosen.of(cat) else continue
-    if @families.has(family) and @welcomes(chosen, family, cat) { kept = kept.giving(cat, family) }
-  }
-
-  // Kittens that share a home are welcome together or not at all.
-  prove every cat: Cat {
-    every mate: Cat {
-      if kept.of(cat) is not none and chosen.of(mate) == chosen.of(cat) {
-        kept.of(mate) == kept.of(cat)
-      }
-    }
-  }
-
-  prove are_allowed(@families, @diary, kept)
-
-  // The old hand still takes either of two that have fallen out, and nobody else takes a rough one.
-  pair = chosen.going_to(:old_hand)
-  stayer = (pair.first_where(cat => not @diary.is_gentle(cat)) else pair.first()) else return kept
-  if not @families.has(:old_hand) or kept.of(stayer) is not none { return kept }
-
-  prove every cat: Cat { kept.of(cat) != Family.old_hand }
-  kept.giving(stayer, Family.old_hand)
 }
 
 // The homes as they'd be after this trip, or none if it can't be made.

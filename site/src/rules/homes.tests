@@ -1,5 +1,4 @@
 import ./carers { foster, haphazard, happy_season, plan_of, thoughtful, usual_season }
-import ./cats { Toy }
 
 // Makes each trip in turn.
 fn send(season: Season, trips: [Trip]) -> Adoptions {
@@ -66,36 +65,6 @@ test "nobody goes home before the last day" {
   season = happy_season(days: 9)
   adoptions = Adoptions(season, Homes { bully: Family.old_hand })
   expect adoptions.homes == Homes {} and adoptions.trips(:bully).is_empty()
-}
-
-// Two kittens spend the extra day together, with the same toy at each spot.
-fn after_extra_day(litter_number: Int, chosen: Homes, one: Cat, other: Cat, toy: Toy) -> Homes {
-  var season = usual_season(litter_number)
-  expect Adoptions(season, chosen).homes == chosen
-  expect season.add_day(plan_of([one, other], toy, toy, toy))
-  Adoptions(season, Homes {}).still_standing(chosen)
-}
-
-test "the farmhouse's pair comes back if the extra day ends their friendship, and the rest stay" {
-  rest = Homes { bully: Family.old_hand, bruiser: Family.dog_walker }
-  chosen = Homes { ..rest, scamp: Family.farmhouse, dreamer: Family.farmhouse }
-  expect after_extra_day(0, chosen, :scamp, :dreamer, :tunnel) == chosen
-  expect after_extra_day(0, chosen, :scamp, :dreamer, :bare) == rest
-}
-
-test "the cat lover's kitten comes back if it now says no to a littermate" {
-  chosen = Homes { bully: Family.old_hand, runt: Family.cat_lover }
-  expect after_extra_day(4, chosen, :bully, :runt, :bare) == Homes { bully: Family.old_hand }
-}
-
-test "of two gentle kittens that fall out, the old hand keeps the bigger" {
-  chosen = Homes { dreamer: Family.old_hand, runt: Family.old_hand }
-  expect after_extra_day(0, chosen, :dreamer, :runt, :bare) == Homes { dreamer: Family.old_hand }
-}
-
-test "the old hand keeps a kitten with a hard move, even if it's the smaller" {
-  chosen = Homes { bruiser: Family.old_hand, dreamer: Family.old_hand }
-  expect after_extra_day(7, chosen, :bruiser, :dreamer, :bare) == Homes { dreamer: Family.old_hand }
 }
 
 fn most_for(season: Season) -> Int { Adoptions(season, Homes {}).most() }

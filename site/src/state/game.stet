@@ -3,9 +3,9 @@
 import widgets/dialog
 import widgets/toasts
 import ../rules/cats { Cat, kittens }
-import ../rules/families { Family }
 import ../rules/homes { Homes, Trip }
-import ../rules/save { Rejection, Save }
+import ../rules/lost_homes { with_day }
+import ../rules/save { Save }
 import ../rules/season { Plan, Season }
 import ../rules/standing { standing_of }
 import ../scene/playback { Playback }
@@ -17,8 +17,6 @@ pub live season = saving.save.season.value
 pub live whole_diary = @season.diary()
 pub live litter = @whole_diary.litter
 pub live adoptions = saving.save.adoptions()
-
-pub fn rejection(family: Family) -> Rejection? { saving.save.rejection(family) }
 
 pub live standing =
   standing_of(@season, watching.playback?.is_replay == false, planning.wants_extra_day)
@@ -67,7 +65,7 @@ pub fn plan_extra_day() {
 
 // Returns whether there's now a day to watch.
 pub fn start_day() -> Bool {
-  next = saving.save.with_day(planning.plan) else return false
+  next = with_day(saving.save, planning.plan) else return false
   at = @whole_diary.meetings.size
   is_added = save_over(saving.save, next)
   end = @whole_diary.meetings.size

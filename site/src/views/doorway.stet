@@ -1,8 +1,10 @@
 // The families at the door on adoption day, and the controls that send a kitten home with one.
 import ../rules/cats { Cat }
 import ../rules/families { Family }
+import ../rules/lost_homes { lost_home }
 import ../state/game
-import ../words/doorstep { change_of_mind, destination, noun, tally }
+import ../state/saving
+import ../words/doorstep { destination, noun, tally, word_of_lost_home }
 import ../words/phrases { listed }
 import ./landmarks { focus_on, id_of, scroll_to }
 import ./portrait { FamilyPortrait }
@@ -17,9 +19,9 @@ pub view Doorway() {
     }
   </div>
   for family in game.adoptions.families {
-    rejection = game.rejection(family) else continue
-    if rejection.came_back.any(cat => @homes.of(cat) is none) {
-      <p class="alert warning" role="alert">{change_of_mind(game.litter, family, rejection)}</p>
+    lost = lost_home(saving.save, family) else continue
+    if lost.leaves_one_waiting(@homes) {
+      <p class="alert warning" role="alert">{word_of_lost_home(game.litter, family, lost)}</p>
     }
   }
   <ul class="callers" aria-label="Families at the door">

@@ -2,7 +2,7 @@
 import ../rules/cats { Cat, kittens }
 import ../rules/families { Answer, Family }
 import ../rules/litter { Litter }
-import ../rules/save { Rejection }
+import ../rules/lost_homes { LostHome }
 import ./adoption { sentence }
 import ./phrases { listed }
 
@@ -45,8 +45,8 @@ pub fn destination(litter: Litter, family: Family, companion: Cat?) -> Text {
   "the {noun(family)}, with {litter.name(cat)}"
 }
 
-pub fn change_of_mind(litter: Litter, family: Family, rejection: Rejection) -> Text {
-  Rejection { cats, came_back } = rejection
+pub fn word_of_lost_home(litter: Litter, family: Family, lost: LostHome) -> Text {
+  LostHome { cats, came_back } = lost
   opening = "After the extra day, the {noun(family)} would no longer take {names(litter, cats)}"
   if cats.size == 1 { return "{opening}." }
 
