@@ -2,9 +2,9 @@
 import ./cats { Cat, kittens }
 import ./diary { Diary }
 import ./goals { is_friend }
-import ./meaning { examples, is_example }
+import ./meaning { examples, is_backed, is_example, is_from_its_own_life }
 import ./meeting { Meeting }
-import ./sketch { Line, Trait, cite, is_backed, is_from_its_own_life }
+import ./sketch { Line, Trait, cite }
 import ./trust { accepts, friends_have_been_happy_twice, happy_meetings }
 import ./wishes { asks_for, comes_for, has_no_hard_move, takes_alone, takes_together }
 

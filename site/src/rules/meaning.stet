@@ -1,11 +1,59 @@
-// What each line of a sketch tells a family, as facts about the diary's pages. sketch.stet is
-// proved against this. It must not call that file's helpers, or one slip would change both. It
-// takes only the traits and their `needs` from there, and a test pins those numbers.
+// What makes a sketch honest, and what each line tells a family, as facts about the diary's pages.
+// sketch.stet is proved against this. It must not call that file's helpers, or one slip would
+// change both. It takes only the types and the traits' `needs` from there, and a test pins those
+// numbers.
 import ./cats { Cat, Move }
 import ./diary { Diary }
 import ./meeting { Meeting }
-import ./sketch { Trait }
+import ./sketch { Line, Trait }
 import ./trust { accepts, trust }
+
+// What every sketch promises a family.
+pub spec fn is_honest(diary: Diary, cat: Cat, lines: [Line]) -> Bool {
+  (every line in lines { is_backed(diary, cat, line) })
+    and (every line in lines { is_from_its_own_life(diary.meetings, cat, line) })
+    and leaves_no_topic_out(diary, cat, lines)
+    and repeats_no_topic(lines)
+    and is_in_order(diary, cat, lines)
+}
+
+// A line cites every meeting that shows its trait, once each, and no other.
+pub spec fn is_backed(diary: Diary, cat: Cat, line: Line) -> Bool {
+  line.evidence == examples(diary.meetings, cat, line.about)
+    and is_borne_out(diary, cat, line.about)
+}
+
+// Nothing is said on no evidence, or on evidence from another kitten's life.
+pub spec fn is_from_its_own_life(history: [Meeting], cat: Cat, line: Line) -> Bool {
+  not line.evidence.is_empty() and every at in line.evidence {
+    0 <= at < history.size and history[at].occasion.includes(cat)
+  }
+}
+
+// Wherever the diary bears something out, there's a line on that topic.
+spec fn leaves_no_topic_out(diary: Diary, cat: Cat, lines: [Line]) -> Bool {
+  every about: Trait {
+    if is_about_the_litter(cat, about) and is_borne_out(diary, cat, about) {
+      any line in lines { topic_of(line.about) == topic_of(about) }
+    }
+  }
+}
+
+pub spec fn repeats_no_topic(lines: [Line]) -> Bool {
+  every later in 0..lines.size {
+    every earlier in 0..later {
+      topic_of(lines[earlier].about) != topic_of(lines[later].about)
+    }
+  }
+}
+
+spec fn is_in_order(diary: Diary, cat: Cat, lines: [Line]) -> Bool {
+  every later in 0..lines.size {
+    every earlier in 0..later {
+      comes_before(diary, cat, lines[earlier].about, lines[later].about)
+    }
+  }
+}
 
 // Whether a line about this trait counts the meeting at this position.
 pub spec fn is_example(history: [Meeting], at: Int, cat: Cat, about: Trait) -> Bool {

@@ -1,14 +1,16 @@
 // An adoption sketch is a handful of traits, each with the diary's meetings that show it.
+// meaning.stet says what makes one honest, and sketch_lemmas.stet has the longer proofs.
 import ./cats { Cat, Move, contact_moves, gentle }
 import ./diary { Diary }
 import ./goals { is_friend }
 import ./meaning {
   are_the_unmade, bouts_had, comes_before, examples, had_given_up, holds_today, is_about_the_litter,
-  is_borne_out, is_example, is_hard, is_hardest_first, topic_of, warns_of, was_made,
+  is_backed, is_borne_out, is_example, is_from_its_own_life, is_hard, is_hardest_first, is_honest,
+  topic_of, warns_of, was_made,
 }
 import ./meeting { Meeting }
+import ./sketch_lemmas { are_topics_in_order, offers }
 import ./trust { Memory, accepts, memory_of }
-import ./warnings
 
 // `needs` is how many meetings it takes before a sketch may say so. A hard move is `rough` if the
 // kitten has made it, and those that it never made are `unmade` together.
@@ -35,6 +37,197 @@ pub table Trait      | needs: Int {
 
 // The evidence is a list of positions in the diary.
 pub data Line { about: Trait, evidence: List<Int> }
+
+pub fn sketch(diary: Diary, cat: Cat) -> List<Line> {
+  claim is_honest(diary, cat, result)
+
+  // A family is never told that a kitten is gentle while any of its moves would hurt.
+  claim every line in result {
+    if line.about is :reformed | :soft_pawed {
+      every move: Move { diary.force(cat, move) <= gentle }
+    }
+  }
+
+  // Nor that a move is gentle while there's a cat that it would hurt.
+  claim every line in result {
+    if line.about is :learned(move) {
+      every other: Cat { diary.force(cat, move) <= other.limit }
+    }
+  }
+
+  // It's warned once of each hard move that the kitten has made, and of no other as seen.
+  claim every move: Move {
+    was_seen = is_hard(diary, cat, move) and was_made(diary.meetings, cat, move)
+    result.count(line => line.about == :rough(move)) == (if was_seen { 1 } else { 0 })
+  }
+
+  // Once the kitten has had a bout, no hard move is left out, and no gentle one is warned of.
+  claim if bouts_had(diary.meetings, cat) >= 1 {
+    every move: Move {
+      result.count(line => warns_of(line.about, move))
+        == (if is_hard(diary, cat, move) { 1 } else { 0 })
+    }
+  }
+
+  // Each littermate that the kitten says no to is named once, and no other is.
+  claim every other in cat.littermates() {
+    result.count(line => line.about == :avoids(other))
+      == (if accepts(diary.meetings, cat, other) { 0 } else { 1 })
+  }
+
+  // A family never hears of a mended grudge while another stands.
+  claim every line in result {
+    if line.about is :forgave(_) {
+      every other in cat.littermates() { accepts(diary.meetings, cat, other) }
+    }
+  }
+
+  // The page says "Hasn't played enough" of an empty sketch.
+  claim if bouts_had(diary.meetings, cat) >= 3 { not result.is_empty() }
+
+  lines = best_lines(diary, cat)
+  prove every move: Move {
+    was_seen = is_hard(diary, cat, move) and was_made(diary.meetings, cat, move)
+    lines.count(line => line.about == :rough(move)) == (if was_seen { 1 } else { 0 })
+  } by {
+    sketch_lemmas.a_seen_move_is_named_once(diary, cat, lines, move)
+  }
+
+  proof sketch_lemmas.hard_moves_are_named_once(diary, cat, lines, unmade_hard_moves(diary, cat))
+  proof sketch_lemmas.grudges_are_named_once(diary, cat, lines)
+  proof sketch_lemmas.three_bouts_are_enough(diary, cat, lines)
+  lines
+}
+
+// Takes the best line on each topic that the diary bears out.
+fn best_lines(diary: Diary, cat: Cat) -> List<Line> {
+  claim is_honest(diary, cat, result)
+
+  all = topics(diary, cat)
+  var lines = List<Line>()
+  for i, traits in all {
+    invariant every line in lines {
+      every later in i..all.size {
+        every about in all[later] { comes_before(diary, cat, line.about, about) }
+      }
+    }
+
+    invariant every earlier in 0..i {
+      every about in all[earlier] {
+        if is_borne_out(diary, cat, about) {
+          any line in lines { topic_of(line.about) == topic_of(about) }
+        }
+      }
+    }
+
+    if best_line(diary, cat, traits) is some(line) { lines.push(line) }
+  }
+
+  lines
+}
+
+// Of the traits that the diary bears out, picks the first that most exceeds what it needs.
+fn best_line(diary: Diary, cat: Cat, traits: [Trait]) -> Line? {
+  claim if result is some(line) { is_backed(diary, cat, line) }
+  claim if result is some(line) { is_from_its_own_life(diary.meetings, cat, line) }
+  claim if result is some(line) { traits.has(line.about) }
+  claim (result is none) == every about in traits { not is_borne_out(diary, cat, about) }
+
+  lines = traits.filter_map(about => line_for(diary, cat, about))
+  lines.max_by(line => F64(line.evidence.size) / F64(line.about.needs))
+}
+
+fn line_for(diary: Diary, cat: Cat, about: Trait) -> Line? {
+  claim if result is some(line) { is_backed(diary, cat, line) }
+  claim if result is some(line) { is_from_its_own_life(diary.meetings, cat, line) }
+  claim if result is some(line) { line.about == about }
+  claim (result is none) == not is_borne_out(diary, cat, about)
+
+  if not is_still_true(diary, cat, about) { return none }
+  line = cite(diary.meetings, cat, about)
+  if line.evidence.size < about.needs { none } else { line }
+}
+
+// Gathers the meetings that show a trait, however few they are.
+pub fn cite(history: [Meeting], cat: Cat, about: Trait) -> Line {
+  claim result.about == about and result.evidence == examples(history, cat, about)
+
+  var evidence = List<Int>()
+  for at in 0..history.size {
+    if shows(history, at, cat, about) { evidence.push(at) }
+  }
+
+  Line { about, evidence }
+}
+
+// A sketch says at most one thing on each of these topics, in this order.
+fn topics(diary: Diary, cat: Cat) -> List<List<Trait>> {
+  claim are_topics_in_order(diary, cat, result)
+  claim every about: Trait {
+    if is_about_the_litter(cat, about) and holds_today(diary, cat, about) { offers(result, about) }
+  }
+
+  move_topics(diary, cat) + character_topics(diary, cat) + grudge_topics(diary, cat)
+}
+
+// Every move gets a topic here, but only one that's hard and was made will get a line.
+fn move_topics(diary: Diary, cat: Cat) -> List<List<Trait>> {
+  claim are_topics_in_order(diary, cat, result)
+  claim every traits in result {
+    every about in traits { about is :rough(_) }
+  }
+
+  claim every move: Move {
+    if move is not (:stalk | :chase) { offers(result, :rough(move)) }
+  }
+
+  hardest_first(diary, cat).map(move => [Trait.rough(move)])
+}
+
+fn grudge_topics(diary: Diary, cat: Cat) -> List<List<Trait>> {
+  claim are_topics_in_order(diary, cat, result)
+  claim every traits in result {
+    every about in traits { about is :avoids(_) }
+  }
+
+  claim every other: Cat {
+    if other != cat and other != :elder { offers(result, :avoids(other)) }
+  }
+
+  cat.littermates().map(other => [Trait.avoids(other)])
+}
+
+fn character_topics(diary: Diary, cat: Cat) -> List<List<Trait>> {
+  claim are_topics_in_order(diary, cat, result)
+  claim every traits in result {
+    every about in traits { about is not (:rough(_) | :avoids(_)) }
+  }
+
+  claim every about: Trait {
+    if about is not (:rough(_) | :avoids(_))
+        and is_about_the_litter(cat, about)
+        and holds_today(diary, cat, about) {
+      offers(result, about)
+    }
+  }
+
+  others = cat.littermates()
+  unmade = unmade_hard_moves(diary, cat)
+  prove every moves: List<Move> { are_the_unmade(diary, cat, moves) == (moves == unmade) } by {
+    sketch_lemmas.the_unmade_have_one_order(diary, cat, moves, unmade)
+  }
+
+  [
+    [:unmade(unmade)],
+    [:reformed, :soft_pawed],
+    contact_moves.map(move => Trait.learned(move)),
+    // Every ambush is an upset too, so the ambusher has to come first, and win their tie.
+    [:ambusher, :underdog, :champion, :sprinter, :string_lover, :ringleader],
+    [:teacher, :pupil, :good_sport, :shy],
+    others.map(other => Trait.friend(other)),
+    others.map(other => Trait.forgave(other)),
+  ]
+}
 
 // Whether the meeting at this position is an example of the trait.
 pub fn shows(history: [Meeting], at: Int, cat: Cat, about: Trait) -> Bool {
@@ -93,7 +286,7 @@ fn is_still_true(diary: Diary, cat: Cat, about: Trait) -> Bool {
     :rough(move) => diary.force(cat, move) > gentle
     :unmade(moves) => {
       unmade = unmade_hard_moves(diary, cat)
-      proof warnings.the_unmade_have_one_order(diary, cat, moves, unmade)
+      proof sketch_lemmas.the_unmade_have_one_order(diary, cat, moves, unmade)
       not moves.is_empty() and moves == unmade
     }
     :reformed => diary.is_gentle(cat)
@@ -141,264 +334,10 @@ fn unmade_hard_moves(diary: Diary, cat: Cat) -> List<Move> {
       was_made(diary.meetings, cat, move) == (examples(diary.meetings, cat, :rough(move)).size > 0)
     }
   } by {
-    warnings.a_hard_move_shows_if_made(diary, cat, move)
+    sketch_lemmas.a_hard_move_shows_if_made(diary, cat, move)
   }
 
   hardest_first(diary, cat).filter(
     move => diary.force(cat, move) > gentle and tally(diary.meetings, cat, :rough(move)) == 0
   )
-}
-
-// Each list holds the traits of one topic, and the topics are in a sketch's order.
-spec fn are_topics_in_order(diary: Diary, cat: Cat, all: [List<Trait>]) -> Bool {
-  every i, traits in all {
-    every about in traits {
-      (every other in traits { topic_of(other) == topic_of(about) })
-        and every later in i + 1..all.size {
-          every other in all[later] { comes_before(diary, cat, about, other) }
-        }
-    }
-  }
-}
-
-spec fn offers(all: [List<Trait>], about: Trait) -> Bool {
-  any traits in all { traits.has(about) }
-}
-
-// A sketch says at most one thing on each of these topics, in this order.
-fn topics(diary: Diary, cat: Cat) -> List<List<Trait>> {
-  claim are_topics_in_order(diary, cat, result)
-  claim every about: Trait {
-    if is_about_the_litter(cat, about) and holds_today(diary, cat, about) { offers(result, about) }
-  }
-
-  seen_moves(diary, cat) + character(diary, cat) + grudges(diary, cat)
-}
-
-// Every move gets a topic here, but only one that's hard and was made will get a line.
-fn seen_moves(diary: Diary, cat: Cat) -> List<List<Trait>> {
-  claim are_topics_in_order(diary, cat, result)
-  claim every traits in result {
-    every about in traits { about is :rough(_) }
-  }
-
-  claim every move: Move {
-    if move is not (:stalk | :chase) { offers(result, :rough(move)) }
-  }
-
-  hardest_first(diary, cat).map(move => [Trait.rough(move)])
-}
-
-fn grudges(diary: Diary, cat: Cat) -> List<List<Trait>> {
-  claim are_topics_in_order(diary, cat, result)
-  claim every traits in result {
-    every about in traits { about is :avoids(_) }
-  }
-
-  claim every other: Cat {
-    if other != cat and other != :elder { offers(result, :avoids(other)) }
-  }
-
-  cat.littermates().map(other => [Trait.avoids(other)])
-}
-
-fn character(diary: Diary, cat: Cat) -> List<List<Trait>> {
-  claim are_topics_in_order(diary, cat, result)
-  claim every traits in result {
-    every about in traits { about is not (:rough(_) | :avoids(_)) }
-  }
-
-  claim every about: Trait {
-    if about is not (:rough(_) | :avoids(_))
-        and is_about_the_litter(cat, about)
-        and holds_today(diary, cat, about) {
-      offers(result, about)
-    }
-  }
-
-  others = cat.littermates()
-  unmade = unmade_hard_moves(diary, cat)
-  prove every moves: List<Move> { are_the_unmade(diary, cat, moves) == (moves == unmade) } by {
-    warnings.the_unmade_have_one_order(diary, cat, moves, unmade)
-  }
-
-  [
-    [:unmade(unmade)],
-    [:reformed, :soft_pawed],
-    contact_moves.map(move => Trait.learned(move)),
-    // Every ambush is an upset too, so the ambusher has to come first, and win their tie.
-    [:ambusher, :underdog, :champion, :sprinter, :string_lover, :ringleader],
-    [:teacher, :pupil, :good_sport, :shy],
-    others.map(other => Trait.friend(other)),
-    others.map(other => Trait.forgave(other)),
-  ]
-}
-
-// A line cites every meeting that shows its trait, once each, and no other.
-pub spec fn is_backed(diary: Diary, cat: Cat, line: Line) -> Bool {
-  line.evidence == examples(diary.meetings, cat, line.about)
-    and is_borne_out(diary, cat, line.about)
-}
-
-// Nothing is said on no evidence, or on evidence from another kitten's life.
-pub spec fn is_from_its_own_life(history: [Meeting], cat: Cat, line: Line) -> Bool {
-  not line.evidence.is_empty() and every at in line.evidence {
-    0 <= at < history.size and history[at].occasion.includes(cat)
-  }
-}
-
-// Wherever the diary bears something out, there's a line on that topic.
-pub spec fn leaves_no_topic_out(diary: Diary, cat: Cat, lines: [Line]) -> Bool {
-  every about: Trait {
-    if is_about_the_litter(cat, about) and is_borne_out(diary, cat, about) {
-      any line in lines { topic_of(line.about) == topic_of(about) }
-    }
-  }
-}
-
-pub spec fn repeats_no_topic(lines: [Line]) -> Bool {
-  every later in 0..lines.size {
-    every earlier in 0..later {
-      topic_of(lines[earlier].about) != topic_of(lines[later].about)
-    }
-  }
-}
-
-pub spec fn is_in_order(diary: Diary, cat: Cat, lines: [Line]) -> Bool {
-  every later in 0..lines.size {
-    every earlier in 0..later {
-      comes_before(diary, cat, lines[earlier].about, lines[later].about)
-    }
-  }
-}
-
-pub fn sketch(diary: Diary, cat: Cat) -> List<Line> {
-  claim every line in result { is_backed(diary, cat, line) }
-
-  claim every line in result { is_from_its_own_life(diary.meetings, cat, line) }
-
-  // A family is never told that a kitten is gentle while any of its moves would hurt.
-  claim every line in result {
-    if line.about is :reformed | :soft_pawed {
-      every move: Move { diary.force(cat, move) <= gentle }
-    }
-  }
-
-  // Nor that a move is gentle while there's a cat that it would hurt.
-  claim every line in result {
-    if line.about is :learned(move) {
-      every other: Cat { diary.force(cat, move) <= other.limit }
-    }
-  }
-
-  // It's warned once of each hard move that the kitten has made, and of no other as seen.
-  claim every move: Move {
-    was_seen = is_hard(diary, cat, move) and was_made(diary.meetings, cat, move)
-    result.count(line => line.about == :rough(move)) == (if was_seen { 1 } else { 0 })
-  }
-
-  // Once the kitten has had a bout, no hard move is left out, and no gentle one is warned of.
-  claim if bouts_had(diary.meetings, cat) >= 1 {
-    every move: Move {
-      result.count(line => warns_of(line.about, move))
-        == (if is_hard(diary, cat, move) { 1 } else { 0 })
-    }
-  }
-
-  // Each littermate that the kitten says no to is named once, and no other is.
-  claim every other in cat.littermates() {
-    result.count(line => line.about == :avoids(other))
-      == (if accepts(diary.meetings, cat, other) { 0 } else { 1 })
-  }
-
-  // A family never hears of a mended grudge while another stands.
-  claim every line in result {
-    if line.about is :forgave(_) {
-      every other in cat.littermates() { accepts(diary.meetings, cat, other) }
-    }
-  }
-
-  // The page says "Hasn't played enough" of an empty sketch.
-  claim if bouts_had(diary.meetings, cat) >= 3 { not result.is_empty() }
-
-  claim leaves_no_topic_out(diary, cat, result)
-  claim repeats_no_topic(result)
-  claim is_in_order(diary, cat, result)
-
-  lines = best_lines(diary, cat)
-  prove every move: Move {
-    was_seen = is_hard(diary, cat, move) and was_made(diary.meetings, cat, move)
-    lines.count(line => line.about == :rough(move)) == (if was_seen { 1 } else { 0 })
-  } by {
-    warnings.a_seen_move_is_named_once(diary, cat, lines, move)
-  }
-
-  proof warnings.hard_moves_are_named_once(diary, cat, lines, unmade_hard_moves(diary, cat))
-  proof warnings.grudges_are_named_once(diary, cat, lines)
-  proof warnings.three_bouts_are_enough(diary, cat, lines)
-  lines
-}
-
-fn best_lines(diary: Diary, cat: Cat) -> List<Line> {
-  claim every line in result { is_backed(diary, cat, line) }
-  claim every line in result { is_from_its_own_life(diary.meetings, cat, line) }
-  claim leaves_no_topic_out(diary, cat, result)
-  claim is_in_order(diary, cat, result)
-  claim repeats_no_topic(result)
-
-  all = topics(diary, cat)
-  var lines = List<Line>()
-  for i, traits in all {
-    invariant every line in lines {
-      every later in i..all.size {
-        every about in all[later] { comes_before(diary, cat, line.about, about) }
-      }
-    }
-
-    invariant every earlier in 0..i {
-      every about in all[earlier] {
-        if is_borne_out(diary, cat, about) {
-          any line in lines { topic_of(line.about) == topic_of(about) }
-        }
-      }
-    }
-
-    if best_line(diary, cat, traits) is some(line) { lines.push(line) }
-  }
-
-  lines
-}
-
-// Of the traits that the diary bears out, picks the first that most exceeds what it needs.
-fn best_line(diary: Diary, cat: Cat, traits: [Trait]) -> Line? {
-  claim if result is some(line) { is_backed(diary, cat, line) }
-  claim if result is some(line) { is_from_its_own_life(diary.meetings, cat, line) }
-  claim if result is some(line) { traits.has(line.about) }
-  claim (result is none) == every about in traits { not is_borne_out(diary, cat, about) }
-
-  lines = traits.filter_map(about => line_for(diary, cat, about))
-  lines.max_by(line => F64(line.evidence.size) / F64(line.about.needs))
-}
-
-fn line_for(diary: Diary, cat: Cat, about: Trait) -> Line? {
-  claim if result is some(line) { is_backed(diary, cat, line) }
-  claim if result is some(line) { is_from_its_own_life(diary.meetings, cat, line) }
-  claim if result is some(line) { line.about == about }
-  claim (result is none) == not is_borne_out(diary, cat, about)
-
-  if not is_still_true(diary, cat, about) { return none }
-  line = cite(diary.meetings, cat, about)
-  if line.evidence.size < about.needs { none } else { line }
-}
-
-// Gathers the meetings that show a trait, however few they are.
-pub fn cite(history: [Meeting], cat: Cat, about: Trait) -> Line {
-  claim result.about == about and result.evidence == examples(history, cat, about)
-
-  var evidence = List<Int>()
-  for at in 0..history.size {
-    if shows(history, at, cat, about) { evidence.push(at) }
-  }
-
-  Line { about, evidence }
 }

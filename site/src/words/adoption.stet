@@ -3,9 +3,8 @@
 import ../rules/cats { Cat, Move, kittens }
 import ../rules/diary { Diary }
 import ../rules/litter { Litter }
-import ../rules/sketch {
-  Line, Trait, is_backed, is_in_order, leaves_no_topic_out, repeats_no_topic, sketch,
-}
+import ../rules/meaning { is_honest }
+import ../rules/sketch { Line, Trait, sketch }
 import ./narration { verb }
 import ./phrases { listed }
 
@@ -66,19 +65,15 @@ table calling(about: Trait) -> (Str, Str)? {
 
 pub data Advert { key cat: Cat, lines: List<Line>, nickname: Text, home: Text }
 
-spec fn is_honest(diary: Diary, it: Advert) -> Bool {
-  (every line in it.lines { is_backed(diary, it.cat, line) })
-    and leaves_no_topic_out(diary, it.cat, it.lines)
-    and repeats_no_topic(it.lines)
-    and is_in_order(diary, it.cat, it.lines)
-    // A kitten with a hard move, seen or not, is offered to this home alone, and no other is.
-    and (it.home == "an old hand with thick sleeves")
-      == any move: Move { diary.force(it.cat, move) > 2 }
-}
-
 pub fn adverts(diary: Diary) -> List<Advert> {
   claim result.size == kittens.size
-  claim every i, it in result { it.cat == kittens[i] and is_honest(diary, it) }
+  claim every i, it in result { it.cat == kittens[i] and is_honest(diary, it.cat, it.lines) }
+
+  // A kitten with a hard move, seen or not, is offered to this home alone, and no other is.
+  claim every it in result {
+    (it.home == "an old hand with thick sleeves")
+      == any move: Move { diary.force(it.cat, move) > 2 }
+  }
 
   var written = List<Advert>(), taken = List<Trait>()
   for cat in kittens {

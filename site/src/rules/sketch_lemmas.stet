@@ -1,18 +1,28 @@
-// Why a sketch hides nothing. These lemmas hold of any lines that are backed by the diary, with one
-// on each topic that it bears out.
+// What the proofs in sketch.stet rely on. None of this runs. The lemmas show that an honest sketch
+// hides nothing.
 import ./cats { Cat, Move }
 import ./diary { Diary, moves_never_harden }
 import ./meaning {
-  Topic, are_the_unmade, bouts_had, examples, is_borne_out, is_example, is_hard, is_named_before,
-  topic_of, warns_of, was_made,
+  Topic, are_the_unmade, bouts_had, comes_before, examples, is_borne_out, is_example, is_hard,
+  is_honest, is_named_before, repeats_no_topic, topic_of, warns_of, was_made,
 }
-import ./sketch { Line, Trait, is_backed, leaves_no_topic_out, repeats_no_topic }
+import ./sketch { Line, Trait }
 import ./trust { a_blameless_partner_is_welcome, accepts, went_badly }
 
-spec fn is_complete(diary: Diary, cat: Cat, lines: [Line]) -> Bool {
-  (every line in lines { is_backed(diary, cat, line) })
-    and leaves_no_topic_out(diary, cat, lines)
-    and repeats_no_topic(lines)
+// Each list holds the traits of one topic, and the topics are in a sketch's order.
+pub spec fn are_topics_in_order(diary: Diary, cat: Cat, all: [List<Trait>]) -> Bool {
+  every i, traits in all {
+    every about in traits {
+      (every other in traits { topic_of(other) == topic_of(about) })
+        and every later in i + 1..all.size {
+          every other in all[later] { comes_before(diary, cat, about, other) }
+        }
+    }
+  }
+}
+
+pub spec fn offers(all: [List<Trait>], about: Trait) -> Bool {
+  any traits in all { traits.has(about) }
 }
 
 // A move that's hard today was hard whenever it was made.
@@ -61,7 +71,7 @@ proof fn every_bout_is_counted(diary: Diary, cat: Cat, about: Trait, count: Size
 }
 
 pub proof fn a_seen_move_is_named_once(diary: Diary, cat: Cat, lines: [Line], move: Move) {
-  require is_complete(diary, cat, lines)
+  require is_honest(diary, cat, lines)
 
   spec was_seen = is_hard(diary, cat, move) and was_made(diary.meetings, cat, move)
   claim lines.count(line => line.about == :rough(move)) == (if was_seen { 1 } else { 0 })
@@ -77,7 +87,7 @@ pub proof fn a_seen_move_is_named_once(diary: Diary, cat: Cat, lines: [Line], mo
 }
 
 pub proof fn hard_moves_are_named_once(diary: Diary, cat: Cat, lines: [Line], unmade: List<Move>) {
-  require is_complete(diary, cat, lines) and are_the_unmade(diary, cat, unmade)
+  require is_honest(diary, cat, lines) and are_the_unmade(diary, cat, unmade)
   claim if bouts_had(diary.meetings, cat) >= 1 {
     every move: Move {
       lines.count(line => warns_of(line.about, move))
@@ -103,7 +113,7 @@ pub proof fn hard_moves_are_named_once(diary: Diary, cat: Cat, lines: [Line], un
 }
 
 pub proof fn grudges_are_named_once(diary: Diary, cat: Cat, lines: [Line]) {
-  require is_complete(diary, cat, lines)
+  require is_honest(diary, cat, lines)
   claim every other in cat.littermates() {
     lines.count(line => line.about == :avoids(other))
       == (if accepts(diary.meetings, cat, other) { 0 } else { 1 })
@@ -136,7 +146,7 @@ pub proof fn grudges_are_named_once(diary: Diary, cat: Cat, lines: [Line]) {
 
 // After three bouts, a gentle kitten is either reformed or soft-pawed. Any other has a warning.
 pub proof fn three_bouts_are_enough(diary: Diary, cat: Cat, lines: [Line]) {
-  require is_complete(diary, cat, lines)
+  require is_honest(diary, cat, lines)
   claim if bouts_had(diary.meetings, cat) >= 3
       and every move: Move { not is_hard(diary, cat, move) } {
     not lines.is_empty()
