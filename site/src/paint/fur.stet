@@ -1,9 +1,10 @@
 // The colors of each coat.
 import ../rules/litter { Coat }
+import ./pen { ink }
 
 pub type Pattern = plain | stripes | patches | points
 
-// `mark` colors the pattern, and `bib` the chest, muzzle and paws.
+// `mark` colors the pattern, `bib` the chest, muzzle and paws, and `lash` the eyelids and brows.
 pub data Fur {
   base: Literal,
   shade: Literal,
@@ -11,12 +12,16 @@ pub data Fur {
   bib: Literal,
   eye: Literal,
   pattern: Pattern,
+  lash: Literal,
 }
+
+// Ink wouldn't show on a black coat.
+const pale_lash: Literal = "#d9d2dd"
 
 pub table fur_of(coat: Coat) -> Fur {
   :ginger  => fur("#f2a552", "#d98a3a", "#cf7126", "#fff1dc", "#8cc152", :stripes)
   :tabby   => fur("#b39572", "#967957", "#66503a", "#f3e6d0", "#a9c94c", :stripes)
-  :tuxedo  => fur("#413d47", "#302d36", "#413d47", "#fbf7f0", "#e8cd4d", :plain)
+  :tuxedo  => fur("#413d47", "#302d36", "#413d47", "#fbf7f0", "#e8cd4d", :plain, lash: pale_lash)
   :calico  => fur("#fcf5e8", "#e2d6c3", "#e8913c", "#fffdf8", "#dfb03c", :patches)
   :pointed => fur("#f1e1c6", "#d8c3a3", "#86624c", "#fbf1de", "#6db6ee", :points)
   :smoke   => fur("#8e9bad", "#737f91", "#8e9bad", "#bcc6d3", "#f0b445", :plain)
@@ -31,6 +36,7 @@ fn fur(
   bib: Literal,
   eye: Literal,
   pattern: Pattern,
+  lash: Literal = ink,
 ) -> Fur {
-  Fur { base, shade, mark, bib, eye, pattern }
+  Fur { base, shade, mark, bib, eye, pattern, lash }
 }

@@ -57,23 +57,22 @@ fn paint_markings(pen: Pen, fur: Fur) {
 
 // The eye is drawn with the nose to its left, and mirrored for the other side.
 fn paint_eye(pen: Pen, fur: Fur, face: Face, side: F64) {
-  lash = if fur.base == "#413d47" { "#d9d2dd" } else { ink }
   match face {
-    :asleep => outline(pen, "M-4.5 1Q0 5 4.5 1", 1.7, lash)
-    :happy => outline(pen, "M-4.5 2Q0 -4 4.5 2", 1.9, lash)
-    :ouch => outline(pen, "M4 -3.5L-4 0.5L4 4", 1.9, lash)
+    :asleep => outline(pen, "M-4.5 1Q0 5 4.5 1", 1.7, fur.lash)
+    :happy => outline(pen, "M-4.5 2Q0 -4 4.5 2", 1.9, fur.lash)
+    :ouch => outline(pen, "M4 -3.5L-4 0.5L4 4", 1.9, fur.lash)
     :haughty => {
       shape(pen, "M-5.5 0A5.5 5 0 0 0 5.5 0Z", fur.eye)
       shape(pen, "M-1.8 0A1.8 4.4 0 0 0 1.8 0Z", "#241a1c")
-      line(pen, xy(-5.5, 0), xy(6.5, -0.6), 1.7, lash)
+      line(pen, xy(-5.5, 0), xy(6.5, -0.6), 1.7, fur.lash)
     }
     else => {
       oval(pen, xy(0, 0), 5.9, 6.4, ink)
       oval(pen, xy(0, 0.2), 5.0, 5.4, fur.eye)
       oval(pen, xy(0.5 * side, 0), if face == :calm { 3.3 } else { 4.3 }, 4.8, "#241a1c")
       dot(pen, xy(2.0 * side, -2.2), 1.7, "white")
-      if face == :fierce { line(pen, xy(-5, -5), xy(5, -8.5), 2, lash) }
-      if face == :sorry { line(pen, xy(-4, -10), xy(5, -7), 1.6, lash) }
+      if face == :fierce { line(pen, xy(-5, -5), xy(5, -8.5), 2, fur.lash) }
+      if face == :sorry { line(pen, xy(-4, -10), xy(5, -7), 1.6, fur.lash) }
     }
   }
 }

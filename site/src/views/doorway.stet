@@ -5,7 +5,7 @@ import ../rules/lost_homes { lost_home }
 import ../state/game
 import ../state/saving
 import ../words/doorstep { destination, noun, tally, word_of_lost_home }
-import ../words/phrases { listed }
+import ../words/phrases { names_of }
 import ./landmarks { focus_on, id_of, scroll_to }
 import ./portrait { FamilyPortrait }
 
@@ -26,12 +26,12 @@ pub view Doorway() {
   }
   <ul class="callers" aria-label="Families at the door">
     for family in game.adoptions.families {
-      names = @homes.going_to(family).map(cat => Text(game.litter.name(cat)))
-      <li class.taken={not names.is_empty()}>
+      cats = @homes.going_to(family)
+      <li class.taken={not cats.is_empty()}>
         <FamilyPortrait family={family}/>
         <strong>"The {noun(family)}"</strong>
         <small>
-          if names.is_empty() { "Nobody yet" } else { {listed(names)} }
+          if cats.is_empty() { "Nobody yet" } else { {names_of(game.litter, cats)} }
         </small>
       </li>
     }

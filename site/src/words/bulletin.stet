@@ -4,7 +4,7 @@ import ../rules/diary { Diary }
 import ../rules/goals { is_friend }
 import ../rules/season { Plan, has_elder_left }
 import ../rules/trust { accepts }
-import ./phrases { listed }
+import ./phrases { listed, names_of }
 
 pub type Tone = plain | good | bad
 pub data Note { text: Text, tone: Tone }
@@ -57,7 +57,7 @@ fn changes_of_heart(before: Diary, after: Diary, cat: Cat) -> List<Note> {
 fn about(diary: Diary, cat: Cat, words: Str, others: [Cat], tone: Tone) -> List<Note> {
   if others.is_empty() { return [] }
 
-  names = listed(others.map(other => diary.litter.name(other)))
+  names = names_of(diary.litter, others)
   [Note { text: "{diary.litter.name(cat)} {words} {names}.", tone }]
 }
 

@@ -4,7 +4,7 @@ import ../rules/families { Answer, Family }
 import ../rules/litter { Litter }
 import ../rules/lost_homes { LostHome }
 import ./adoption { sentence }
-import ./phrases { listed }
+import ./phrases { names_of }
 
 // Each of these follows "the".
 pub table noun(family: Family) -> Str {
@@ -47,14 +47,12 @@ pub fn destination(litter: Litter, family: Family, companion: Cat?) -> Text {
 
 pub fn word_of_lost_home(litter: Litter, family: Family, lost: LostHome) -> Text {
   LostHome { cats, came_back } = lost
-  opening = "After the extra day, the {noun(family)} would no longer take {names(litter, cats)}"
+  opening = "After the extra day, the {noun(family)} would no longer take {names_of(litter, cats)}"
   if cats.size == 1 { return "{opening}." }
 
-  who = if came_back == cats { "both" } else { names(litter, came_back) }
+  who = if came_back == cats { "both" } else { names_of(litter, came_back) }
   "{opening} together, so {who} came back."
 }
-
-fn names(litter: Litter, cats: [Cat]) -> Text { listed(cats.map(cat => Text(litter.name(cat)))) }
 
 pub fn tally(found: Int, most: Int) -> Text {
   if found == kittens.size { return "Every kitten has a home." }
