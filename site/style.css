@@ -11,6 +11,7 @@
   --ink: #4a3328;
   --good: #2f7360;
   --bad: #b5382c;
+  --chosen: #e6f1e6;
 }
 
 html, body, .page { background: #f6ecd9; color: var(--ink) }
@@ -37,6 +38,7 @@ html, body, .page { background: #f6ecd9; color: var(--ink) }
 .portrait { width: var(--portrait, 40px); height: var(--portrait, 40px); flex: none }
 
 .footnote { margin: 10px 0 0; color: var(--muted-foreground); font-size: 0.75rem }
+.pill { margin: 0; padding: 2px 8px; border: 1px solid var(--edge); border-radius: 99px; background: white }
 .good { color: var(--good) }
 .bad { color: var(--bad) }
 

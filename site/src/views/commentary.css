@@ -14,7 +14,7 @@
 .caption { margin: 0 0 6px; line-height: 1.3 }
 
 .chain { display: flex; flex-wrap: wrap; gap: 3px; min-height: 22px; margin: 0; padding: 0; list-style: none }
-.chain li { margin: 0; padding: 1px 8px; border: 1px solid var(--edge); border-radius: 99px; background: white; font-size: 0.75rem }
+.chain li { padding-block: 1px; font-size: 0.75rem }
 .chain b { color: var(--good) }
 .chain .hurts { border-color: var(--bad); background: var(--bad); color: white }
 .chain .hurts b { color: inherit }

@@ -38,7 +38,7 @@ view Bout(playback: Playback) {
     </p>
     <ol class="chain" aria-label="Moves so far">
       for i, beat in meeting.beats[..playback.beats_seen()] key i {
-        <li class.hurts={beat.force > meeting.occasion.partner_of(beat.by).limit}>
+        <li class="pill" class.hurts={beat.force > meeting.occasion.partner_of(beat.by).limit}>
           "{game.litter.name(beat.by)} {verb(beat.move)}"
           if beat.force > 0 { " " <b>"{beat.force}"</b> }
         </li>

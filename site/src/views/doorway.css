@@ -12,7 +12,7 @@ li small { align-self: start }
 .taken small { color: var(--good); font-weight: 600 }
 
 .placement { display: grid; grid-template-columns: minmax(0, 1fr); align-content: start; gap: 6px; margin: 0; padding: 10px 12px 12px; border-top: 1px solid var(--edge); background: #fdf3df; font-size: 0.82rem }
-.placement.taken { background: #e6f1e6 }
+.placement.taken { background: var(--chosen) }
 .placement p { margin: 0 }
 .going { --portrait: 44px; display: flex; align-items: center; gap: 8px; font-weight: 600; line-height: 1.3 }
 button { height: auto; min-height: 44px; padding: 4px 8px; border: 1px solid var(--edge); background: white; font-size: inherit; line-height: 1.2; white-space: normal }

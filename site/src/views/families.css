@@ -11,7 +11,7 @@ dt { color: inherit; font-size: inherit; font-weight: 600 }
 dd { margin: 0 }
 dd :global(.entries) { margin: 0 0 6px calc(-1 * var(--name-width)) }
 .reason { margin: 0; padding: 3px 0; color: var(--muted-foreground) }
-.yes { border-radius: 8px; background: #e6f1e6 }
+.yes { border-radius: 8px; background: var(--chosen) }
 .yes > dt, .yes > strong { color: var(--good) }
 
 ul { display: flex; flex-wrap: wrap; gap: 4px; margin: 0; padding: 0; list-style: none }

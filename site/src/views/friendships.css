@@ -15,4 +15,3 @@ th :global(.portrait) { display: inline-block }
 .memories { min-height: 92px; margin-top: 12px; font-size: 0.8rem }
 h3 { margin: 0 0 6px; font-size: 1.05rem }
 ol { display: flex; flex-wrap: wrap; gap: 4px; margin: 0; padding: 0; list-style: none }
-li { margin: 0; padding: 2px 8px; border: 1px solid var(--edge); border-radius: 99px; background: white }

@@ -69,7 +69,7 @@ view Memories(cat: Cat, partner: Cat) {
     if @remembered.is_empty() { <p>"Nothing yet. They haven't played together."</p> }
     <ol>
       for i, memory in @remembered key i {
-        <li>
+        <li class="pill">
           {memory.label} " "
           <b class.good={memory.feeling > 0} class.bad={memory.feeling < 0}>
             {signed(memory.feeling)}

@@ -3,5 +3,4 @@ h2 { outline: none }
 h3 { margin: 14px 0 0 }
 p { margin: 6px 0 }
 ul { display: flex; flex-wrap: wrap; gap: 4px; margin: 8px 0; padding: 0; list-style: none; font-size: 0.8rem }
-li { margin: 0; padding: 2px 8px; border: 1px solid var(--edge); border-radius: 99px; background: white }
 button { margin-top: 8px }

@@ -18,7 +18,7 @@
   line-height: 1.15;
 }
 
-.playmate[aria-pressed="true"] { border: 2px solid var(--good); background: #e6f1e6 }
+.playmate[aria-pressed="true"] { border: 2px solid var(--good); background: var(--chosen) }
 .playmate:disabled { opacity: 0.55 }
 .playmate[aria-pressed="true"]:disabled { opacity: 1 }
 .playmate strong, .playmate small { display: block; white-space: nowrap }
@@ -35,15 +35,21 @@
   .toys { gap: 6px }
 }
 
-/* These go by the planner's width and not the window's, since the notebook may be beside it. */
+/* These go by the planner's width and not the window's, since the notebook may be beside it. Each is
+   a little more than the widest litter needs for the layout before it, as measured in Chromium. If a
+   name or a font changes, planner.tests checks that every litter still fits. */
+
+/* Six full-size buttons need 48.1rem, for Thunder's litter in a touch screen's larger type. */
 @container (max-width: 48.5rem) {
   .playmate { --portrait: 30px; font-size: 0.85rem }
 }
 
+/* Six small ones need 46rem, if all are to be as wide as Dumpling's. */
 @container (max-width: 46.5rem) {
   .playmates { --across: 3 }
 }
 
+/* Three of those need 22.8rem. This is the planner's width on a phone about 440 pixels wide. */
 @container (max-width: 25rem) {
   .playmate { --portrait: 36px; flex-direction: column; gap: 0; text-align: center }
 }
