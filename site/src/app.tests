@@ -1,5 +1,5 @@
-import test_tabs { css, wait }
-import ./helpers/readings { playmates }
+import test_tabs { becomes_true, css, wait }
+import ./helpers/readings { caption, playmates, toys }
 import ./helpers/visits { leave_pip_waiting, open_page, open_season, start_a_rough_day }
 import ./rules/carers { foster, happy_season, thoughtful }
 import ./rules/season { Season }
@@ -19,6 +19,21 @@ test "the day's news and the next day's outlook follow what happened" {
   expect tab.texts(css(".outlook .bad")) == ["Pip says no to Brutus and Ziggy."]
   for name in ["Pip", "Ziggy", "Mabel"] { tab.click(name) }
   expect tab.texts(css(".outlook span")) == ["It takes two to play. Choose more cats."]
+}
+
+test "the first day goes as README.md shows it" {
+  tab = open_page()
+  expect playmates(tab) == ["Brutus", "Mabel", "Ziggy"] and toys(tab) == ["string", "box", "tunnel"]
+  tab.click("Start day 1")
+  expect caption(tab) == "Ziggy asks Brutus to play by the box."
+  ending = "Brutus kicks too hard, and Ziggy squeaks and quits. Brutus's kick softens from 5 to 4."
+  expect becomes_true(6s, () => caption(tab) == ending)
+  tab.click("Skip")
+  expect tab.texts(css(".news")) == [
+    "Day 1: Brutus learned a softer pounce and kick. Mabel learned a softer pin. Ziggy now says no to Brutus.",
+  ]
+  tab.click("Diary")
+  expect tab.count(css(".entries li")) == 6
 }
 
 test "the first plan, left alone for two days, softens Brutus and puts Mabel off" {

@@ -4,6 +4,8 @@ import ../rules/cats { Cat, Spot }
 
 pub fn calendar(tab: BrowserTab) -> Text { tab.texts(css(".calendar span")).join(" ") }
 
+pub fn caption(tab: BrowserTab) -> Text { tab.texts(css(".caption")).join("") }
+
 pub fn playmates(tab: BrowserTab) -> List<Text> {
   tab.texts(css(".playmate[aria-pressed=true] strong"))
 }

@@ -1,5 +1,5 @@
-import test_tabs { BrowserTab, becomes_true, css, wait }
-import ../helpers/readings { calendar }
+import test_tabs { becomes_true, css, wait }
+import ../helpers/readings { calendar, caption }
 import ../helpers/saves { saved_text }
 import ../helpers/visits {
   Show, begin, open_page, open_season, start_a_rough_day, watch_to_the_end, way_out,
@@ -7,8 +7,6 @@ import ../helpers/visits {
 import ../rules/carers { usual_season }
 
 with test_tabs
-
-fn caption(tab: BrowserTab) -> Text { tab.texts(css(".caption")).join("") }
 
 test "a bout is told a move at a time, and its ending isn't given away" {
   tab = start_a_rough_day()
