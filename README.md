@@ -73,7 +73,8 @@ opens onto the meetings that it counts. You send the kitten home from there.
   counts all of its bouts. In both, the hardest comes first, and ties go pounce, pin, kick, bite.
 - It closes with a "Won't play with" line for each littermate that the kitten says no to, biggest
   first. Only a kitten that says no to nobody gets a "Gave up on" line.
-- A kitten with no lines "Hasn't played enough". That's always so with no bouts, and never with three.
+- A kitten with no bouts has nothing to count, and "Hasn't played enough". That's never said of one
+  with three.
 - A kitten "Would suit an old hand with thick sleeves" just when it has a hard move, even if it never
   came down. Only a hard move that it has made gets it called "rowdy".
 - "Would suit" is only advice. It may name a home that didn't come, or that wouldn't take the kitten.
@@ -95,10 +96,10 @@ which is litter 0, gets families 1 and 2 as well. The next gets 2 and 3, and so 
 
 - Each count is a minimum. It's counted as for the matching line of a sketch, even where the sketch
   leaves that line out.
-- From day 1, the notebook gives each family's answers, going by the meetings shown so far. A numbered
-  family's yes is the sketch's sentence. Its no gives the first reason that applies: a hard move, too
-  low a count, or the biggest littermate that the kitten says no to. The other two list their pairs,
-  biggest kitten first.
+- From day 1, the notebook gives each family's answers, going by the meetings shown so far. A
+  numbered family's yes is the sketch's sentence. Its no gives the first reason that applies: a hard
+  move, too low a count, or the biggest littermate that the kitten says no to. The other two list
+  their pairs, biggest kitten first.
 - On adoption day, a sketch has a button for each family that has room and would take the kitten, or
   else one to take it back. The farmhouse's pair goes and comes back together. No kitten may ever
   have a home that the table refuses it.
@@ -174,18 +175,18 @@ that couldn't be shown to be safe is checked at run time.
   saved one, has more than eleven days, or three with Duchess.
 - **Every line of a sketch is backed by the diary.** It cites all of that kitten's meetings of its
   kind, at least one, and no others. What it says besides its count is true too.
-- **A sketch hides nothing.** Its warnings, its grudges, their order and who would suit the old hand
-  follow the rules above. It has one line on each other topic that the diary bears out, though it may
-  leave out a friendship or a grudge with Duchess. Three bouts give at least one line.
+- **A sketch hides no hard move or grudge,** once the kitten has had a bout. Its order, and who would
+  suit the old hand, follow the rules above. It has one line on each other topic that the diary bears
+  out, but may leave out a friendship or a grudge with Duchess. Three bouts give at least one line.
 - **The right families come, and take just whom the table says.** A numbered family's yes and a
   farmhouse pair are backed as a sketch's line is, and a no gives the first true reason.
 - **No kitten has two homes, or one that the table refuses it,** whatever the save holds. Every
   allowed home is offered, and a choice moves nobody else but a farmhouse companion. No kitten lives
   with one that it says no to, and one with a hard move goes only to the old hand.
 - **The most that the families "could take" can be reached,** and never beaten.
-- **The extra day costs no home that a family would still give,** and gives none. The family really
-  refuses the kitten or pair of a lost home. If the old hand's two fall out, one is picked to stay,
-  and it's the one with a hard move if there is one.
+- **The extra day takes no home from a kitten or a pair that the family would still take,** and gives
+  nobody a new one. The family really refuses the kitten or pair of a lost home. If the old hand's
+  two fall out, one is picked to stay, and it's the one with a hard move if there is one.
 - **The runt never joins in while it and a littermate won't play together,** and the notebook never
   calls such a pair friends.
 - **Every save goes through one function.**
@@ -193,8 +194,8 @@ that couldn't be shown to be safe is checked at run time.
 ## What's only tested
 
 - **The page is only tested,** including that it gives the rules the right season, and words, shows
-  and saves their answers rightly. So is all of "Saving and starting over" and "Touch, keys and
-  screens", and that nobody is sent home until day 10 has been shown.
+  and saves their answers rightly. So are two tabs at once, reading a save's text, starting over,
+  touch, keys and screens, and that nobody is sent home until day 10 has been shown.
 - **How a day plays out is only tested.** That's who asks whom, who wins, the six meetings, Duchess's
   patience and most of the moves that the cats try. So are the cats' sizes, first forces and limits,
   that all of the days and sardines can be used, and that an old save tells the same story.
