@@ -28,7 +28,9 @@ pub view Help(on.close) {
       "says no to it."
     </p>
     <ul>
-      for memory in Memory.all { <li class="pill">"{memory.label} " <b>{signed(memory.feeling)}</b></li> }
+      for memory in Memory.all {
+        <li class="pill">"{memory.label} " <b>{signed(memory.feeling)}</b></li>
+      }
     </ul>
     <p>
       "Bigger cats usually win, so give a small one a box or a tunnel. Wins over bigger cats, "
