@@ -97,8 +97,10 @@ pub fn lost_home(save: Save, family: Family) -> LostHome? {
   before = try save.homes_before
   if not save.season.value.has_had_extra_day() { return none }
 
-  // Only a damaged save has half a pair at the farmhouse, which might take it with a friend.
   cats = before.going_to(family)
+  if cats.is_empty() { return none }
+
+  // Only a damaged save has half a pair at the farmhouse, which might take it with a friend.
   if family == :farmhouse and cats.size == 1 { return none }
 
   now = save.adoptions()
